@@ -1,0 +1,37 @@
+test normalize {
+  "Ann Lee"                  => "ann lee"
+  "  ANN \t LEE\n"           => "ann lee"
+  "José Núñez"               => "jose nunez"
+  "Jose\u{301} Nun\u{303}ez" => "jose nunez"
+  "Mary-Jane O'Brien"        => "mary jane obrien"
+  "Mary Jane O’Brien"        => "mary jane obrien"
+  "Mary Jane O´Brien"        => "mary jane obrien"
+  "J.R. Strauß, 3rd"         => "j r strauss 3rd"
+  "Søren Łukasz Đặng"        => "soren lukasz dang"
+  "IŞIK"                     => "isik"
+  "Işık"                     => "isik"
+  "Ａｎｎ\u{a0}Le\u{ad}e"    => "ann lee"
+  "ℌans"                     => "hans"
+  "王 芳"                    => "王 芳"
+  " -'. "                    => ""
+  ""                         => ""
+}
+
+test "different names stay different" {
+  expect normalize("Ann Aly") != normalize("Anna Ly")
+  expect normalize("Ann Lee") != normalize("Lee Ann")
+  expect normalize("राम") != normalize("रमा")
+}
+
+test "normalizing any text comes to an end, and is idempotent" (name: Text) {
+  expect normalize(normalize(name)) == normalize(name)
+}
+
+test "normalizing comes to an end for every character" {
+  set_time_limit(120s)
+  for code in 0..=0x10ffff {
+    c = Char.of(u32(code)) else continue
+    if unicode.category(c) is :unassigned | :private_use { continue }
+    expect simplify(simplify(simplify("{c}"))) == simplify(simplify("{c}"))
+  }
+}
