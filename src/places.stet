@@ -1,0 +1,10 @@
+// Where voters live. Each county has one election office, and numbers its own precincts.
+
+pub type County = distinct Int
+pub data Precinct { county: County, number: Int }
+pub data Address { precinct: Precinct, street: Text }
+
+// A state's counties are numbered from 1.
+pub type CountyCount = Int where it >= 1
+
+pub fn counties(count: CountyCount) -> List<County> { List.filled_by(count, i => County(i + 1)) }

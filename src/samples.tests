@@ -1,0 +1,19 @@
+// Short ways for tests to write dates, people and places.
+import time { Date }
+import ./places { Address, County, Precinct }
+import ./records { Person }
+
+// A day in March 2027.
+pub fn march(day: Int) -> Date { Date.of(2027, 3, day) else panic("March has that day") }
+
+pub fn person(name: Str, born: Str = "1980-05-17") -> Person {
+  Person.of(name, Date.parse(born) else panic("it's a date")) else panic("it's a name")
+}
+
+pub fn precinct(county: Int, number: Int) -> Precinct {
+  Precinct { county: County(county), number }
+}
+
+pub fn address(county: Int, number: Int) -> Address {
+  Address { precinct: precinct(county, number), street: "{number} Elm St" }
+}
