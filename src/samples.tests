@@ -1,5 +1,6 @@
 // Short ways for tests to write dates, people and places.
 import time { Date }
+import ./forms { Action, LocalAddress }
 import ./places { Address, County, Precinct }
 import ./records { Person }
 
@@ -16,4 +17,12 @@ pub fn precinct(county: Int, number: Int) -> Precinct {
 
 pub fn address(county: Int, number: Int) -> Address {
   Address { precinct: precinct(county, number), street: "{number} Elm St" }
+}
+
+pub fn register(precinct: Int) -> Action {
+  :register(LocalAddress { precinct, street: "{precinct} Elm St" })
+}
+
+pub fn move(precinct: Int) -> Action {
+  :move(LocalAddress { precinct, street: "{precinct} Elm St" })
 }

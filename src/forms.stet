@@ -1,0 +1,35 @@
+// What clerks ask for, and what can come of it.
+import time { Date }
+import ./places { Address, County, Precinct }
+import ./records { Person }
+
+// An address in the county of the office that takes the form.
+pub data LocalAddress { precinct: Int, street: Text }
+
+pub type Action = register(LocalAddress) | move(LocalAddress) | retire
+
+// The office that took the form, and the number that it gave it.
+pub data FormId { county: County, serial: Int }
+
+pub data Form { id: FormId, person: Person, action: Action, dated: Date }
+
+// Where the form says that the voter lives now. A retirement has no address.
+pub fn Form.address(self) -> Address? {
+  match @action {
+    :register(local) | :move(local) => Address {
+      precinct: Precinct { county: @id.county, number: local.precinct },
+      street: local.street,
+    }
+    :retire => none
+  }
+}
+
+pub type Outcome = completed | cancelled(Refusal)
+
+pub table Refusal | explanation: Str {
+  not_registered  | "the voter isn't registered"
+  retired         | "the record has been retired"
+  outdated        | "a later form has already taken effect"
+}
+
+pub data Decision { form: Form, outcome: Outcome }

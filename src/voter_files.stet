@@ -1,0 +1,122 @@
+// A voter's file, and how a form changes it.
+//
+// Every office gets a copy of the file, but one office at a time is its keeper. Only the keeper
+// decides forms, and only there can the voter be active.
+import time { Date }
+import ./forms { Decision, Form, FormId, Outcome, Refusal }
+import ./places { Address, County, CountyCount }
+import ./records { Record, VoterKey }
+
+// Who keeps a file, as of one version of it. Each decision makes a new version.
+pub data Custody { version: Size, keeper: County }
+
+pub type Standing = unregistered | resident(address: Address, since: Date) | retired(since: Date)
+
+pub type VoterFile {
+  pub readonly key: VoterKey,
+  pub readonly keeper: County,
+  pub readonly standing: Standing = :unregistered,
+  pub readonly record: Record? = none,
+  // This travels with the file, so a later keeper recognizes a form that arrives again.
+  pub readonly history: List<Decision> = [],
+}
+  claim if @record is some(record) { record.person.key == @key }
+  claim (@record is none) == (@standing is :unregistered)
+  claim if @standing is :resident(address, _) { address.precinct.county == @keeper }
+
+// The first keeper of a voter's file. Every office works this out alike, so two that register the
+// same person at once have to ask the same office.
+pub fn home_county(key: VoterKey, count: CountyCount) -> County {
+  claim 1 <= Int(result) <= count
+
+  County(key.born.day_number().floor_mod(count) + 1)
+}
+
+pub fn VoterFile.blank(key: VoterKey, count: CountyCount) -> VoterFile {
+  VoterFile { key, keeper: home_county(key, count) }
+}
+
+pub fn VoterFile.custody(self) -> Custody { Custody { version: @history.size, keeper: @keeper } }
+
+pub fn VoterFile.outcome(self, id: FormId) -> Outcome? {
+  @history.last_where(decision => decision.form.id == id)?.outcome
+}
+
+// The date of the latest form that took effect.
+pub fn Standing.since(self) -> Date? {
+  match self {
+    :unregistered => none
+    :resident(_, since) | :retired(since) => since
+  }
+}
+
+fn refusal(standing: Standing, form: Form) -> Refusal? {
+  if standing.since() is some(since) and form.dated < since { return :outdated }
+  match (form.action, standing) {
+    (:register(_), _) | (_, :resident(_, _)) | (:retire, :retired(_)) => none
+    (_, :unregistered) => :not_registered
+    (:move(_), :retired(_)) => :retired
+  }
+}
+
+// Adds what the form says to the record. Even a cancelled form adds its address, and an outdated
+// registration is merged like any other duplicate.
+fn with_form(record: Record?, form: Form) -> Record? {
+  address = form.address() else return record
+  registered = if form.action is :register(_) { form.dated } else { (try record).registered }
+  written = Record { person: form.person, registered, addresses: [address] }
+  if record is some(known) { records.merge(known, written) } else { written }
+}
+
+// Completes or cancels a form. One with an address in another county hands the file to that county.
+pub fn VoterFile.decide(edit self, form: Form) {
+  require form.person.key == @key
+  claim @key == old @key
+
+  // A form is decided once, however often it arrives, and no decision is ever changed.
+  claim if (old self).outcome(form.id) is not none { self == old self }
+  claim if (old self).outcome(form.id) is none {
+    @outcome(form.id) is some(outcome) and @history == old @history + [Decision { form, outcome }]
+  }
+
+  // A completed form takes effect, and a cancelled one leaves the voter where they were.
+  claim if (old self).outcome(form.id) is none and @outcome(form.id) is :completed {
+    match form.address() {
+      some(address) => @standing == :resident(address, form.dated)
+      none => @standing == :retired(form.dated)
+    }
+  }
+
+  claim if @outcome(form.id) is :cancelled(_) {
+    @standing == old @standing and @keeper == old @keeper
+  }
+
+  // A form that was held up never undoes a later one, and only a registration undoes a retirement.
+  claim if (old @standing).since() is some(was) { @standing.since() is some(now) and was <= now }
+  claim if @standing is :resident(_, _) {
+    old @standing is :resident(_, _) or form.action is :register(_)
+  }
+
+  // No address is lost, and the registration date never gets later.
+  claim if old @record is some(was) {
+    @record is some(now)
+      and now.registered <= was.registered
+      and every address in was.addresses { now.addresses.has(address) }
+  }
+
+  if @outcome(form.id) is not none { return }
+  @record = with_form(@record, form)
+  if refusal(@standing, form) is some(reason) {
+    @history.push(Decision { form, outcome: :cancelled(reason) })
+    return
+  }
+
+  if form.address() is some(address) {
+    @standing = :resident(address, form.dated)
+    @keeper = address.precinct.county
+  } else {
+    @standing = :retired(form.dated)
+  }
+
+  @history.push(Decision { form, outcome: :completed })
+}
