@@ -8,6 +8,9 @@ pub data LocalAddress { precinct: Int, street: Text }
 
 pub type Action = register(LocalAddress) | move(LocalAddress) | retire
 
+// A form that's filled in, but that the office hasn't numbered yet.
+pub data Request { person: Person, action: Action, dated: Date }
+
 // The office that took the form, and the number that it gave it.
 pub data FormId { county: County, serial: Int }
 

@@ -1,6 +1,6 @@
 // Short ways for tests to write dates, people and places.
 import time { Date }
-import ./forms { Action, LocalAddress }
+import ./forms { Action, LocalAddress, Request }
 import ./places { Address, County, Precinct }
 import ./records { Person }
 
@@ -25,4 +25,11 @@ pub fn register(precinct: Int) -> Action {
 
 pub fn move(precinct: Int) -> Action {
   :move(LocalAddress { precinct, street: "{precinct} Elm St" })
+}
+
+// Her home county is 1 in a state of two or three counties.
+pub fn ann() -> Person { person("Ann Lee", "1970-01-01") }
+
+pub fn for_ann(action: Action, day: Int) -> Request {
+  Request { person: ann(), action, dated: march(day) }
 }

@@ -1,0 +1,130 @@
+// The rules that each county office follows.
+//
+// An office that takes a form asks the file's keeper to decide it. The keeper does so in one step,
+// which also deactivates a voter who is leaving, and confirms by sending the file. The new office
+// activates the voter when that arrives. So a form is only ever pending in the office that took it.
+//
+// Whoever runs an office has to save all of it after each step, and only then send the messages
+// that the step returned. Any of those may be lost, delayed or repeated.
+import ./forms { Form, FormId, Outcome, Request }
+import ./places { County, CountyCount, Precinct }
+import ./records { VoterKey }
+import ./voter_files { Custody, VoterFile, home_county }
+
+pub type Message =
+  | ask(Form)        // Please decide this form.
+  | file(VoterFile)  // This is the latest version that the sender has.
+
+pub data Envelope { from: County, to: County, message: Message }
+
+pub type Input = request(Request) | mail(Envelope)
+
+pub type Office {
+  pub readonly county: County,
+  pub readonly county_count: CountyCount,
+  pub readonly files: Map<VoterKey, VoterFile> = Map(),
+  // The forms taken here that aren't known to be decided, oldest first.
+  pub readonly pending: Map<VoterKey, List<Form>> = Map(),
+  forms_taken: Int = 0,
+}
+  claim every key, file in @files { file.key == key }
+
+  // A form is only ever pending in the office that took it.
+  claim every key, waiting in @pending {
+    every form in waiting { form.id.county == @county and form.person.key == key }
+  }
+
+pub fn Office.new(county: County, county_count: CountyCount) -> Office {
+  Office { county, county_count }
+}
+
+// Who keeps the voter's file, as far as this office knows.
+pub fn Office.custody(self, key: VoterKey) -> Custody {
+  if @files.get(key) is some(file) { return file.custody() }
+  Custody { version: 0, keeper: home_county(key, @county_count) }
+}
+
+pub fn Office.keeps(self, key: VoterKey) -> Bool { @custody(key).keeper == @county }
+
+// The precinct on whose roll this office has the voter, if any.
+pub fn Office.active_precinct(self, key: VoterKey) -> Precinct? {
+  claim if result is some(precinct) { @keeps(key) and precinct.county == @county }
+
+  file = try @files.get(key)
+  if file.keeper == @county and file.standing is :resident(address, _) { return address.precinct }
+  none
+}
+
+// What came of a form, as far as this office knows.
+pub fn Office.outcome(self, key: VoterKey, id: FormId) -> Outcome? {
+  (try @files.get(key)).outcome(id)
+}
+
+// The id that the next request will get.
+pub fn Office.next_form_id(self) -> FormId { FormId { county: @county, serial: @forms_taken } }
+
+// Handles one input, and returns the messages to send.
+pub fn Office.step(edit self, input: Input) -> List<Envelope> {
+  match input {
+    :request(request) => @take_form(request)
+    :mail(envelope) => match envelope.message {
+      :ask(form) => @answer(envelope.from, form)
+      :file(file) => @learn(file)
+    }
+  }
+}
+
+fn Office.take_form(edit self, request: Request) -> List<Envelope> {
+  key = request.person.key
+  form = Form {
+    id: @next_form_id(),
+    person: request.person,
+    action: request.action,
+    dated: request.dated,
+  }
+
+  @forms_taken += 1
+  @pending.get_or_insert(key, []).push(form)
+  @settle(key)
+  @ask_keeper(key)
+}
+
+// The reply holds the decision, or else tells the asker who has the file now.
+fn Office.answer(edit self, asker: County, form: Form) -> List<Envelope> {
+  @decide_if_keeper(form)
+  @send_file(form.person.key, [asker])
+}
+
+fn Office.learn(edit self, file: VoterFile) -> List<Envelope> {
+  // An older copy may name this office as the keeper of a file that it has since handed on.
+  if file.custody().version <= @custody(file.key).version { return [] }
+  @files[file.key] = file
+  @settle(file.key)
+  @ask_keeper(file.key)
+}
+
+fn Office.decide_if_keeper(edit self, form: Form) {
+  key = form.person.key
+  if not @keeps(key) or @outcome(key, form.id) is not none { return }
+  @files.get_or_insert(key, VoterFile.blank(key, @county_count)).decide(form)
+}
+
+// Decides the voter's pending forms if the file is here, and drops those that have been decided.
+fn Office.settle(edit self, key: VoterKey) {
+  waiting = copy @pending.get(key) else return
+  for form in waiting { @decide_if_keeper(form) }
+  undecided = waiting.filter(form => @outcome(key, form.id) is none)
+  if undecided.is_empty() { @pending.swap_remove(key) } else { @pending[key] = undecided }
+}
+
+// Asks about the voter's oldest form alone, so that the network can't reorder an office's forms.
+fn Office.ask_keeper(self, key: VoterKey) -> List<Envelope> {
+  waiting = @pending.get(key) else return []
+  oldest = waiting.first() else return []
+  [Envelope { from: @county, to: @custody(key).keeper, message: :ask(oldest) }]
+}
+
+fn Office.send_file(self, key: VoterKey, recipients: [County]) -> List<Envelope> {
+  file = @files.get(key) else return []
+  recipients.map(to => Envelope { from: @county, to, message: :file(file) })
+}

@@ -1,0 +1,103 @@
+import ./forms { Action }
+import ./samples { ann, for_ann, move, precinct, register }
+
+// Three offices, whose mail each test carries by hand.
+type Offices { all: List<Office> = places.counties(3).map(county => Office.new(county, 3)) }
+
+fn Offices.at(self, county: Int) -> read Office { @all[county - 1] }
+
+fn Offices.enter(edit self, county: Int, action: Action, day: Int) -> List<Envelope> {
+  @all[county - 1].step(:request(for_ann(action, day)))
+}
+
+// Returns the replies.
+fn Offices.deliver(edit self, mail: [Envelope]) -> List<Envelope> {
+  var replies = List<Envelope>()
+  for envelope in mail { replies += @all[Int(envelope.to) - 1].step(:mail(envelope)) }
+  replies
+}
+
+// Delivers the replies too, until there are none.
+fn Offices.deliver_all(edit self, mail: [Envelope]) {
+  var left = copy mail
+  while not left.is_empty() { left = @deliver(left) }
+}
+
+fn Offices.complete(edit self, county: Int, action: Action, day: Int) {
+  mail = @enter(county, action, day)
+  @deliver_all(mail)
+}
+
+fn Offices.active(self) -> List<Precinct> {
+  @all.filter_map(office => office.active_precinct(ann().key))
+}
+
+fn Offices.has_pending(self) -> Bool { @all.any(office => not office.pending.is_empty()) }
+
+fn Offices.first_outcome(self, county: Int) -> Outcome? {
+  @at(county).outcome(ann().key, FormId { county: County(county), serial: 0 })
+}
+
+test "the keeper registers, moves and retires a voter without waiting for anyone" {
+  var state = Offices {}
+  _ = state.enter(1, register(1), 1)
+  expect state.active() == [precinct(1, 1)]
+  _ = state.enter(1, move(2), 2)
+  expect state.active() == [precinct(1, 2)]
+  _ = state.enter(1, :retire, 3)
+  expect state.active() == [] and not state.has_pending()
+}
+
+test "a move is asked for, deactivated, confirmed and only then activated" {
+  var state = Offices {}
+  state.complete(1, register(1), 1)
+  ask = state.enter(2, move(4), 2)
+  expect state.active() == [precinct(1, 1)] and state.has_pending()
+
+  confirmation = state.deliver(ask)
+  expect state.active() == [] and state.at(1).pending.is_empty()
+
+  state.deliver_all(confirmation)
+  expect state.active() == [precinct(2, 4)] and not state.has_pending()
+  expect state.first_outcome(2) == :completed
+}
+
+test "two offices that register one person at once end up with one record" {
+  var state = Offices {}
+  first = state.enter(2, register(1), 1)
+  second = state.enter(3, register(1), 2)
+  expect state.active() == []
+
+  state.deliver_all(if each(true, false) { first + second } else { second + first })
+  expect state.active() == [precinct(3, 1)] and not state.has_pending()
+  expect state.at(3).files[ann().key].keeper == County(3)
+}
+
+test "old messages that arrive again don't bring a voter back" {
+  var state = Offices {}
+  state.complete(1, register(1), 1)
+  ask = state.enter(2, move(1), 1)
+  confirmation = state.deliver(ask)
+  state.deliver_all(confirmation)
+  state.complete(1, move(2), 1)
+
+  state.deliver_all(ask + confirmation)
+  expect state.active() == [precinct(1, 2)]
+}
+
+test "an office's forms for one voter are decided in the order that it took them" {
+  var state = Offices {}
+  first = state.enter(2, register(1), 1)
+  second = state.enter(2, move(2), 1)
+  state.deliver_all(second + first)
+  expect state.active() == [precinct(2, 2)] and not state.has_pending()
+}
+
+test "any office can retire a voter, and hears of a cancelled move" {
+  var state = Offices {}
+  state.complete(1, register(1), 1)
+  state.complete(2, :retire, 2)
+  state.complete(3, move(1), 3)
+  expect state.active() == [] and not state.has_pending()
+  expect state.first_outcome(3) == :cancelled(:retired)
+}
