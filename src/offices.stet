@@ -12,12 +12,13 @@ import ./records { VoterKey }
 import ./voter_files { Custody, VoterFile, home_county }
 
 pub type Message =
-  | ask(Form)        // Please decide this form.
-  | file(VoterFile)  // This is the latest version that the sender has.
+  | ask(Form)                              // Please decide this form.
+  | file(VoterFile)                        // This is the latest version that the sender has.
+  | receipt(key: VoterKey, version: Size)  // The sender has this version, or a later one.
 
 pub data Envelope { from: County, to: County, message: Message }
 
-pub type Input = request(Request) | mail(Envelope)
+pub type Input = request(Request) | mail(Envelope) | sync
 
 pub type Office {
   pub readonly county: County,
@@ -25,6 +26,8 @@ pub type Office {
   pub readonly files: Map<VoterKey, VoterFile> = Map(),
   // The forms taken here that aren't known to be decided, oldest first.
   pub readonly pending: Map<VoterKey, List<Form>> = Map(),
+  // For each file that changed here, the offices that haven't sent a receipt for the change.
+  pub readonly unsynced: Map<VoterKey, List<County>> = Map(),
   forms_taken: Int = 0,
 }
   claim every key, file in @files { file.key == key }
@@ -60,6 +63,9 @@ pub fn Office.outcome(self, key: VoterKey, id: FormId) -> Outcome? {
   (try @files.get(key)).outcome(id)
 }
 
+// Whether a sync would have nothing to do.
+pub fn Office.is_reconciled(self) -> Bool { @pending.is_empty() and @unsynced.is_empty() }
+
 // The id that the next request will get.
 pub fn Office.next_form_id(self) -> FormId { FormId { county: @county, serial: @forms_taken } }
 
@@ -69,8 +75,16 @@ pub fn Office.step(edit self, input: Input) -> List<Envelope> {
     :request(request) => @take_form(request)
     :mail(envelope) => match envelope.message {
       :ask(form) => @answer(envelope.from, form)
-      :file(file) => @learn(file)
+      :file(file) => {
+        receipt = Message.receipt(file.key, file.custody().version)
+        [Envelope { from: @county, to: envelope.from, message: receipt }] + @learn(file)
+      }
+      :receipt(key, version) => {
+        @note_receipt(envelope.from, key, version)
+        []
+      }
     }
+    :sync => @sync()
   }
 }
 
@@ -103,10 +117,27 @@ fn Office.learn(edit self, file: VoterFile) -> List<Envelope> {
   @ask_keeper(file.key)
 }
 
+fn Office.note_receipt(edit self, from: County, key: VoterKey, version: Size) {
+  if version < @custody(key).version { return }
+  edit behind = @unsynced.get(key) else return
+  behind.retain(county => county != from)
+  if behind.is_empty() { @unsynced.swap_remove(key) }
+}
+
+// Sends everything that hasn't been answered. This is all that recovery from a crash takes, too.
+fn Office.sync(self) -> List<Envelope> {
+  var mail = List<Envelope>()
+  for key, behind in @unsynced { mail += @send_file(key, behind) }
+  for key, _ in @pending { mail += @ask_keeper(key) }
+  mail
+}
+
 fn Office.decide_if_keeper(edit self, form: Form) {
   key = form.person.key
   if not @keeps(key) or @outcome(key, form.id) is not none { return }
   @files.get_or_insert(key, VoterFile.blank(key, @county_count)).decide(form)
+  others = places.counties(@county_count).filter(county => county != @county)
+  if not others.is_empty() { @unsynced[key] = others }
 }
 
 // Decides the voter's pending forms if the file is here, and drops those that have been decided.

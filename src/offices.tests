@@ -28,6 +28,15 @@ fn Offices.complete(edit self, county: Int, action: Action, day: Int) {
   @deliver_all(mail)
 }
 
+fn Offices.sync(edit self, county: Int) -> List<Envelope> { @all[county - 1].step(:sync) }
+
+fn Offices.sync_all(edit self) {
+  for county in 1..=3 {
+    mail = @sync(county)
+    @deliver_all(mail)
+  }
+}
+
 fn Offices.active(self) -> List<Precinct> {
   @all.filter_map(office => office.active_precinct(ann().key))
 }
@@ -100,4 +109,42 @@ test "any office can retire a voter, and hears of a cancelled move" {
   state.complete(3, move(1), 3)
   expect state.active() == [] and not state.has_pending()
   expect state.first_outcome(3) == :cancelled(:retired)
+}
+
+test "a sync makes up for a lost request or a lost confirmation" {
+  var state = Offices {}
+  state.complete(1, register(1), 1)
+  ask = state.enter(2, move(4), 2)
+  if each(true, false) { _ = state.deliver(ask) }
+
+  retry = state.sync(2)
+  state.deliver_all(retry)
+  expect state.active() == [precinct(2, 4)] and not state.has_pending()
+}
+
+test "syncs give every office the same file, and then have nothing to send" {
+  var state = Offices {}
+  state.complete(2, register(1), 1)
+  state.complete(2, move(2), 2)
+  state.sync_all()
+  expect state.all.all(office => office.files == state.at(2).files and office.is_reconciled())
+  expect state.sync(each(1, 2, 3)) == []
+}
+
+test "a receipt for an older version doesn't stop a newer one from being sent" {
+  var state = Offices {}
+  state.complete(1, register(1), 1)
+  copies = state.sync(1)
+  receipts = state.deliver(copies)
+  state.complete(1, :retire, 2)
+  state.deliver_all(receipts)
+
+  state.sync_all()
+  expect state.at(3).custody(ann().key).version == 2
+}
+
+test "a state's only office has nobody to sync with" {
+  var office = Office.new(County(1), 1)
+  expect office.step(:request(for_ann(register(1), 1))) == []
+  expect office.is_reconciled()
 }
