@@ -1,0 +1,78 @@
+import ./forms { Action, FormId }
+import ./samples { ann, for_ann, move, register }
+
+type Three = Int where 1 <= it <= 3
+type Kind = register | move | retire
+
+// `which` picks one of the messages in flight.
+type Event =
+  | enter(county: Three, kind: Kind, day: Three)
+  | sync(county: Three)
+  | deliver(which: u8, is_repeated: Bool)
+  | deliver_newest
+  | lose(which: u8)
+
+fn action_of(kind: Kind) -> Action {
+  match kind {
+    :register => register(1)
+    :move => move(2)
+    :retire => :retire
+  }
+}
+
+fn Cluster.pick(self, which: Int) -> MailId? {
+  if @in_flight.is_empty() { return none }
+  @in_flight.keys().sorted_by(id => -Int(id))[which % @in_flight.size]
+}
+
+fn Cluster.deliver_once(edit self, id: MailId) {
+  _ = @deliver(id)
+  @discard(id)
+}
+
+fn Cluster.reconcile(edit self) {
+  for _ in 0..10 {
+    for county in @offices.keys() { _ = @sync(county) }
+    while @pick(0) is some(id) { @deliver_once(id) }
+  }
+}
+
+test "whatever the network does, a voter is active once at most, and every form is decided" (
+  events: List<Event>,
+) {
+  var cluster = Cluster.new(3), taken = List<FormId>()
+  for event in events {
+    match event {
+      :enter(county, kind, day) => {
+        taken.push(cluster.offices[County(county)].next_form_id())
+        _ = cluster.enter(County(county), for_ann(action_of(kind), day))
+      }
+      :sync(county) => _ = cluster.sync(County(county))
+      :deliver(which, is_repeated) => if cluster.pick(which) is some(id) {
+        _ = cluster.deliver(id)
+        if not is_repeated { cluster.discard(id) }
+      }
+      :deliver_newest => if cluster.pick(0) is some(id) { cluster.deliver_once(id) }
+      :lose(which) => if cluster.pick(which) is some(id) { cluster.discard(id) }
+    }
+
+    expect active_count(cluster.offices, ann().key) <= 1
+  }
+
+  cluster.reconcile()
+  for _, office in cluster.offices {
+    expect office.is_reconciled() and office.files == cluster.offices[County(1)].files
+    expect office.custody(ann().key).version == taken.size
+    expect taken.all(id => office.outcome(ann().key, id) is not none)
+  }
+}
+
+test "the count sees a voter who is active in two counties" {
+  // These two offices disagree about how many counties there are, so each thinks that it's home.
+  request = Request { ..for_ann(register(1), 1), person: samples.person("Bo", "1970-01-02") }
+  var all =
+    Map.of_pairs([(County(1), Office.new(County(1), 1)), (County(2), Office.new(County(2), 2))])
+  for county in all.keys() { _ = all[county].step(:request(request)) }
+  expect active_count(all, request.person.key) == 2
+  expect active_count(all, ann().key) == 0
+}
