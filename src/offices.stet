@@ -20,6 +20,19 @@ pub data Envelope { from: County, to: County, message: Message }
 
 pub type Input = request(Request) | mail(Envelope) | sync
 
+// The voter whom an input is about.
+pub fn Input.voter(self) -> VoterKey? {
+  match self {
+    :request(request) => request.person.key
+    :mail(envelope) => match envelope.message {
+      :ask(form) => form.person.key
+      :file(file) => file.key
+      :receipt(key, _) => key
+    }
+    :sync => none
+  }
+}
+
 pub type Office {
   pub readonly county: County,
   pub readonly county_count: CountyCount,
@@ -69,8 +82,50 @@ pub fn Office.is_reconciled(self) -> Bool { @pending.is_empty() and @unsynced.is
 // The id that the next request will get.
 pub fn Office.next_form_id(self) -> FormId { FormId { county: @county, serial: @forms_taken } }
 
+// What an office knows of a file's custody once it has read `input`, and before it decides
+// anything.
+pub spec fn custody_with(office: Office, input: Input, key: VoterKey) -> Custody {
+  known = office.custody(key)
+  if input is :mail(envelope) and envelope.message is :file(file) {
+    if file.key == key and file.custody().version > known.version { return file.custody() }
+  }
+
+  known
+}
+
+// Only a file's keeper makes a new version of it.
+pub spec fn may_follow(county: County, before: Custody, after: Custody) -> Bool {
+  after == before or (before.keeper == county and after.version > before.version)
+}
+
+// Any file in this message has the custody that the office has on record.
+pub spec fn is_truthful(office: Office, envelope: Envelope) -> Bool {
+  if envelope.message is :file(file) { file.custody() == office.custody(file.key) } else { true }
+}
+
+spec fn is_same_office(a: Office, b: Office) -> Bool {
+  a.county == b.county and a.county_count == b.county_count
+}
+
+spec fn changes_only(before: Office, after: Office, key: VoterKey) -> Bool {
+  is_same_office(before, after) and every other: VoterKey {
+    other == key or after.custody(other) == before.custody(other)
+  }
+}
+
 // Handles one input, and returns the messages to send.
 pub fn Office.step(edit self, input: Input) -> List<Envelope> {
+  claim @county == old @county and @county_count == old @county_count
+  claim every key: VoterKey {
+    input.voter() == key or @custody(key) == (old self).custody(key)
+  }
+
+  claim every key: VoterKey {
+    may_follow(@county, custody_with(old self, input, key), @custody(key))
+  }
+
+  claim every envelope in result { is_truthful(self, envelope) }
+
   match input {
     :request(request) => @take_form(request)
     :mail(envelope) => match envelope.message {
@@ -126,6 +181,8 @@ fn Office.note_receipt(edit self, from: County, key: VoterKey, version: Size) {
 
 // Sends everything that hasn't been answered. This is all that recovery from a crash takes, too.
 fn Office.sync(self) -> List<Envelope> {
+  claim every envelope in result { is_truthful(self, envelope) }
+
   var mail = List<Envelope>()
   for key, behind in @unsynced { mail += @send_file(key, behind) }
   for key, _ in @pending { mail += @ask_keeper(key) }
@@ -133,6 +190,9 @@ fn Office.sync(self) -> List<Envelope> {
 }
 
 fn Office.decide_if_keeper(edit self, form: Form) {
+  claim changes_only(old self, self, form.person.key)
+  claim may_follow(@county, (old self).custody(form.person.key), @custody(form.person.key))
+
   key = form.person.key
   if not @keeps(key) or @outcome(key, form.id) is not none { return }
   @files.get_or_insert(key, VoterFile.blank(key, @county_count)).decide(form)
@@ -142,20 +202,33 @@ fn Office.decide_if_keeper(edit self, form: Form) {
 
 // Decides the voter's pending forms if the file is here, and drops those that have been decided.
 fn Office.settle(edit self, key: VoterKey) {
+  claim changes_only(old self, self, key)
+  claim may_follow(@county, (old self).custody(key), @custody(key))
+
   waiting = copy @pending.get(key) else return
-  for form in waiting { @decide_if_keeper(form) }
+  for form in waiting {
+    invariant changes_only(old self, self, key)
+    invariant may_follow(@county, (old self).custody(key), @custody(key))
+
+    @decide_if_keeper(form)
+  }
+
   undecided = waiting.filter(form => @outcome(key, form.id) is none)
   if undecided.is_empty() { @pending.swap_remove(key) } else { @pending[key] = undecided }
 }
 
 // Asks about the voter's oldest form alone, so that the network can't reorder an office's forms.
 fn Office.ask_keeper(self, key: VoterKey) -> List<Envelope> {
+  claim every envelope in result { envelope.message is :ask(_) }
+
   waiting = @pending.get(key) else return []
   oldest = waiting.first() else return []
   [Envelope { from: @county, to: @custody(key).keeper, message: :ask(oldest) }]
 }
 
 fn Office.send_file(self, key: VoterKey, recipients: [County]) -> List<Envelope> {
+  claim every envelope in result { is_truthful(self, envelope) }
+
   file = @files.get(key) else return []
   recipients.map(to => Envelope { from: @county, to, message: :file(file) })
 }
