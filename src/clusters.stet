@@ -7,6 +7,7 @@ import ./forms { Request }
 import ./offices { Envelope, Input, Office }
 import ./places { County, CountyCount }
 import ./records { VoterKey }
+import ./voter_files { Custody, home_county }
 
 pub type MailId = distinct Int
 
@@ -14,17 +15,48 @@ pub type Cluster {
   pub readonly offices: Map<County, Office>,
   pub readonly in_flight: Map<MailId, Envelope> = Map(),
   pub readonly sent_count: Int = 0,
+  county_count: CountyCount,
+  // The custody of each file's newest version, wherever that is.
+  newest: ProofOnly<SpecMap<VoterKey, Custody>> = proof_only(SpecMap()),
 }
+  claim every county, office in @offices { office.county == county }
+
+  // No copy of a file, in an office or in the mail, can make a second office its keeper.
+  claim every _, office in @offices {
+    every key: VoterKey {
+      is_safe(@offices, latest(@newest, @county_count, key), key, office.custody(key))
+    }
+  }
+
+  claim every _, envelope in @in_flight { is_safe_mail(@offices, @newest, @county_count, envelope) }
 
 // Counts the precincts in which a registrant is active. An office has them in one at most.
 pub fn active_count(all: Map<County, Office>, key: VoterKey) -> i128 {
   maps.count(all, office => office.active_precinct(key) is not none)
 }
 
+// No registrant is ever active in two precincts.
+pub proof fn nobody_is_active_twice(cluster: Cluster, key: VoterKey) {
+  claim active_count(cluster.offices, key) <= 1
+
+  // Only the newest version's keeper can have the voter on its roll.
+  spec keeper = latest(cluster.newest, cluster.county_count, key).keeper
+  prove every county, office in cluster.offices {
+    if office.active_precinct(key) is not none { county == keeper }
+  }
+}
+
 pub fn Cluster.new(count: CountyCount) -> Cluster {
   var all = Map<County, Office>()
-  for county in places.counties(count) { all[county] = Office.new(county, count) }
-  Cluster { offices: all }
+  for county in places.counties(count) {
+    invariant every each, office in all {
+      office.county == each and office.county_count == count and office.files.is_empty()
+    }
+
+    all[county] = Office.new(county, count)
+  }
+
+  Cluster { offices: all, county_count: count }
 }
 
 // Has a clerk enter a form. Like the other steps, this returns the messages that were sent.
@@ -43,11 +75,18 @@ pub fn Cluster.deliver(edit self, id: MailId) -> List<MailId> {
 pub fn Cluster.discard(edit self, id: MailId) { @in_flight.swap_remove(id) }
 
 fn Cluster.step(edit self, county: County, input: Input) -> List<MailId> {
+  proved require if input is :mail(envelope) {
+    is_safe_mail(@offices, @newest, @county_count, envelope)
+  }
+
   mail = @offices[county].step(input)
+  @newest = proof_only(updated(@newest, @county_count, @offices[county], input))
   @post(mail)
 }
 
 fn Cluster.post(edit self, take mail: List<Envelope>) -> List<MailId> {
+  proved require every envelope in mail { is_safe_mail(@offices, @newest, @county_count, envelope) }
+
   var ids = List<MailId>()
   for envelope in take mail {
     id = MailId(@sent_count)
@@ -57,4 +96,39 @@ fn Cluster.post(edit self, take mail: List<Envelope>) -> List<MailId> {
   }
 
   ids
+}
+
+spec fn latest(newest: SpecMap<VoterKey, Custody>, count: CountyCount, key: VoterKey) -> Custody {
+  newest.get(key) else Custody { version: 0, keeper: home_county(key, count) }
+}
+
+// A copy of a file is the newest version, or else the keeper that it names has a later one already,
+// and so won't be misled by it.
+spec fn is_safe(all: Map<County, Office>, newest: Custody, key: VoterKey, seen: Custody) -> Bool {
+  seen == newest
+    or (seen.version < newest.version
+      and all.get(seen.keeper) is some(keeper)
+      and keeper.custody(key).version > seen.version)
+}
+
+spec fn is_safe_mail(
+  all: Map<County, Office>,
+  newest: SpecMap<VoterKey, Custody>,
+  count: CountyCount,
+  envelope: Envelope,
+) -> Bool {
+  :file(file) = envelope.message else return true
+  is_safe(all, latest(newest, count, file.key), file.key, file.custody())
+}
+
+// The newest versions, after `office` has handled `input`.
+spec fn updated(
+  newest: SpecMap<VoterKey, Custody>,
+  count: CountyCount,
+  office: Office,
+  input: Input,
+) -> SpecMap<VoterKey, Custody> {
+  key = input.voter() else return newest
+  is_newer = office.custody(key).version > latest(newest, count, key).version
+  if is_newer { newest.with_entry(key, office.custody(key)) } else { newest }
 }
