@@ -3,7 +3,7 @@
 // The caller plays the network. It can deliver any message at any time and as often as it likes, or
 // never, but it can't forge one.
 import maps
-import ./forms { Request }
+import ./forms { Form, Request }
 import ./offices { Envelope, Input, Office }
 import ./places { County, CountyCount }
 import ./records { VoterKey }
@@ -43,6 +43,16 @@ pub proof fn nobody_is_active_twice(cluster: Cluster, key: VoterKey) {
   spec keeper = latest(cluster.newest, cluster.county_count, key).keeper
   prove every county, office in cluster.offices {
     if office.active_precinct(key) is not none { county == keeper }
+  }
+}
+
+// No form is ever pending in two offices.
+pub proof fn nothing_is_pending_twice(cluster: Cluster, form: Form) {
+  claim maps.count(cluster.offices, office => office.is_pending(form)) <= 1
+
+  // It can only be pending in the office that took it.
+  prove every county, office in cluster.offices {
+    if office.is_pending(form) { county == form.id.county }
   }
 }
 

@@ -1,4 +1,4 @@
-import ./forms { Action, FormId }
+import ./forms { Action }
 import ./samples { ann, for_ann, move, register }
 
 type Three = Int where 1 <= it <= 3
@@ -40,12 +40,13 @@ fn Cluster.reconcile(edit self) {
 test "whatever the network does, a voter is active once at most, and every form is decided" (
   events: List<Event>,
 ) {
-  var cluster = Cluster.new(3), taken = List<FormId>()
+  var cluster = Cluster.new(3), taken = List<Form>()
   for event in events {
     match event {
       :enter(county, kind, day) => {
-        taken.push(cluster.offices[County(county)].next_form_id())
-        _ = cluster.enter(County(county), for_ann(action_of(kind), day))
+        request = for_ann(action_of(kind), day)
+        taken.push(cluster.offices[County(county)].next_form(request))
+        _ = cluster.enter(County(county), request)
       }
       :sync(county) => _ = cluster.sync(County(county))
       :deliver(which, is_repeated) => if cluster.pick(which) is some(id) {
@@ -63,7 +64,7 @@ test "whatever the network does, a voter is active once at most, and every form 
   for _, office in cluster.offices {
     expect office.is_reconciled() and office.files == cluster.offices[County(1)].files
     expect office.custody(ann().key).version == taken.size
-    expect taken.all(id => office.outcome(ann().key, id) is not none)
+    expect taken.all(form => office.is_decided(form))
   }
 }
 

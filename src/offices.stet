@@ -76,11 +76,22 @@ pub fn Office.outcome(self, key: VoterKey, id: FormId) -> Outcome? {
   (try @files.get(key)).outcome(id)
 }
 
+pub fn Office.is_pending(self, form: Form) -> Bool {
+  @pending.get(form.person.key) is some(waiting) and waiting.has(form)
+}
+
+pub fn Office.is_decided(self, form: Form) -> Bool {
+  @outcome(form.person.key, form.id) is not none
+}
+
 // Whether a sync would have nothing to do.
 pub fn Office.is_reconciled(self) -> Bool { @pending.is_empty() and @unsynced.is_empty() }
 
-// The id that the next request will get.
-pub fn Office.next_form_id(self) -> FormId { FormId { county: @county, serial: @forms_taken } }
+// The form that a request becomes, if it's the next one that this office takes.
+pub fn Office.next_form(self, request: Request) -> Form {
+  id = FormId { county: @county, serial: @forms_taken }
+  Form { id, person: request.person, action: request.action, dated: request.dated }
+}
 
 // What an office knows of a file's custody once it has read `input`, and before it decides
 // anything.
@@ -101,6 +112,10 @@ pub spec fn may_follow(county: County, before: Custody, after: Custody) -> Bool 
 // Any file in this message has the custody that the office has on record.
 pub spec fn is_truthful(office: Office, envelope: Envelope) -> Bool {
   if envelope.message is :file(file) { file.custody() == office.custody(file.key) } else { true }
+}
+
+pub spec fn is_tracked(office: Office, form: Form) -> Bool {
+  office.is_pending(form) or office.is_decided(form)
 }
 
 spec fn is_same_office(a: Office, b: Office) -> Bool {
@@ -126,6 +141,17 @@ pub fn Office.step(edit self, input: Input) -> List<Envelope> {
 
   claim every envelope in result { is_truthful(self, envelope) }
 
+  // A form stays pending from when it's taken until the office knows its outcome.
+  claim if input is :request(request) { is_tracked(self, (old self).next_form(request)) }
+  claim every form: Form {
+    if (old self).is_pending(form) { is_tracked(self, form) }
+  }
+
+  // The keeper decides a form in the step that it hears of it.
+  claim if input is :mail(envelope) and envelope.message is :ask(form) {
+    if (old self).keeps(form.person.key) { @is_decided(form) }
+  }
+
   match input {
     :request(request) => @take_form(request)
     :mail(envelope) => match envelope.message {
@@ -145,13 +171,7 @@ pub fn Office.step(edit self, input: Input) -> List<Envelope> {
 
 fn Office.take_form(edit self, request: Request) -> List<Envelope> {
   key = request.person.key
-  form = Form {
-    id: @next_form_id(),
-    person: request.person,
-    action: request.action,
-    dated: request.dated,
-  }
-
+  form = @next_form(request)
   @forms_taken += 1
   @pending.get_or_insert(key, []).push(form)
   @settle(key)
@@ -192,9 +212,11 @@ fn Office.sync(self) -> List<Envelope> {
 fn Office.decide_if_keeper(edit self, form: Form) {
   claim changes_only(old self, self, form.person.key)
   claim may_follow(@county, (old self).custody(form.person.key), @custody(form.person.key))
+  claim identical(@pending, old @pending)
+  claim if (old self).keeps(form.person.key) { @is_decided(form) }
 
   key = form.person.key
-  if not @keeps(key) or @outcome(key, form.id) is not none { return }
+  if not @keeps(key) or @is_decided(form) { return }
   @files.get_or_insert(key, VoterFile.blank(key, @county_count)).decide(form)
   others = places.counties(@county_count).filter(county => county != @county)
   if not others.is_empty() { @unsynced[key] = others }
@@ -204,16 +226,19 @@ fn Office.decide_if_keeper(edit self, form: Form) {
 fn Office.settle(edit self, key: VoterKey) {
   claim changes_only(old self, self, key)
   claim may_follow(@county, (old self).custody(key), @custody(key))
+  claim every form: Form {
+    if (old self).is_pending(form) { is_tracked(self, form) }
+  }
 
   waiting = copy @pending.get(key) else return
   for form in waiting {
-    invariant changes_only(old self, self, key)
+    invariant changes_only(old self, self, key) and identical(@pending, old @pending)
     invariant may_follow(@county, (old self).custody(key), @custody(key))
 
     @decide_if_keeper(form)
   }
 
-  undecided = waiting.filter(form => @outcome(key, form.id) is none)
+  undecided = waiting.filter(form => not @is_decided(form))
   if undecided.is_empty() { @pending.swap_remove(key) } else { @pending[key] = undecided }
 }
 
