@@ -41,7 +41,7 @@ pub type Office {
   pub readonly pending: Map<VoterKey, List<Form>> = Map(),
   // For each file that changed here, the offices that haven't sent a receipt for the change.
   pub readonly unsynced: Map<VoterKey, List<County>> = Map(),
-  forms_taken: Int = 0,
+  pub readonly forms_taken: Int = 0,
 }
   claim every key, file in @files { file.key == key }
 
