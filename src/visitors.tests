@@ -1,0 +1,21 @@
+import ./names
+import ./samples { march }
+
+test "both spellings of a name match each other, and no other name" {
+  all = each(first_names, last_names)
+  expect all.all(((usual, other)) => names.normalize(usual) == names.normalize(other))
+  expect Set.of(all.map(((usual, _)) => names.normalize(usual))).size == all.size
+}
+
+test "visitors come to every county, with every kind of form, and some come back" {
+  var visitors = Visitors.new(random.new(1), 3), visits = List<Visit>()
+  for _ in 0..300 { visits.push(visitors.next(march(1))) }
+
+  expect Set.of(visits.map(visit => visit.county)) == Set.of(places.counties(3))
+  expect visits.any(visit => visit.request.action is :move(_))
+  expect visits.any(visit => visit.request.action is :retire)
+
+  citizens = Set.of(visits.map(visit => visit.citizen))
+  expect 100 < citizens.size < visits.count(visit => visit.request.action is :register(_))
+  expect Set.of(visits.map(visit => visit.request.person)).size > citizens.size
+}
