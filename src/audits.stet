@@ -1,0 +1,70 @@
+// Checks the offices at the end of a run, against the forms that clerks really took. It works from
+// the rules in NOTES.md, and doesn't ask the code that decides forms what should have happened.
+import ./clusters
+import ./forms { Decision, Form }
+import ./offices { Office }
+import ./places { County }
+import ./records { Record }
+
+pub table Violation | explanation: Str {
+  active_twice      | "is active in two precincts"
+  unmatched         | "has spellings that don't match"
+  left_pending      | "has a form that was neither completed nor cancelled"
+  offices_disagree  | "has different files in different offices"
+  wrong_history     | "has a history that doesn't list each of their forms once"
+  wrong_outcome     | "has a form that was wrongly completed or cancelled"
+  wrong_precinct    | "isn't on the roll that their latest completed form calls for"
+  wrong_date        | "doesn't have their earliest registration date"
+  lost_address      | "has lost an address"
+}
+
+// `taken` is all the forms of one real person. The offices should have had time to reconcile.
+pub fn check_voter(all: Map<County, Office>, taken: [Form]) -> Violation? {
+  require not all.is_empty() and not taken.is_empty()
+
+  key = taken[0].person.key
+  if clusters.active_count(all, key) > 1 { return :active_twice }
+  if taken.any(form => form.person.key != key) { return :unmatched }
+  if all.any((_, office) => office.pending.has(key)) { return :left_pending }
+
+  file = all.value_at(0).files.get(key)
+  if all.any((_, office) => office.files.get(key) != file) { return :offices_disagree }
+  some(agreed) = file else return :wrong_history
+  decided = Set.of(agreed.history.map(decision => decision.form))
+  if agreed.history.size != taken.size or decided != Set.of(taken) { return :wrong_history }
+
+  var latest: Form? = none
+  for decision in agreed.history {
+    if (decision.outcome is :completed) != should_complete(decision.form, latest) {
+      return :wrong_outcome
+    }
+
+    if decision.outcome is :completed { latest = decision.form }
+  }
+
+  active = all.filter_map((_, office) => office.active_precinct(key))
+  if active.first() != latest?.address()?.precinct { return :wrong_precinct }
+  check_record(agreed.record, agreed.history)
+}
+
+// `latest` is the last form that was completed before this one was decided.
+fn should_complete(form: Form, latest: Form?) -> Bool {
+  previous = latest else return form.action is :register(_)
+  moves_retired_voter = form.action is :move(_) and previous.action is :retire
+  previous.dated <= form.dated and not moves_retired_voter
+}
+
+fn check_record(record: Record?, history: [Decision]) -> Violation? {
+  // A move that was decided before any registration had no record to add its address to.
+  first = history.find_where(decision => decision.form.action is :register(_)) else history.size
+  recorded = history[first..].map(decision => decision.form)
+  dates = recorded.filter(form => form.action is :register(_)).map(form => form.dated)
+  if record?.registered != dates.min() { return :wrong_date }
+
+  kept = Set.of(record?.addresses else [])
+  if recorded.filter_map(form => form.address()).any(address => not kept.has(address)) {
+    return :lost_address
+  }
+
+  none
+}
