@@ -16,6 +16,14 @@ pub type Message =
   | file(VoterFile)                        // This is the latest version that the sender has.
   | receipt(key: VoterKey, version: Size)  // The sender has this version, or a later one.
 
+pub fn Message.voter(self) -> VoterKey {
+  match self {
+    :ask(form) => form.person.key
+    :file(file) => file.key
+    :receipt(key, _) => key
+  }
+}
+
 pub data Envelope { from: County, to: County, message: Message }
 
 pub type Input = request(Request) | mail(Envelope) | sync
@@ -24,11 +32,7 @@ pub type Input = request(Request) | mail(Envelope) | sync
 pub fn Input.voter(self) -> VoterKey? {
   match self {
     :request(request) => request.person.key
-    :mail(envelope) => match envelope.message {
-      :ask(form) => form.person.key
-      :file(file) => file.key
-      :receipt(key, _) => key
-    }
+    :mail(envelope) => envelope.message.voter()
     :sync => none
   }
 }

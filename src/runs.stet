@@ -1,0 +1,209 @@
+// Plays out registration days a minute at a time, with crashes and a faulty network. Then it stops
+// the faults, lets the offices reconcile, and audits them.
+import random { Rng }
+import time { Date }
+import ./audits { Violation }
+import ./clusters { Cluster, MailId }
+import ./forms { Form }
+import ./networks { Faults, Network }
+import ./places { County, CountyCount }
+import ./records { VoterKey }
+import ./visitors { Citizen, Visit, Visitors }
+
+const first_day = Date.of(2027, 3, 1) else panic("it's a date")
+const minutes_per_day = 24 * 60
+const opening_time = 9 * 60
+const closing_time = 17 * 60
+const sync_interval = 60
+const longest_outage = 12 * 60
+
+pub data Plan {
+  seed: Int,
+  counties: CountyCount,
+  days: u16,
+  forms_per_day: Size,
+  crashes_per_day: u16,
+  faults: Faults,
+}
+
+// A rule that was broken for one voter.
+pub data Finding { key: VoterKey, violation: Violation }
+
+// A failing office crashes partway through its next step.
+type Health = running | failing | down(until: Int)
+
+type Site {
+  health: Health = :running,
+  // Clerks go on filling in paper forms while the office is down.
+  desk: Deque<Visit> = Deque(),
+}
+
+type Work = enter(Visit) | deliver(MailId) | sync
+
+pub type Run {
+  pub readonly plan: Plan,
+  pub readonly cluster: Cluster,
+  pub readonly network: Network,
+  // Each real person's forms, as the offices took them.
+  pub readonly taken: Map<Citizen, List<Form>> = Map(),
+  pub readonly step_count: Int = 0,
+  pub readonly crash_count: Int = 0,
+  visitors: Visitors,
+  sites: Map<County, Site>,
+  rng: Rng,
+  now: Int = 0,  // Minutes since the first day began.
+}
+
+// The same plan always gives the same run.
+pub fn play(plan: Plan) -> Run fails Finding {
+  var run = Run {
+    plan,
+    cluster: Cluster.new(plan.counties),
+    network: Network.new(random.stream(plan.seed, 0), plan.faults),
+    visitors: Visitors.new(random.stream(plan.seed, 1), plan.counties),
+    sites: Map.of(places.counties(plan.counties), county => (county, Site {})),
+    rng: random.stream(plan.seed, 2),
+  }
+
+  for _ in 0..plan.days { run.play_day() }
+  run.reconcile()
+  for _, forms in run.taken {
+    if audits.check_voter(run.cluster.offices, forms) is some(violation) {
+      fail Finding { key: forms[0].person.key, violation }
+    }
+  }
+
+  run
+}
+
+fn Run.today(self) -> Date {
+  first_day.plus_days(@now / minutes_per_day) else panic("a run ends long before the year 9999")
+}
+
+fn Run.play_day(edit self) {
+  visits = @scatter(@plan.forms_per_day, opening_time, closing_time)
+  crashes = @scatter(@plan.crashes_per_day, 0, minutes_per_day)
+  for minute in 0..minutes_per_day {
+    for _ in 0..visits[minute] {
+      visit = @visitors.next(@today())
+      @sites[visit.county].desk.push_back(visit)
+    }
+
+    for _ in 0..crashes[minute] {
+      edit site = @sites[County(@rng.between(1, @plan.counties))]
+      if site.health is :running { site.health = :failing }
+    }
+
+    @play_minute()
+  }
+}
+
+// Spreads events over the minutes from `start` up to `end`, and counts each minute's.
+fn Run.scatter(edit self, count: Int, start: Int, end: Int) -> List<Int> {
+  var counts = List.filled(minutes_per_day, 0)
+  for _ in 0..count { counts[@rng.between(start, end - 1)] += 1 }
+  counts
+}
+
+// Ends when there's no work left, or after a whole day without progress. The audit reports that.
+fn Run.reconcile(edit self) {
+  @network.stop_faults()
+  last_delayed = @network.last_arrival
+  while @now <= last_delayed { @play_minute() }
+
+  var backlog = @backlog()
+  while backlog != (0, 0) {
+    for _ in 0..minutes_per_day { @play_minute() }
+    left = @backlog()
+    if left >= backlog { return }
+    backlog = left
+  }
+}
+
+// How many forms are waiting, and how many receipts. Deciding a form can add to the second.
+fn Run.backlog(self) -> (Int, Int) {
+  var forms = 0, receipts = 0
+  for county, office in @cluster.offices {
+    forms += @sites[county].desk.size
+    for _, waiting in office.pending { forms += waiting.size }
+    for _, behind in office.unsynced { receipts += behind.size }
+  }
+
+  (forms, receipts)
+}
+
+fn Run.play_minute(edit self) {
+  for number in 1..=@plan.counties { @tend_office(County(number)) }
+  for arrival in @network.take_arrivals(@now) {
+    _ = @attempt(@cluster.in_flight[arrival.id].to, :deliver(arrival.id))
+    if arrival.is_last { @cluster.discard(arrival.id) }
+  }
+
+  @now += 1
+}
+
+fn Run.tend_office(edit self, county: County) {
+  if @sites[county].health is :down(until) {
+    if @now < until { return }
+    @sites[county].health = :running
+  }
+
+  while @sites[county].desk.first() is some(visit) {
+    if not @attempt(county, :enter(visit)) { return }
+    _ = @sites[county].desk.pop_front()
+  }
+
+  // The offices take turns.
+  if (@now + Int(county)) % sync_interval == 0 { _ = @attempt(county, :sync) }
+}
+
+// Returns whether the office saved the step. A crash either comes before the save, and so loses the
+// step, or comes after it, and loses the messages that hadn't been sent yet.
+fn Run.attempt(edit self, county: County, work: Work) -> Bool {
+  if @sites[county].health is :down(_) { return false }
+  is_failing = @sites[county].health is :failing
+  if is_failing and @rng.chance(0.5) {
+    @crash(county)
+    return false
+  }
+
+  mail = @step(county, work)
+  sent_count = if is_failing { @rng.between(0, mail.size) } else { mail.size }
+  for at, id in mail {
+    if at >= sent_count or not @network.send(id, @now) { @cluster.discard(id) }
+  }
+
+  if is_failing { @crash(county) }
+  true
+}
+
+fn Run.crash(edit self, county: County) {
+  @crash_count += 1
+  @sites[county].health = :down(@now + @rng.between(1, longest_outage))
+}
+
+fn Run.step(edit self, county: County, work: Work) -> List<MailId> {
+  voter: VoterKey? = match work {
+    :enter(visit) => visit.request.person.key
+    :deliver(id) => @cluster.in_flight[id].message.voter()
+    :sync => none
+  }
+
+  @step_count += 1
+  mail = match work {
+    :enter(visit) => {
+      form = @cluster.offices[county].next_form(visit.request)
+      @taken.get_or_insert(visit.citizen, []).push(form)
+      @cluster.enter(county, visit.request)
+    }
+    :deliver(id) => @cluster.deliver(id)
+    :sync => @cluster.sync(county)
+  }
+
+  // A step changes one voter's file at most, so there's no need to count the others again.
+  if voter is some(key) and clusters.active_count(@cluster.offices, key) > 1 {
+    fail Finding { key, violation: :active_twice }
+  }
+
+  mail
+}
