@@ -17,6 +17,7 @@ data Options {
   drop: Percent = 20,  // the percentage of messages that are lost
   repeat: Percent = 10,  // the percentage of the rest that arrive twice
   delay: u16 = 90,  // the longest that a message is held up, in minutes
+  trace: Bool,  // print what each office does
 }
 
 Options is cli.Cli
@@ -29,13 +30,14 @@ fn Options.plan(self) -> Plan {
     forms_per_day: @forms,
     crashes_per_day: @crashes,
     faults: Faults { drop: @drop, repeat: @repeat, max_delay: @delay },
+    is_traced: @trace,
   }
 }
 
 fn main() -> u8 {
   options = cli.read<Options>("voter-rolls") catch e { return cli.report(e) }
   run = runs.play(options.plan()) catch finding {
-    problem = "{reports.voter_label(finding.key)} {finding.violation.explanation}"
+    problem = "{finding.key.label()} {finding.violation.explanation}"
     return io.report(1, "voter-rolls: a rule was broken: {system.unquoted_line(problem)}")
   }
 

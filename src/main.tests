@@ -37,3 +37,37 @@ test "an option that's out of range is refused" with scenarios {
     }
   })
 }
+
+test "a trace shows a move, step by step" with scenarios {
+  steps = """
+    2027-03-01 14:46  county 1 takes form 1: move of "Priya Nunez" (1990-08-06) in precinct 1-1
+    2027-03-01 15:19  county 2 deactivates priya nunez (1990-08-06) in precinct 2-1
+    2027-03-01 16:33  county 1 activates priya nunez (1990-08-06) in precinct 1-1
+    2027-03-01 16:33  county 1 closes form 1: completed
+    2027-03-01 21:59  county 1 crashes
+    """
+
+  with_tool(
+    () => expect run_command("--days 1 --forms 3 --counties 2 --trace").stdout.contains(steps)
+  )
+}
+
+test "in a trace, each voter is deactivated before they're activated again" with scenarios {
+  with_tool(() => {
+    options = "--days 4 --forms 30 --crashes 4 --drop 40 --repeat 40"
+    output = run_command("{options} --trace").stdout
+    var active = Set<Text>()
+    for line in output.lines() {
+      if line.cut_text(" activates ").1 is some(rest) {
+        expect active.add(rest.cut_text(" in precinct").0)
+      } else if line.cut_text(" deactivates ").1 is some(rest) {
+        expect active.swap_remove(rest.cut_text(" in precinct").0)
+      }
+    }
+
+    expect output.contains("  {active.size} active,")
+    expect output.count(" takes form ") == 120 and output.count(" closes form ") == 120
+    expect output.contains(": cancelled, as ")
+    expect output.ends_with(run_command(options).stdout)  // Tracing doesn't change the run.
+  })
+}

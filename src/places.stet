@@ -4,6 +4,8 @@ pub type County = distinct Int
 pub data Precinct { county: County, number: Int }
 pub data Address { precinct: Precinct, street: Text }
 
+pub fn Precinct.label(self) -> Text { "precinct {Int(@county)}-{@number}" }
+
 // A state's counties are numbered from 1.
 pub type CountyCount = Int where it >= 1
 

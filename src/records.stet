@@ -6,6 +6,8 @@ import ./places { Address }
 // The matching key. Everyone with the same key counts as one registrant.
 pub type VoterKey { pub readonly name: Text, pub readonly born: Date }
 
+pub fn VoterKey.label(self) -> Text { "{@name} ({@born})" }
+
 // Someone as a clerk wrote them down.
 pub type Person { pub readonly name: Text, pub readonly key: VoterKey }
 

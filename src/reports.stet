@@ -1,10 +1,7 @@
 // What the command prints about a run.
 import unicode
 import ./forms { Action, Decision }
-import ./records { VoterKey }
 import ./runs { Run }
-
-pub fn voter_label(key: VoterKey) -> Text { "{key.name} ({key.born})" }
 
 pub fn summary(run: Run) -> Text {
   // The audit has found that every office has the same files.

@@ -8,6 +8,7 @@ import ./forms { Form }
 import ./networks { Faults, Network }
 import ./places { County, CountyCount }
 import ./records { VoterKey }
+import ./traces
 import ./visitors { Citizen, Visit, Visitors }
 
 const first_day = Date.of(2027, 3, 1) else panic("it's a date")
@@ -24,6 +25,7 @@ pub data Plan {
   forms_per_day: Size,
   crashes_per_day: u16,
   faults: Faults,
+  is_traced: Bool = false,
 }
 
 // A rule that was broken for one voter.
@@ -146,6 +148,7 @@ fn Run.tend_office(edit self, county: County) {
   if @sites[county].health is :down(until) {
     if @now < until { return }
     @sites[county].health = :running
+    @log(county, "restarts")
   }
 
   while @sites[county].desk.first() is some(visit) {
@@ -180,6 +183,13 @@ fn Run.attempt(edit self, county: County, work: Work) -> Bool {
 fn Run.crash(edit self, county: County) {
   @crash_count += 1
   @sites[county].health = :down(@now + @rng.between(1, longest_outage))
+  @log(county, "crashes")
+}
+
+fn Run.log(self, county: County, event: Str) {
+  if not @plan.is_traced { return }
+  time_of_day = "{(@now / 60 % 24).zero_pad(2)}:{(@now % 60).zero_pad(2)}"
+  Console.print("{@today()} {time_of_day}  county {Int(county)} {event}")
 }
 
 fn Run.step(edit self, county: County, work: Work) -> List<MailId> {
@@ -189,15 +199,26 @@ fn Run.step(edit self, county: County, work: Work) -> List<MailId> {
     :sync => none
   }
 
+  before = if @plan.is_traced {
+    voter.map(key => traces.View.of(@cluster.offices[county], key))
+  } else {
+    none
+  }
+
   @step_count += 1
   mail = match work {
     :enter(visit) => {
       form = @cluster.offices[county].next_form(visit.request)
       @taken.get_or_insert(visit.citizen, []).push(form)
+      @log(county, traces.taking(form))
       @cluster.enter(county, visit.request)
     }
     :deliver(id) => @cluster.deliver(id)
     :sync => @cluster.sync(county)
+  }
+
+  if before is some(view) {
+    for event in view.changes(@cluster.offices[county]) { @log(county, event) }
   }
 
   // A step changes one voter's file at most, so there's no need to count the others again.
