@@ -13,7 +13,7 @@ import ./voter_files { Custody, VoterFile, home_county }
 
 pub type Message =
   | ask(Form)                              // Please decide this form.
-  | file(VoterFile)                        // This is the latest version that the sender has.
+  | file(Frozen<VoterFile>)                // This is the latest version that the sender has.
   | receipt(key: VoterKey, version: Size)  // The sender has this version, or a later one.
 
 pub fn Message.voter(self) -> VoterKey {
@@ -40,7 +40,7 @@ pub fn Input.voter(self) -> VoterKey? {
 pub type Office {
   pub readonly county: County,
   pub readonly county_count: CountyCount,
-  pub readonly files: Map<VoterKey, VoterFile> = Map(),
+  pub readonly files: Map<VoterKey, Frozen<VoterFile>> = Map(),
   // The forms taken here that aren't known to be decided, oldest first.
   pub readonly pending: Map<VoterKey, List<Form>> = Map(),
   // For each file that changed here, the offices that haven't sent a receipt for the change.
@@ -188,7 +188,7 @@ fn Office.answer(edit self, asker: County, form: Form) -> List<Envelope> {
   @send_file(form.person.key, [asker])
 }
 
-fn Office.learn(edit self, file: VoterFile) -> List<Envelope> {
+fn Office.learn(edit self, file: Frozen<VoterFile>) -> List<Envelope> {
   // An older copy may name this office as the keeper of a file that it has since handed on.
   if file.custody().version <= @custody(file.key).version { return [] }
   @files[file.key] = file
@@ -221,7 +221,8 @@ fn Office.decide_if_keeper(edit self, form: Form) {
 
   key = form.person.key
   if not @keeps(key) or @is_decided(form) { return }
-  @files.get_or_insert(key, VoterFile.blank(key, @county_count)).decide(form)
+  edit file = @files.get_or_insert(key, Frozen.of(VoterFile.blank(key, @county_count)))
+  file.edit_value(latest => latest.decide(form))
   others = places.counties(@county_count).filter(county => county != @county)
   if not others.is_empty() { @unsynced[key] = others }
 }
