@@ -97,6 +97,21 @@ pub fn VoterFile.decide(edit self, form: Form) {
     old @standing is :resident(_, _) or form.action is :register(_)
   }
 
+  // A registration, or any form for an active voter, is only cancelled for being outdated.
+  claim if (old self).outcome(form.id) is none and @outcome(form.id) is :cancelled(_) {
+    if form.action is :register(_) or old @standing is :resident(_, _) {
+      (old @standing).since() is some(since) and form.dated < since
+    }
+  }
+
+  // Every registration is merged into the record, even one that's cancelled.
+  claim if (old self).outcome(form.id) is none and form.action is :register(_) {
+    @record is some(now)
+      and now.registered <= form.dated
+      and form.address() is some(address)
+      and now.addresses.has(address)
+  }
+
   // No address is lost, and the registration date never gets later.
   claim if old @record is some(was) {
     @record is some(now)
