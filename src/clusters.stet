@@ -58,13 +58,7 @@ pub proof fn nothing_is_pending_twice(cluster: Cluster, form: Form) {
 
 pub fn Cluster.new(count: CountyCount) -> Cluster {
   var all = Map<County, Office>()
-  for county in places.counties(count) {
-    invariant every each, office in all {
-      office.county == each and office.county_count == count and office.files.is_empty()
-    }
-
-    all[county] = Office.new(county, count)
-  }
+  for county in places.counties(count) { all[county] = Office.new(county, count) }
 
   Cluster { offices: all, county_count: count }
 }

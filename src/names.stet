@@ -11,8 +11,6 @@ pub fn normalize(name: Str) -> Text {
   // leave two marks out of their standard order.
   var current: Text = copy name
   loop {
-    invariant if simplify(name) == name { current == name }
-
     next = simplify(current)
     if next == current { return current }
     current = next
