@@ -74,3 +74,11 @@ test "a later registration date and a lost address are both found" {
   expect check_record(Record { ..right, registered: march(2) }, history) == :wrong_date
   expect check_record(Record { ..right, addresses: [address(2, 2)] }, history) == :lost_address
 }
+
+test "a cancelled move of someone who never registered passes" {
+  var sample = Sample {}
+  sample.enter(2, move(2), 2)
+  sample.reconcile()
+  expect sample.violation() is none
+  expect check_voter(Cluster.new(2).offices, sample.taken) == :wrong_history
+}
