@@ -12,6 +12,11 @@
 - **What if an office never comes back?** Forms for the voters whose files it keeps stay pending.
   Nothing times out, since an office that gave up couldn't know whether the voter had already been
   deactivated for it.
+- **Should a move or a retirement wait for a registration that's still pending in another county?**
+  It doesn't. If it reaches the keeper first it's cancelled, since the voter isn't registered yet,
+  and the clerk has to enter it again. The keeper can't tell that case from a mistyped name.
+- **Which of two forms with the same date stands?** Forms have a date and no time. If they were taken
+  in different offices, the one that reaches the keeper last stands, even if it was filled in first.
 
 ## Rules that must always hold
 1. Nobody is active in two precincts at once, at any step, even between syncs.
@@ -22,3 +27,20 @@
 5. Merging two matched records keeps the earlier registration date and every address.
 6. A voter doesn't drop off the rolls unless they're retired: once the offices have reconciled, they
    are active where their latest completed form says.
+
+## Other rules
+- Normalizing ignores case, accents, apostrophes and invisible characters, and treats other
+  punctuation as a space. Word breaks and word order count, so "Ann Aly" isn't "Anna Ly".
+- A name with no letter or digit is refused.
+- Registering someone who is already on file merges the records, and moves the voter to the new
+  address. The record keeps the spelling of the earlier registration.
+- A form is cancelled if one with a later date has already taken effect. An outdated registration is
+  still merged, and a cancelled move still adds its address to the record if there is one.
+- Any office can retire any voter. A retired voter can't be moved, but can register again, and then
+  keeps their first registration date.
+- One office's forms for a voter are decided in the order that it took them.
+- Between the old office's confirmation and its arrival, a voter who is moving is active nowhere.
+- In the driver, offices are open from 9:00 to 17:00 and sync every hour, and each county has three
+  precincts. A crash lasts up to 12 hours. Forms that are filled in meanwhile keep their date, and
+  are entered at the restart.
+- The driver's `--days`, `--crashes` and `--delay` go up to 65,535.
