@@ -31,7 +31,8 @@
 ## Other rules
 - Normalizing ignores case, accents, apostrophes and invisible characters, and treats other
   punctuation as a space. Word breaks and word order count, so "Ann Aly" isn't "Anna Ly".
-- A name with no letter or digit is refused.
+- A name with no letter or digit is refused, and so is one that has none left once it's normalized.
+  A combining mark or a symbol such as ™ isn't a letter.
 - Registering someone who is already on file merges the records, and moves the voter to the new
   address. The record keeps the spelling of the earlier registration.
 - A form is cancelled if one with a later date has already taken effect. An outdated registration is

@@ -2,7 +2,7 @@
 import unicode
 
 // Returns the name's words in lower case, with one space between them, and without accents or
-// apostrophes. It's empty if the name has no letters or digits.
+// apostrophes.
 pub fn normalize(name: Str) -> Text {
   claim simplify(result) == result
   claim if simplify(name) == name { result == name }
@@ -19,6 +19,12 @@ pub fn normalize(name: Str) -> Text {
 
 pub proof fn normalizing_is_idempotent(name: Str) {
   claim normalize(normalize(name)) == normalize(name)
+}
+
+pub fn has_letter_or_digit(name: Str) -> Bool {
+  claim result == any c in name.chars { unicode.is_letter(c) or unicode.is_digit(c) }
+
+  name.chars.any(c => unicode.is_letter(c) or unicode.is_digit(c))
 }
 
 fn simplify(name: Str) -> Text {

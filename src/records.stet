@@ -11,15 +11,20 @@ pub fn VoterKey.label(self) -> Text { "{@name} ({@born})" }
 // Someone as a clerk wrote them down.
 pub type Person { pub readonly name: Text, pub readonly key: VoterKey }
 
-// Returns none if the name has no letters or digits, since all such names would match each other.
+// Returns none if the name has no letter or digit, either as it's typed or once it's normalized.
+// Those can differ: "™" normalizes to "tm", and the letter "ʼ" to nothing.
 pub fn Person.of(name: Str, born: Date) -> Person? {
-  claim (result is none) == names.normalize(name).is_empty()
+  claim (result is not none)
+    == (names.has_letter_or_digit(name) and names.has_letter_or_digit(names.normalize(name)))
   claim if result is some(person) {
     person.name == name and person.key.name == names.normalize(name) and person.key.born == born
   }
 
   normalized = names.normalize(name)
-  if normalized.is_empty() { return none }
+  if not names.has_letter_or_digit(name) or not names.has_letter_or_digit(normalized) {
+    return none
+  }
+
   Person { name, key: VoterKey { name: normalized, born } }
 }
 

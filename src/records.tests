@@ -14,6 +14,19 @@ test "a name needs a letter or a digit" {
   expect Person.of(each("", "  ", "-'."), march(1)) is none
 }
 
+test "combining marks alone aren't a name" {
+  expect Person.of(each("\u{93e}", "\u{5b0}", "\u{93e} \u{5b0}-"), march(1)) is none
+}
+
+test "a name is refused if normalizing makes its only letters, or removes them" {
+  expect Person.of(each("™", "\u{345}"), march(1)) is none
+  expect Person.of(each("ʼ", "\u{3164}", "ʼ\u{93e}", "\u{ff9e}"), march(1)) is none
+}
+
+test "one letter or digit is enough, in any script" {
+  expect Person.of(each("O", "7", "-x-", "रा", "ב\u{5b0}", "王", "٣"), march(1)) is not none
+}
+
 test "a merge keeps the earlier registration and each address once" {
   first = Record {
     person: person("Ann Lee"),
