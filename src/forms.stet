@@ -18,6 +18,14 @@ pub data Form { id: FormId, person: Person, action: Action, dated: Date }
 
 // Where the form says that the voter lives now. A retirement has no address.
 pub fn Form.address(self) -> Address? {
+  claim match @action {
+    :register(local) | :move(local) => result is some(address)
+      and address.precinct.county == @id.county
+      and address.precinct.number == local.precinct
+      and address.street == local.street
+    :retire => result is none
+  }
+
   match @action {
     :register(local) | :move(local) => Address {
       precinct: Precinct { county: @id.county, number: local.precinct },

@@ -24,6 +24,11 @@ pub type VoterFile {
   claim (@record is none) == (@standing is :unregistered)
   claim if @standing is :resident(address, _) { address.precinct.county == @keeper }
 
+  // The address where a voter lives is in their record.
+  claim if @standing is :resident(address, _) {
+    @record is some(record) and record.addresses.has(address)
+  }
+
 // The first keeper of a voter's file. Every office works this out alike, so two that register the
 // same person at once have to ask the same office.
 pub fn home_county(key: VoterKey, count: CountyCount) -> County {
@@ -104,12 +109,28 @@ pub fn VoterFile.decide(edit self, form: Form) {
     }
   }
 
+  // The reason that's given for cancelling a form is true.
+  claim if (old self).outcome(form.id) is none and @outcome(form.id) is :cancelled(reason) {
+    match reason {
+      :not_registered => old @standing is :unregistered and form.action is not :register(_)
+      :retired => old @standing is :retired(_) and form.action is :move(_)
+      :outdated => (old @standing).since() is some(since) and form.dated < since
+    }
+  }
+
   // Every registration is merged into the record, even one that's cancelled.
   claim if (old self).outcome(form.id) is none and form.action is :register(_) {
     @record is some(now)
       and now.registered <= form.dated
       and form.address() is some(address)
       and now.addresses.has(address)
+  }
+
+  // A move adds its address to the record if there is one, even if it's cancelled.
+  claim if (old self).outcome(form.id) is none and form.action is :move(_) {
+    if old @record is not none {
+      @record is some(now) and form.address() is some(address) and now.addresses.has(address)
+    }
   }
 
   // No address is lost, and the registration date never gets later.
