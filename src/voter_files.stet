@@ -29,6 +29,49 @@ pub type VoterFile {
     @record is some(record) and record.addresses.has(address)
   }
 
+  // No form is in the history twice.
+  claim every later in 0..@history.size {
+    every earlier in 0..later { @history[earlier].form.id != @history[later].form.id }
+  }
+
+  // The voter is where their latest completed form says.
+  claim @standing == standing_after(@history)
+
+  // The record has the earliest registration's date, and just the addresses on the voter's forms.
+  claim (@record is not none) == has_registration(@history)
+  claim if @record is some(record) { is_first_registration(@history, record.registered) }
+  claim if @record is some(record) {
+    every address: Address {
+      record.addresses.has(address) == is_recorded(@history, address)
+    }
+  }
+
+pub spec fn standing_after(history: [Decision]) -> Standing {
+  latest = history.last_where(decision => decision.outcome is :completed) else return :unregistered
+  match latest.form.address() {
+    some(address) => :resident(address, latest.form.dated)
+    none => :retired(latest.form.dated)
+  }
+}
+
+spec fn has_registration(history: [Decision]) -> Bool {
+  any decision in history { decision.form.action is :register(_) }
+}
+
+spec fn is_first_registration(history: [Decision], date: Date) -> Bool {
+  dates = history
+    .filter(decision => decision.form.action is :register(_))
+    .map(decision => decision.form.dated)
+  dates.has(date) and every other in dates { date <= other }
+}
+
+// A move that's decided before any registration has no record to add its address to.
+spec fn is_recorded(history: [Decision], address: Address) -> Bool {
+  last = history.last() else return false
+  is_recorded(history[..history.size - 1], address)
+    or (has_registration(history) and last.form.address() == address)
+}
+
 // The first keeper of a voter's file. Every office works this out alike, so two that register the
 // same person at once have to ask the same office.
 pub fn home_county(key: VoterKey, count: CountyCount) -> County {
@@ -71,6 +114,39 @@ fn with_form(record: Record?, form: Form) -> Record? {
   registered = if form.action is :register(_) { form.dated } else { (try record).registered }
   written = Record { person: form.person, registered, addresses: [address] }
   if record is some(known) { records.merge(known, written) } else { written }
+}
+
+// `later` has every decision and address that `earlier` has, and no later registration date.
+pub spec fn preserves(later: VoterFile, earlier: VoterFile) -> Bool {
+  earlier.history.is_prefix_of(later.history)
+    and if earlier.record is some(was) {
+      later.record is some(now)
+        and now.registered <= was.registered
+        and every address in was.addresses { now.addresses.has(address) }
+    } else {
+      true
+    }
+}
+
+pub proof fn longer_history_loses_nothing(earlier: VoterFile, later: VoterFile) {
+  require earlier.history.is_prefix_of(later.history)
+  claim preserves(later, earlier)
+  claim every id: FormId {
+    if earlier.outcome(id) is some(outcome) { later.outcome(id) == outcome }
+  }
+
+  prove every address: Address {
+    if is_recorded(earlier.history, address) { is_recorded(later.history, address) }
+  } by {
+    stays_recorded(earlier.history, later.history, address)
+  }
+}
+
+proof fn stays_recorded(earlier: [Decision], later: [Decision], address: Address) {
+  require earlier.is_prefix_of(later), is_recorded(earlier, address)
+  claim is_recorded(later, address)
+
+  if later.size > earlier.size { stays_recorded(earlier, later[..later.size - 1], address) }
 }
 
 // Completes or cancels a form. One with an address in another county hands the file to that county.
