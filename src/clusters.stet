@@ -7,7 +7,7 @@ import ./forms { Form, Request }
 import ./offices { Envelope, Input, Office }
 import ./places { County, CountyCount }
 import ./records { VoterKey }
-import ./voter_files { Custody, home_county }
+import ./voter_files { VoterFile, is_older, preserves }
 
 pub type MailId = distinct Int
 
@@ -16,19 +16,29 @@ pub type Cluster {
   pub readonly in_flight: Map<MailId, Envelope> = Map(),
   pub readonly sent_count: Int = 0,
   county_count: CountyCount,
-  // The custody of each file's newest version, wherever that is.
-  newest: ProofOnly<SpecMap<VoterKey, Custody>> = proof_only(SpecMap()),
+  // Each file's newest version, wherever that is.
+  newest: ProofOnly<SpecMap<VoterKey, VoterFile>> = proof_only(SpecMap()),
 }
   claim every county, office in @offices { office.county == county }
 
-  // No copy of a file, in an office or in the mail, can make a second office its keeper.
+  // No copy of a file, in an office or in the mail, has branched off from the newest version,
+  // or can make a second office its keeper.
   claim every _, office in @offices {
     every key: VoterKey {
-      is_safe(@offices, latest(@newest, @county_count, key), key, office.custody(key))
+      is_safe(@offices, latest(@newest, @county_count, key), key, office.file(key))
     }
   }
 
   claim every _, envelope in @in_flight { is_safe_mail(@offices, @newest, @county_count, envelope) }
+
+  // No office loses a decision or an address, or makes a registration date later, even when it
+  // replaces its copy of a file with one from the mail.
+  claim every method {
+    every county, before in old @offices {
+      @offices.get(county) is some(after)
+        and every key: VoterKey { preserves(after.file(key), before.file(key)) }
+    }
+  }
 
 // Counts the precincts in which a registrant is active. An office has them in one at most.
 pub fn active_count(all: Map<County, Office>, key: VoterKey) -> i128 {
@@ -53,6 +63,17 @@ pub proof fn nothing_is_pending_twice(cluster: Cluster, form: Form) {
   // It can only be pending in the office that took it.
   prove every county, office in cluster.offices {
     if office.is_pending(form) { county == form.id.county }
+  }
+}
+
+// A form is decided once, however often the file changes hands. If two offices have a decision on
+// it, that's the same entry of the same history.
+pub proof fn nothing_is_decided_twice(cluster: Cluster, key: VoterKey, a: County, b: County) {
+  require cluster.offices.has(a), cluster.offices.has(b)
+  claim every i, first in cluster.offices[a].file(key).history {
+    every j, second in cluster.offices[b].file(key).history {
+      if first.form.id == second.form.id { i == j and first == second }
+    }
   }
 }
 
@@ -85,6 +106,15 @@ fn Cluster.step(edit self, county: County, input: Input) -> List<MailId> {
 
   mail = @offices[county].step(input)
   @newest = proof_only(updated(@newest, @county_count, @offices[county], input))
+  prove every key: VoterKey {
+    preserves(@offices[county].file(key), (old @offices)[county].file(key))
+  } by {
+    voter_files.longer_history_loses_nothing(
+      (old @offices)[county].file(key),
+      @offices[county].file(key),
+    )
+  }
+
   @post(mail)
 }
 
@@ -102,37 +132,46 @@ fn Cluster.post(edit self, take mail: List<Envelope>) -> List<MailId> {
   ids
 }
 
-spec fn latest(newest: SpecMap<VoterKey, Custody>, count: CountyCount, key: VoterKey) -> Custody {
-  newest.get(key) else Custody { version: 0, keeper: home_county(key, count) }
+spec fn latest(
+  newest: SpecMap<VoterKey, VoterFile>,
+  count: CountyCount,
+  key: VoterKey,
+) -> VoterFile {
+  newest.get(key) else VoterFile.blank(key, count)
 }
 
-// A copy of a file is the newest version, or else the keeper that it names has a later one already,
-// and so won't be misled by it.
-spec fn is_safe(all: Map<County, Office>, newest: Custody, key: VoterKey, seen: Custody) -> Bool {
-  seen == newest
-    or (seen.version < newest.version
+// A copy of a file is the newest version, or else one that led up to it. Then the keeper that it
+// names has a later one already, and so won't be misled by it.
+spec fn is_safe(
+  all: Map<County, Office>,
+  newest: VoterFile,
+  key: VoterKey,
+  seen: VoterFile,
+) -> Bool {
+  identical(seen, newest)
+    or (is_older(seen, newest)
       and all.get(seen.keeper) is some(keeper)
-      and keeper.custody(key).version > seen.version)
+      and keeper.file(key).history.size > seen.history.size)
 }
 
 spec fn is_safe_mail(
   all: Map<County, Office>,
-  newest: SpecMap<VoterKey, Custody>,
+  newest: SpecMap<VoterKey, VoterFile>,
   count: CountyCount,
   envelope: Envelope,
 ) -> Bool {
   :file(file) = envelope.message else return true
-  is_safe(all, latest(newest, count, file.key), file.key, file.custody())
+  is_safe(all, latest(newest, count, file.key), file.key, file.value)
 }
 
 // The newest versions, after `office` has handled `input`.
 spec fn updated(
-  newest: SpecMap<VoterKey, Custody>,
+  newest: SpecMap<VoterKey, VoterFile>,
   count: CountyCount,
   office: Office,
   input: Input,
-) -> SpecMap<VoterKey, Custody> {
+) -> SpecMap<VoterKey, VoterFile> {
   key = input.voter() else return newest
-  is_newer = office.custody(key).version > latest(newest, count, key).version
-  if is_newer { newest.with_entry(key, office.custody(key)) } else { newest }
+  is_newer = office.file(key).history.size > latest(newest, count, key).history.size
+  if is_newer { newest.with_entry(key, office.file(key)) } else { newest }
 }

@@ -9,7 +9,7 @@
 import ./forms { Form, FormId, Outcome, Request }
 import ./places { County, CountyCount, Precinct }
 import ./records { VoterKey }
-import ./voter_files { Custody, VoterFile, home_county }
+import ./voter_files { Custody, VoterFile, home_county, is_older }
 
 pub type Message =
   | ask(Form)                              // Please decide this form.
@@ -97,25 +97,31 @@ pub fn Office.next_form(self, request: Request) -> Form {
   Form { id, person: request.person, action: request.action, dated: request.dated }
 }
 
-// What an office knows of a file's custody once it has read `input`, and before it decides
-// anything.
-pub spec fn custody_with(office: Office, input: Input, key: VoterKey) -> Custody {
-  known = office.custody(key)
+// The office's copy of a voter's file, which is blank if it hasn't heard of them.
+pub spec fn Office.file(self, key: VoterKey) -> VoterFile {
+  claim result.key == key and result.custody() == @custody(key)
+
+  if @files.get(key) is some(file) { file.value } else { VoterFile.blank(key, @county_count) }
+}
+
+// An office's copy of a file once it has read `input`, and before it decides anything.
+pub spec fn file_with(office: Office, input: Input, key: VoterKey) -> VoterFile {
+  known = office.file(key)
   if input is :mail(envelope) and envelope.message is :file(file) {
-    if file.key == key and file.custody().version > known.version { return file.custody() }
+    if file.key == key and file.history.size > known.history.size { return file.value }
   }
 
   known
 }
 
-// Only a file's keeper makes a new version of it.
-pub spec fn may_follow(county: County, before: Custody, after: Custody) -> Bool {
-  after == before or (before.keeper == county and after.version > before.version)
+// Only a file's keeper makes a new version of it, and only by adding to its history.
+pub spec fn may_follow(county: County, before: VoterFile, after: VoterFile) -> Bool {
+  identical(after, before) or (before.keeper == county and is_older(before, after))
 }
 
-// Any file in this message has the custody that the office has on record.
+// Any file in this message is the office's own copy.
 pub spec fn is_truthful(office: Office, envelope: Envelope) -> Bool {
-  if envelope.message is :file(file) { file.custody() == office.custody(file.key) } else { true }
+  if envelope.message is :file(file) { identical(file.value, office.file(file.key)) } else { true }
 }
 
 pub spec fn is_tracked(office: Office, form: Form) -> Bool {
@@ -128,7 +134,7 @@ spec fn is_same_office(a: Office, b: Office) -> Bool {
 
 spec fn changes_only(before: Office, after: Office, key: VoterKey) -> Bool {
   is_same_office(before, after) and every other: VoterKey {
-    other == key or after.custody(other) == before.custody(other)
+    other == key or identical(after.file(other), before.file(other))
   }
 }
 
@@ -136,11 +142,11 @@ spec fn changes_only(before: Office, after: Office, key: VoterKey) -> Bool {
 pub fn Office.step(edit self, input: Input) -> List<Envelope> {
   claim @county == old @county and @county_count == old @county_count
   claim every key: VoterKey {
-    input.voter() == key or @custody(key) == (old self).custody(key)
+    input.voter() == key or identical(@file(key), (old self).file(key))
   }
 
   claim every key: VoterKey {
-    may_follow(@county, custody_with(old self, input, key), @custody(key))
+    may_follow(@county, file_with(old self, input, key), @file(key))
   }
 
   claim every envelope in result { is_truthful(self, envelope) }
@@ -215,7 +221,7 @@ fn Office.sync(self) -> List<Envelope> {
 
 fn Office.decide_if_keeper(edit self, form: Form) {
   claim changes_only(old self, self, form.person.key)
-  claim may_follow(@county, (old self).custody(form.person.key), @custody(form.person.key))
+  claim may_follow(@county, (old self).file(form.person.key), @file(form.person.key))
   claim identical(@pending, old @pending)
   claim if (old self).keeps(form.person.key) { @is_decided(form) }
 
@@ -230,7 +236,7 @@ fn Office.decide_if_keeper(edit self, form: Form) {
 // Decides the voter's pending forms if the file is here, and drops those that have been decided.
 fn Office.settle(edit self, key: VoterKey) {
   claim changes_only(old self, self, key)
-  claim may_follow(@county, (old self).custody(key), @custody(key))
+  claim may_follow(@county, (old self).file(key), @file(key))
   claim every form: Form {
     if (old self).is_pending(form) { is_tracked(self, form) }
   }
@@ -238,7 +244,7 @@ fn Office.settle(edit self, key: VoterKey) {
   waiting = copy @pending.get(key) else return
   for form in waiting {
     invariant changes_only(old self, self, key) and identical(@pending, old @pending)
-    invariant may_follow(@county, (old self).custody(key), @custody(key))
+    invariant may_follow(@county, (old self).file(key), @file(key))
 
     @decide_if_keeper(form)
   }

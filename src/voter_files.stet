@@ -116,6 +116,11 @@ fn with_form(record: Record?, form: Form) -> Record? {
   if record is some(known) { records.merge(known, written) } else { written }
 }
 
+// `later` is `earlier` with more decisions added to its history.
+pub spec fn is_older(earlier: VoterFile, later: VoterFile) -> Bool {
+  earlier.history.size < later.history.size and earlier.history.is_prefix_of(later.history)
+}
+
 // `later` has every decision and address that `earlier` has, and no later registration date.
 pub spec fn preserves(later: VoterFile, earlier: VoterFile) -> Bool {
   earlier.history.is_prefix_of(later.history)
