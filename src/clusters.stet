@@ -3,8 +3,8 @@
 // The caller plays the network. It can deliver any message at any time and as often as it likes, or
 // never, but it can't forge one.
 import maps
-import ./forms { Form, Request }
-import ./offices { Envelope, Input, Office }
+import ./forms { Form, FormId, Request }
+import ./offices { Envelope, Input, Office, is_tracked }
 import ./places { County, CountyCount }
 import ./records { VoterKey }
 import ./voter_files { VoterFile, is_older, preserves }
@@ -18,6 +18,8 @@ pub type Cluster {
   county_count: CountyCount,
   // Each file's newest version, wherever that is.
   newest: ProofOnly<SpecMap<VoterKey, VoterFile>> = proof_only(SpecMap()),
+  // Every form that a clerk has entered.
+  pub readonly taken: ProofOnly<SpecMap<FormId, Form>> = proof_only(SpecMap()),
 }
   claim every county, office in @offices { office.county == county }
 
@@ -31,12 +33,42 @@ pub type Cluster {
 
   claim every _, envelope in @in_flight { is_safe_mail(@offices, @newest, @county_count, envelope) }
 
+  // Each form has an id of its own, and is pending in the office that took it or decided there.
+  claim every id: FormId {
+    if @taken.get(id) is some(form) {
+      form.id == id
+        and @offices.get(id.county) is some(office)
+        and id.serial < office.forms_taken
+        and is_tracked(office, form)
+    }
+  }
+
+  // Any form that's pending, in the mail or decided is one that a clerk entered.
+  claim every _, office in @offices {
+    every form: Form {
+      if office.is_pending(form) { @taken.get(form.id) == form }
+    }
+  }
+  claim every _, envelope in @in_flight { is_real_ask(@taken, envelope) }
+  claim every key: VoterKey {
+    every decision in latest(@newest, @county_count, key).history {
+      @taken.get(decision.form.id) == decision.form
+    }
+  }
+
   // No office loses a decision or an address, or makes a registration date later, even when it
   // replaces its copy of a file with one from the mail.
   claim every method {
     every county, before in old @offices {
       @offices.get(county) is some(after)
         and every key: VoterKey { preserves(after.file(key), before.file(key)) }
+    }
+  }
+
+  // A form that has been entered is never forgotten, or replaced by another with its id.
+  claim every method {
+    every id: FormId {
+      if (old @taken).get(id) is some(form) { @taken.get(id) == form }
     }
   }
 
@@ -77,6 +109,14 @@ pub proof fn nothing_is_decided_twice(cluster: Cluster, key: VoterKey, a: County
   }
 }
 
+// Every form that a clerk has entered is pending in their office, or else in its file's history.
+pub proof fn no_form_is_lost(cluster: Cluster, form: Form) {
+  require cluster.taken.get(form.id) == form
+  claim cluster.offices.get(form.id.county) is some(office)
+    and (office.is_pending(form)
+      or office.file(form.person.key).history.any(decision => decision.form == form))
+}
+
 pub fn Cluster.new(count: CountyCount) -> Cluster {
   var all = Map<County, Office>()
   for county in places.counties(count) { all[county] = Office.new(county, count) }
@@ -86,6 +126,9 @@ pub fn Cluster.new(count: CountyCount) -> Cluster {
 
 // Has a clerk enter a form. Like the other steps, this returns the messages that were sent.
 pub fn Cluster.enter(edit self, county: County, request: Request) -> List<MailId> {
+  claim (old @offices).get(county) is some(office)
+    and @taken.get(office.next_form(request).id) == office.next_form(request)
+
   @step(county, :request(request))
 }
 
@@ -101,11 +144,12 @@ pub fn Cluster.discard(edit self, id: MailId) { @in_flight.swap_remove(id) }
 
 fn Cluster.step(edit self, county: County, input: Input) -> List<MailId> {
   proved require if input is :mail(envelope) {
-    is_safe_mail(@offices, @newest, @county_count, envelope)
+    is_safe_mail(@offices, @newest, @county_count, envelope) and is_real_ask(@taken, envelope)
   }
 
   mail = @offices[county].step(input)
   @newest = proof_only(updated(@newest, @county_count, @offices[county], input))
+  @taken = proof_only(with_request(@taken, (old @offices)[county], input))
   prove every key: VoterKey {
     preserves(@offices[county].file(key), (old @offices)[county].file(key))
   } by {
@@ -119,7 +163,9 @@ fn Cluster.step(edit self, county: County, input: Input) -> List<MailId> {
 }
 
 fn Cluster.post(edit self, take mail: List<Envelope>) -> List<MailId> {
-  proved require every envelope in mail { is_safe_mail(@offices, @newest, @county_count, envelope) }
+  proved require every envelope in mail {
+    is_safe_mail(@offices, @newest, @county_count, envelope) and is_real_ask(@taken, envelope)
+  }
 
   var ids = List<MailId>()
   for envelope in take mail {
@@ -174,4 +220,20 @@ spec fn updated(
   key = input.voter() else return newest
   is_newer = office.file(key).history.size > latest(newest, count, key).history.size
   if is_newer { newest.with_entry(key, office.file(key)) } else { newest }
+}
+
+spec fn is_real_ask(taken: SpecMap<FormId, Form>, envelope: Envelope) -> Bool {
+  :ask(form) = envelope.message else return true
+  taken.get(form.id) == form
+}
+
+// The forms that have been taken, once `office` goes on to handle `input`.
+spec fn with_request(
+  taken: SpecMap<FormId, Form>,
+  office: Office,
+  input: Input,
+) -> SpecMap<FormId, Form> {
+  :request(request) = input else return taken
+  form = office.next_form(request)
+  taken.with_entry(form.id, form)
 }

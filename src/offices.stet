@@ -93,6 +93,10 @@ pub fn Office.is_reconciled(self) -> Bool { @pending.is_empty() and @unsynced.is
 
 // The form that a request becomes, if it's the next one that this office takes.
 pub fn Office.next_form(self, request: Request) -> Form {
+  claim result.person == request.person
+    and result.action == request.action
+    and result.dated == request.dated
+
   id = FormId { county: @county, serial: @forms_taken }
   Form { id, person: request.person, action: request.action, dated: request.dated }
 }
@@ -119,17 +123,30 @@ pub spec fn may_follow(county: County, before: VoterFile, after: VoterFile) -> B
   identical(after, before) or (before.keeper == county and is_older(before, after))
 }
 
-// Any file in this message is the office's own copy.
+// An office only asks about its own pending forms, and only sends its own copy of a file.
 pub spec fn is_truthful(office: Office, envelope: Envelope) -> Bool {
-  if envelope.message is :file(file) { identical(file.value, office.file(file.key)) } else { true }
+  match envelope.message {
+    :ask(form) => office.is_pending(form)
+    :file(file) => identical(file.value, office.file(file.key))
+    :receipt(_, _) => true
+  }
 }
 
 pub spec fn is_tracked(office: Office, form: Form) -> Bool {
   office.is_pending(form) or office.is_decided(form)
 }
 
+// The form was pending in the office, or else `input` brought it.
+pub spec fn has_heard_of(office: Office, input: Input, form: Form) -> Bool {
+  office.is_pending(form) or match input {
+    :request(request) => form == office.next_form(request)
+    :mail(envelope) => envelope.message == :ask(form)
+    :sync => false
+  }
+}
+
 spec fn is_same_office(a: Office, b: Office) -> Bool {
-  a.county == b.county and a.county_count == b.county_count
+  a.county == b.county and a.county_count == b.county_count and a.forms_taken == b.forms_taken
 }
 
 spec fn changes_only(before: Office, after: Office, key: VoterKey) -> Bool {
@@ -155,6 +172,19 @@ pub fn Office.step(edit self, input: Input) -> List<Envelope> {
   claim if input is :request(request) { is_tracked(self, (old self).next_form(request)) }
   claim every form: Form {
     if (old self).is_pending(form) { is_tracked(self, form) }
+  }
+
+  // No form is made up, and each that's taken uses up a number.
+  claim @forms_taken == old @forms_taken + if input is :request(_) { 1 } else { 0 }
+  claim every form: Form {
+    if @is_pending(form) { has_heard_of(old self, input, form) }
+  }
+
+  claim every key: VoterKey {
+    every decision in @file(key).history {
+      file_with(old self, input, key).history.has(decision)
+        or has_heard_of(old self, input, decision.form)
+    }
   }
 
   // The keeper decides a form in the step that it hears of it.
@@ -224,6 +254,9 @@ fn Office.decide_if_keeper(edit self, form: Form) {
   claim may_follow(@county, (old self).file(form.person.key), @file(form.person.key))
   claim identical(@pending, old @pending)
   claim if (old self).keeps(form.person.key) { @is_decided(form) }
+  claim every decision in @file(form.person.key).history {
+    (old self).file(form.person.key).history.has(decision) or decision.form == form
+  }
 
   key = form.person.key
   if not @keeps(key) or @is_decided(form) { return }
@@ -241,10 +274,21 @@ fn Office.settle(edit self, key: VoterKey) {
     if (old self).is_pending(form) { is_tracked(self, form) }
   }
 
+  claim every form: Form {
+    if @is_pending(form) { (old self).is_pending(form) }
+  }
+
+  claim every decision in @file(key).history {
+    (old self).file(key).history.has(decision) or (old self).is_pending(decision.form)
+  }
+
   waiting = copy @pending.get(key) else return
   for form in waiting {
     invariant changes_only(old self, self, key) and identical(@pending, old @pending)
     invariant may_follow(@county, (old self).file(key), @file(key))
+    invariant every decision in @file(key).history {
+      (old self).file(key).history.has(decision) or (old self).is_pending(decision.form)
+    }
 
     @decide_if_keeper(form)
   }
@@ -255,7 +299,7 @@ fn Office.settle(edit self, key: VoterKey) {
 
 // Asks about the voter's oldest form alone, so that the network can't reorder an office's forms.
 fn Office.ask_keeper(self, key: VoterKey) -> List<Envelope> {
-  claim every envelope in result { envelope.message is :ask(_) }
+  claim every envelope in result { envelope.message is :ask(form) and @is_pending(form) }
 
   waiting = @pending.get(key) else return []
   oldest = waiting.first() else return []
