@@ -4,10 +4,10 @@
 // never, but it can't forge one.
 import maps
 import ./forms { Form, FormId, Request }
-import ./offices { Envelope, Input, Office, is_tracked }
+import ./offices { Envelope, Input, Office, is_tracked, owes_file }
 import ./places { County, CountyCount }
 import ./records { VoterKey }
-import ./voter_files { VoterFile, is_older, preserves }
+import ./voter_files { VoterFile, is_older, preserves, standing_after }
 
 pub type MailId = distinct Int
 
@@ -18,10 +18,16 @@ pub type Cluster {
   county_count: CountyCount,
   // Each file's newest version, wherever that is.
   newest: ProofOnly<SpecMap<VoterKey, VoterFile>> = proof_only(SpecMap()),
+  // The office that made each of those versions.
+  authors: ProofOnly<SpecMap<VoterKey, County>> = proof_only(SpecMap()),
   // Every form that a clerk has entered.
   pub readonly taken: ProofOnly<SpecMap<FormId, Form>> = proof_only(SpecMap()),
 }
-  claim every county, office in @offices { office.county == county }
+  claim every county, office in @offices {
+    office.county == county
+      and office.county_count == @county_count
+      and 1 <= Int(county) <= @county_count
+  }
 
   // No copy of a file, in an office or in the mail, has branched off from the newest version,
   // or can make a second office its keeper.
@@ -32,6 +38,17 @@ pub type Cluster {
   }
 
   claim every _, envelope in @in_flight { is_safe_mail(@offices, @newest, @county_count, envelope) }
+
+  // An office that lacks the newest version is owed it by the one that made it.
+  claim every county, office in @offices {
+    every key: VoterKey {
+      identical(office.file(key), latest(@newest, @county_count, key))
+        or (@authors.get(key) is some(by)
+          and @offices.get(by) is some(author)
+          and identical(author.file(key), latest(@newest, @county_count, key))
+          and owes_file(author, key, county))
+    }
+  }
 
   // Each form has an id of its own, and is pending in the office that took it or decided there.
   claim every id: FormId {
@@ -117,6 +134,47 @@ pub proof fn no_form_is_lost(cluster: Cluster, form: Form) {
       or office.file(form.person.key).history.any(decision => decision.form == form))
 }
 
+// Once no office has anything left to sync, they all have the same file.
+pub proof fn reconciled_offices_agree(cluster: Cluster, key: VoterKey, a: County, b: County) {
+  require every _, office in cluster.offices { office.is_reconciled() }
+  require cluster.offices.has(a), cluster.offices.has(b)
+  claim identical(cluster.offices[a].file(key), cluster.offices[b].file(key))
+}
+
+// Once no office has anything left to sync, a file has just the forms that were entered for its
+// voter, and they're active where the latest completed one says.
+pub proof fn reconciled_rolls_are_right(cluster: Cluster, key: VoterKey, county: County) {
+  require every _, office in cluster.offices { office.is_reconciled() }
+  require cluster.offices.has(county)
+
+  spec history = cluster.offices[county].file(key).history
+  claim every form: Form {
+    history.any(decision => decision.form == form)
+      == (cluster.taken.get(form.id) == form and form.person.key == key)
+  }
+
+  claim if standing_after(history) is :resident(address, _) {
+    cluster.offices.get(address.precinct.county) is some(office)
+      and office.active_precinct(key) == address.precinct
+  } else {
+    active_count(cluster.offices, key) == 0
+  }
+
+  prove every other, office in cluster.offices {
+    identical(office.file(key), cluster.offices[county].file(key))
+  } by {
+    reconciled_offices_agree(cluster, key, other, county)
+  }
+
+  prove every form: Form {
+    if cluster.taken.get(form.id) == form and form.person.key == key {
+      history.any(decision => decision.form == form)
+    }
+  } by {
+    no_form_is_lost(cluster, form)
+  }
+}
+
 pub fn Cluster.new(count: CountyCount) -> Cluster {
   var all = Map<County, Office>()
   for county in places.counties(count) { all[county] = Office.new(county, count) }
@@ -147,16 +205,24 @@ fn Cluster.step(edit self, county: County, input: Input) -> List<MailId> {
     is_safe_mail(@offices, @newest, @county_count, envelope) and is_real_ask(@taken, envelope)
   }
 
+  claim if input is :request(request) {
+    (old @offices).get(county) is some(office)
+      and @taken.get(office.next_form(request).id) == office.next_form(request)
+  }
+
   mail = @offices[county].step(input)
-  @newest = proof_only(updated(@newest, @county_count, @offices[county], input))
-  @taken = proof_only(with_request(@taken, (old @offices)[county], input))
-  prove every key: VoterKey {
-    preserves(@offices[county].file(key), (old @offices)[county].file(key))
-  } by {
-    voter_files.longer_history_loses_nothing(
-      (old @offices)[county].file(key),
-      @offices[county].file(key),
-    )
+
+  spec before = (old @offices)[county]
+  spec after = @offices[county]
+  spec changed = new_version(@newest, @county_count, after, input)
+  @newest = proof_only(
+    if changed is some(key) { @newest.with_entry(key, after.file(key)) } else { @newest }
+  )
+  @authors =
+    proof_only(if changed is some(key) { @authors.with_entry(key, county) } else { @authors })
+  @taken = proof_only(with_request(@taken, before, input))
+  prove every key: VoterKey { preserves(after.file(key), before.file(key)) } by {
+    voter_files.longer_history_loses_nothing(before.file(key), after.file(key))
   }
 
   @post(mail)
@@ -206,20 +272,23 @@ spec fn is_safe_mail(
   count: CountyCount,
   envelope: Envelope,
 ) -> Bool {
-  :file(file) = envelope.message else return true
-  is_safe(all, latest(newest, count, file.key), file.key, file.value)
+  match envelope.message {
+    :ask(_) => true
+    :file(file) => is_safe(all, latest(newest, count, file.key), file.key, file.value)
+    :receipt(key, version) =>
+      all.get(envelope.from) is some(sender) and version <= sender.file(key).history.size
+  }
 }
 
-// The newest versions, after `office` has handled `input`.
-spec fn updated(
+// The voter whose file `office` made a new version of as it handled `input`, if any.
+spec fn new_version(
   newest: SpecMap<VoterKey, VoterFile>,
   count: CountyCount,
   office: Office,
   input: Input,
-) -> SpecMap<VoterKey, VoterFile> {
-  key = input.voter() else return newest
-  is_newer = office.file(key).history.size > latest(newest, count, key).history.size
-  if is_newer { newest.with_entry(key, office.file(key)) } else { newest }
+) -> VoterKey? {
+  key = try input.voter()
+  if office.file(key).history.size > latest(newest, count, key).history.size { key } else { none }
 }
 
 spec fn is_real_ask(taken: SpecMap<FormId, Form>, envelope: Envelope) -> Bool {

@@ -69,6 +69,11 @@ pub fn Office.keeps(self, key: VoterKey) -> Bool { @custody(key).keeper == @coun
 // The precinct on whose roll this office has the voter, if any.
 pub fn Office.active_precinct(self, key: VoterKey) -> Precinct? {
   claim if result is some(precinct) { @keeps(key) and precinct.county == @county }
+  claim if @file(key).standing is :resident(address, _) and address.precinct.county == @county {
+    result == address.precinct
+  } else {
+    result is none
+  }
 
   file = try @files.get(key)
   if file.keeper == @county and file.standing is :resident(address, _) { return address.precinct }
@@ -123,17 +128,41 @@ pub spec fn may_follow(county: County, before: VoterFile, after: VoterFile) -> B
   identical(after, before) or (before.keeper == county and is_older(before, after))
 }
 
-// An office only asks about its own pending forms, and only sends its own copy of a file.
+// An office only asks about its own pending forms, only sends its own copy of a file, and only
+// gives a receipt for a version that it has reached.
 pub spec fn is_truthful(office: Office, envelope: Envelope) -> Bool {
   match envelope.message {
     :ask(form) => office.is_pending(form)
     :file(file) => identical(file.value, office.file(file.key))
-    :receipt(_, _) => true
+    :receipt(key, version) =>
+      envelope.from == office.county and version <= office.file(key).history.size
   }
 }
 
 pub spec fn is_tracked(office: Office, form: Form) -> Bool {
   office.is_pending(form) or office.is_decided(form)
+}
+
+spec fn is_peer(office: Office, county: County) -> Bool {
+  1 <= Int(county) <= office.county_count and county != office.county
+}
+
+// The office's syncs will send the voter's file to `county`.
+pub spec fn owes_file(office: Office, key: VoterKey, county: County) -> Bool {
+  is_peer(office, county) and office.unsynced.get(key) is some(behind) and behind.has(county)
+}
+
+spec fn owes_everyone(office: Office, key: VoterKey) -> Bool {
+  every county: County {
+    if is_peer(office, county) { owes_file(office, key, county) }
+  }
+}
+
+// `input` is a receipt from `county` for this version of the file, or a later one.
+spec fn is_receipt_for(input: Input, county: County, file: VoterFile) -> Bool {
+  :mail(envelope) = input else return false
+  :receipt(key, version) = envelope.message else return false
+  envelope.from == county and key == file.key and version >= file.history.size
 }
 
 // The form was pending in the office, or else `input` brought it.
@@ -152,6 +181,16 @@ spec fn is_same_office(a: Office, b: Office) -> Bool {
 spec fn changes_only(before: Office, after: Office, key: VoterKey) -> Bool {
   is_same_office(before, after) and every other: VoterKey {
     other == key or identical(after.file(other), before.file(other))
+  }
+}
+
+// A new version of the voter's file is owed to everyone, and all that was owed before still is.
+spec fn shares_change(before: Office, after: Office, key: VoterKey) -> Bool {
+  is_shared = identical(after.file(key), before.file(key)) or owes_everyone(after, key)
+  is_shared and every other: VoterKey {
+    every county: County {
+      if owes_file(before, other, county) { owes_file(after, other, county) }
+    }
   }
 }
 
@@ -184,6 +223,19 @@ pub fn Office.step(edit self, input: Input) -> List<Envelope> {
     every decision in @file(key).history {
       file_with(old self, input, key).history.has(decision)
         or has_heard_of(old self, input, decision.form)
+    }
+  }
+
+  // A new version of a file is owed to every other office, until that sends a receipt for it.
+  claim every key: VoterKey {
+    identical(@file(key), file_with(old self, input, key)) or owes_everyone(self, key)
+  }
+
+  claim every key: VoterKey {
+    every county: County {
+      if owes_file(old self, key, county) {
+        owes_file(self, key, county) or is_receipt_for(input, county, @file(key))
+      }
     }
   }
 
@@ -252,6 +304,7 @@ fn Office.sync(self) -> List<Envelope> {
 fn Office.decide_if_keeper(edit self, form: Form) {
   claim changes_only(old self, self, form.person.key)
   claim may_follow(@county, (old self).file(form.person.key), @file(form.person.key))
+  claim shares_change(old self, self, form.person.key)
   claim identical(@pending, old @pending)
   claim if (old self).keeps(form.person.key) { @is_decided(form) }
   claim every decision in @file(form.person.key).history {
@@ -269,6 +322,7 @@ fn Office.decide_if_keeper(edit self, form: Form) {
 // Decides the voter's pending forms if the file is here, and drops those that have been decided.
 fn Office.settle(edit self, key: VoterKey) {
   claim changes_only(old self, self, key)
+  claim shares_change(old self, self, key)
   claim may_follow(@county, (old self).file(key), @file(key))
   claim every form: Form {
     if (old self).is_pending(form) { is_tracked(self, form) }
@@ -285,6 +339,7 @@ fn Office.settle(edit self, key: VoterKey) {
   waiting = copy @pending.get(key) else return
   for form in waiting {
     invariant changes_only(old self, self, key) and identical(@pending, old @pending)
+    invariant shares_change(old self, self, key)
     invariant may_follow(@county, (old self).file(key), @file(key))
     invariant every decision in @file(key).history {
       (old self).file(key).history.has(decision) or (old self).is_pending(decision.form)

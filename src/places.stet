@@ -9,4 +9,8 @@ pub fn Precinct.label(self) -> Text { "precinct {Int(@county)}-{@number}" }
 // A state's counties are numbered from 1.
 pub type CountyCount = Int where it >= 1
 
-pub fn counties(count: CountyCount) -> List<County> { List.filled_by(count, i => County(i + 1)) }
+pub fn counties(count: CountyCount) -> List<County> {
+  claim every county: County { result.has(county) == (1 <= Int(county) <= count) }
+
+  List.filled_by(count, i => County(i + 1))
+}

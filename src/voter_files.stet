@@ -29,7 +29,8 @@ pub type VoterFile {
     @record is some(record) and record.addresses.has(address)
   }
 
-  // No form is in the history twice.
+  // The history has only this voter's forms, and none of them twice.
+  claim every decision in @history { decision.form.person.key == @key }
   claim every later in 0..@history.size {
     every earlier in 0..later { @history[earlier].form.id != @history[later].form.id }
   }
