@@ -82,6 +82,17 @@ pub type Cluster {
     }
   }
 
+  // A step changes one office at most, so a voter can't leave one roll and join another at once.
+  claim every method {
+    every a, first in old @offices {
+      every b, second in old @offices {
+        a == b
+          or identical(@offices.get(a), some(first))
+          or identical(@offices.get(b), some(second))
+      }
+    }
+  }
+
   // A form that has been entered is never forgotten, or replaced by another with its id.
   claim every method {
     every id: FormId {
@@ -102,6 +113,20 @@ pub proof fn nobody_is_active_twice(cluster: Cluster, key: VoterKey) {
   spec keeper = latest(cluster.newest, cluster.county_count, key).keeper
   prove every county, office in cluster.offices {
     if office.active_precinct(key) is not none { county == keeper }
+  }
+}
+
+// Only an office whose copy of the file is up to date has the voter active. So the old office has
+// deactivated a voter who is moving before any office knows that the move is completed.
+pub proof fn nobody_is_active_by_an_old_file(
+  cluster: Cluster,
+  key: VoterKey,
+  a: County,
+  b: County,
+) {
+  require cluster.offices.has(a), cluster.offices.has(b)
+  claim if cluster.offices[a].active_precinct(key) is not none {
+    cluster.offices[b].file(key).history.is_prefix_of(cluster.offices[a].file(key).history)
   }
 }
 
