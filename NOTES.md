@@ -38,7 +38,8 @@
 - A form is cancelled if one with a later date has already taken effect. An outdated registration is
   still merged, and a cancelled move still adds its address to the record if there is one.
 - Any office can retire any voter. A retired voter can't be moved, but can register again, and then
-  keeps their first registration date.
+  keeps their first registration date. A move that's dated before the retirement is cancelled as
+  outdated.
 - One office's forms for a voter are decided in the order that it took them.
 - Between the old office's confirmation and its arrival, a voter who is moving is active nowhere.
 - In the driver, offices are open from 9:00 to 17:00 and sync every hour, and each county has three

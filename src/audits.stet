@@ -1,7 +1,7 @@
 // Checks the offices at the end of a run, against the forms that clerks really took. It works from
 // the rules in NOTES.md, and doesn't ask the code that decides forms what should have happened.
 import ./clusters
-import ./forms { Decision, Form }
+import ./forms { Decision, Form, Outcome }
 import ./offices { Office }
 import ./places { County }
 import ./records { Record }
@@ -13,9 +13,11 @@ pub table Violation | explanation: Str {
   offices_disagree  | "has different files in different offices"
   wrong_history     | "has a history that doesn't list each of their forms once"
   wrong_outcome     | "has a form that was wrongly completed or cancelled"
+  wrong_reason      | "has a form that was cancelled for the wrong reason"
   wrong_precinct    | "isn't on the roll that their latest completed form calls for"
   wrong_date        | "doesn't have their earliest registration date"
   lost_address      | "has lost an address"
+  stray_address     | "has an address that none of their forms added"
 }
 
 // `taken` is all the forms of one real person. The offices should have had time to reconcile.
@@ -35,10 +37,9 @@ pub fn check_voter(all: Map<County, Office>, taken: [Form]) -> Violation? {
 
   var latest: Form? = none
   for decision in agreed.history {
-    if (decision.outcome is :completed) != should_complete(decision.form, latest) {
-      return :wrong_outcome
-    }
-
+    due = due_outcome(decision.form, latest)
+    if (decision.outcome is :completed) != (due is :completed) { return :wrong_outcome }
+    if decision.outcome != due { return :wrong_reason }
     if decision.outcome is :completed { latest = decision.form }
   }
 
@@ -48,10 +49,14 @@ pub fn check_voter(all: Map<County, Office>, taken: [Form]) -> Violation? {
 }
 
 // `latest` is the last form that was completed before this one was decided.
-fn should_complete(form: Form, latest: Form?) -> Bool {
-  previous = latest else return form.action is :register(_)
-  moves_retired_voter = form.action is :move(_) and previous.action is :retire
-  previous.dated <= form.dated and not moves_retired_voter
+fn due_outcome(form: Form, latest: Form?) -> Outcome {
+  some(previous) = latest else {
+    return if form.action is :register(_) { :completed } else { :cancelled(:not_registered) }
+  }
+
+  if form.dated < previous.dated { return :cancelled(:outdated) }
+  if form.action is :move(_) and previous.action is :retire { return :cancelled(:retired) }
+  :completed
 }
 
 fn check_record(record: Record?, history: [Decision]) -> Violation? {
@@ -62,9 +67,8 @@ fn check_record(record: Record?, history: [Decision]) -> Violation? {
   if record?.registered != dates.min() { return :wrong_date }
 
   kept = Set.of(record?.addresses else [])
-  if recorded.filter_map(form => form.address()).any(address => not kept.has(address)) {
-    return :lost_address
-  }
-
+  given = Set.of(recorded.filter_map(form => form.address()))
+  if not kept.has_all(given) { return :lost_address }
+  if not given.has_all(kept) { return :stray_address }
   none
 }

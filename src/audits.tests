@@ -1,5 +1,7 @@
 import ./clusters { Cluster }
 import ./forms { Action }
+import ./offices
+import ./voter_files { VoterFile, with_last_outcome, with_record }
 import ./samples { address, ann, for_ann, march, move, person, register }
 
 type Sample { cluster: Cluster = Cluster.new(2), taken: List<Form> = [] }
@@ -19,6 +21,26 @@ fn Sample.reconcile(edit self) {
 }
 
 fn Sample.violation(self) -> Violation? { check_voter(@cluster.offices, @taken) }
+
+fn Sample.file(self) -> VoterFile { @cluster.offices[County(1)].files[ann().key].value }
+
+// What the audit finds if every office has this file.
+fn Sample.violation_with(self, file: VoterFile) -> Violation? {
+  var all = copy @cluster.offices
+  for county, office in @cluster.offices { all[county] = offices.with_file(office, file) }
+  check_voter(all, @taken)
+}
+
+// Has county 2 take each action on its day, and reconciles the offices in between.
+fn after(entries: [(Action, Int)]) -> Sample {
+  var sample = Sample {}
+  for (action, day) in entries {
+    sample.enter(2, action, day)
+    sample.reconcile()
+  }
+
+  sample
+}
 
 fn registered() -> Sample {
   var sample = Sample {}
@@ -67,12 +89,58 @@ test "a voter who is on nobody's roll is found" {
   expect check_voter(all, sample.taken) == :wrong_precinct
 }
 
-test "a later registration date and a lost address are both found" {
-  history = moved().cluster.offices[County(1)].files[ann().key].history
+test "a later registration date, a lost address and a stray one are all found" {
+  sample = moved()
   right = Record { person: ann(), registered: march(1), addresses: [address(1, 1), address(2, 2)] }
-  expect check_record(right, history) is none
-  expect check_record(Record { ..right, registered: march(2) }, history) == :wrong_date
-  expect check_record(Record { ..right, addresses: [address(2, 2)] }, history) == :lost_address
+  cases: [(Record, Violation?)] = [
+    (right, none),
+    (Record { ..right, registered: march(2) }, :wrong_date),
+    (Record { ..right, addresses: [address(2, 2)] }, :lost_address),
+    (Record { ..right, addresses: [address(1, 1)] }, :lost_address),
+    (Record { ..right, addresses: right.addresses + [address(2, 3)] }, :stray_address),
+  ]
+
+  for (record, violation) in cases {
+    expect sample.violation_with(with_record(sample.file(), record)) == violation
+  }
+}
+
+test "any outcome but the right one is found, and so is any other reason" {
+  // Each has the outcome that its last form should get.
+  cases: [(Sample, Outcome)] = [
+    (after([(register(1), 1)]), :completed),
+    (after([(register(1), 1), (move(2), 1)]), :completed),
+    (after([(register(1), 1), (:retire, 2)]), :completed),
+    (after([(register(1), 1), (:retire, 2), (:retire, 3)]), :completed),
+    (after([(register(1), 1), (:retire, 2), (register(2), 3)]), :completed),
+    (after([(move(2), 1)]), :cancelled(:not_registered)),
+    (after([(move(2), 1), (:retire, 2)]), :cancelled(:not_registered)),
+    (after([(register(1), 1), (:retire, 2), (move(2), 2)]), :cancelled(:retired)),
+    (after([(register(1), 1), (:retire, 3), (move(2), 2)]), :cancelled(:outdated)),
+    (after([(register(1), 2), (register(2), 1)]), :cancelled(:outdated)),
+  ]
+
+  for (sample, right) in cases {
+    expect sample.file().history.last()?.outcome == right and sample.violation() is none
+    for given in [Outcome.completed] + forms.Refusal.all.map(reason => Outcome.cancelled(reason)) {
+      if given == right { continue }
+      expected: Violation = if given is :completed or right is :completed {
+        :wrong_outcome
+      } else {
+        :wrong_reason
+      }
+
+      expect sample.violation_with(with_last_outcome(sample.file(), given)) == expected
+    }
+  }
+}
+
+test "a history with a form that nobody took is found" {
+  sample = moved()
+  all = sample.cluster.offices
+  expect check_voter(all, sample.taken[..1]) == :wrong_history
+  expect check_voter(all, [sample.taken[0], Form { ..sample.taken[1], dated: march(3) }])
+    == :wrong_history
 }
 
 test "a cancelled move of someone who never registered passes" {

@@ -1,6 +1,13 @@
 import ./forms { Action }
 import ./samples { ann, for_ann, move, precinct, register }
 
+// The office with a file that it never decided or received, for testing the audit.
+pub fn with_file(office: Office, file: VoterFile) -> Office {
+  var changed = copy office
+  changed.files[file.key] = Frozen.of(file)
+  changed
+}
+
 // Three offices, whose mail each test carries by hand.
 type Offices { all: List<Office> = places.counties(3).map(county => Office.new(county, 3)) }
 

@@ -195,7 +195,8 @@ pub fn VoterFile.decide(edit self, form: Form) {
   claim if (old self).outcome(form.id) is none and @outcome(form.id) is :cancelled(reason) {
     match reason {
       :not_registered => old @standing is :unregistered and form.action is not :register(_)
-      :retired => old @standing is :retired(_) and form.action is :move(_)
+      :retired =>
+        old @standing is :retired(since) and since <= form.dated and form.action is :move(_)
       :outdated => (old @standing).since() is some(since) and form.dated < since
     }
   }

@@ -13,6 +13,15 @@ fn decided(entries: [(Int, Action, Int)]) -> VoterFile {
   file
 }
 
+// These two forge files that no keeper would make, for testing the audit.
+pub fn with_last_outcome(file: VoterFile, outcome: Outcome) -> VoterFile {
+  var history = copy file.history
+  history[history.size - 1].outcome = outcome
+  VoterFile { ..file, history }
+}
+
+pub fn with_record(file: VoterFile, record: Record) -> VoterFile { VoterFile { ..file, record } }
+
 fn last_outcome(file: VoterFile) -> Outcome? { file.history.last()?.outcome }
 
 test "a move hands the file to the new county, and keeps the old address" {
@@ -63,6 +72,11 @@ test "a retired voter can't move, but can register again" {
   again = decided(retired + [(2, register(1), 3)])
   expect again.standing == :resident(address(2, 1), march(3))
   expect again.record?.registered == march(1)
+}
+
+test "a move from before a retirement is cancelled as outdated" {
+  file = decided([(1, register(1), 1), (1, :retire, 3), (2, move(1), 2)])
+  expect last_outcome(file) == :cancelled(:outdated)
 }
 
 test "a late retirement doesn't remove a voter who has registered since" {
