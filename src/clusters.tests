@@ -12,6 +12,13 @@ type Event =
   | deliver_newest
   | lose(which: u8)
 
+// The cluster with one office replaced, which no step could do. It's for testing the driver.
+pub fn with_office(cluster: Cluster, office: Office) -> Cluster {
+  var changed = copy cluster
+  changed.offices[office.county] = office
+  changed
+}
+
 fn action_of(kind: Kind) -> Action {
   match kind {
     :register => register(1)

@@ -5,7 +5,7 @@ import system
 import ./networks { Faults, Percent }
 import ./places { CountyCount }
 import ./reports
-import ./runs { Plan }
+import ./runs { Plan, Run }
 
 // Plays out registration days and crashes across county election offices, and checks their rolls.
 data Options {
@@ -35,8 +35,17 @@ fn Options.plan(self) -> Plan {
 }
 
 fn main() -> u8 {
+  claim if Run.play failed _ { result == 1 }
+  claim if Run.play returned _ { result == 0 }
+  claim before reports.summary(_) { Run.play returned _ }
+
   options = cli.read<Options>("voter-rolls") catch e { return cli.report(e) }
-  run = runs.play(options.plan()) catch finding {
+  drive(Run.new(options.plan()))
+}
+
+// No options can break a rule, so the tests call this with runs that they've tampered with.
+fn drive(take run: Run) -> u8 {
+  run.play() catch finding {
     problem = "{finding.key.label()} {finding.violation.explanation}"
     return io.report(1, "voter-rolls: a rule was broken: {system.unquoted_line(problem)}")
   }

@@ -1,5 +1,6 @@
 // These tests run the real main on a simulated machine.
 import server/scenarios { CommandResult, run_command }
+import ./runs
 
 fn with_tool(scene: fn()) { scenarios.run(main, autostart: false, scene) }
 
@@ -35,6 +36,23 @@ test "an option that's out of range is refused" with scenarios {
     for arguments in ["--counties 0", "--forms -1", "--days 65536", "--delay -1", "extra"] {
       expect run_command(arguments).exit_code == 2
     }
+  })
+}
+
+test "a voter who is active twice is reported, with exit code 1 and no summary" with scenarios {
+  scenarios.run(() => drive(runs.briefly_active_twice()), autostart: false, () => {
+    expect run_command("") == CommandResult {
+      exit_code: 1,
+      stderr: "voter-rolls: a rule was broken: ann lee (1970-01-01) is active in two precincts\n",
+    }
+  })
+}
+
+test "what the audit finds is reported, with exit code 1 and no summary" with scenarios {
+  problem = "ann lee (1970-01-01) has a form that was neither completed nor cancelled"
+  scenarios.run(() => drive(runs.stranded()), autostart: false, () => {
+    expect run_command("")
+      == CommandResult { exit_code: 1, stderr: "voter-rolls: a rule was broken: {problem}\n" }
   })
 }
 

@@ -57,8 +57,8 @@ pub type Run {
 }
 
 // The same plan always gives the same run.
-pub fn play(plan: Plan) -> Run fails Finding {
-  var run = Run {
+pub fn Run.new(plan: Plan) -> Run {
+  Run {
     plan,
     cluster: Cluster.new(plan.counties),
     network: Network.new(random.stream(plan.seed, 0), plan.faults),
@@ -66,16 +66,17 @@ pub fn play(plan: Plan) -> Run fails Finding {
     sites: Map.of(places.counties(plan.counties), county => (county, Site {})),
     rng: random.stream(plan.seed, 2),
   }
+}
 
-  for _ in 0..plan.days { run.play_day() }
-  run.reconcile()
-  for _, forms in run.taken {
-    if audits.check_voter(run.cluster.offices, forms) is some(violation) {
+// Stops at the first rule that's found to be broken.
+pub fn Run.play(edit self) fails Finding {
+  for _ in 0..@plan.days { @play_day() }
+  @reconcile()
+  for _, forms in @taken {
+    if audits.check_voter(@cluster.offices, forms) is some(violation) {
       fail Finding { key: forms[0].person.key, violation }
     }
   }
-
-  run
 }
 
 fn Run.today(self) -> Date {

@@ -1,3 +1,8 @@
+import ./clusters
+import ./forms { Action, FormId }
+import ./samples { ann, for_ann, move, register }
+import ./visitors
+
 type Few = Int where 1 <= it <= 4
 type Delay = u16 where it <= 600
 
@@ -8,6 +13,64 @@ const stormy = Plan {
   forms_per_day: 20,
   crashes_per_day: 4,
   faults: Faults { drop: 30, repeat: 30, max_delay: 180 },
+}
+
+// Nobody visits and nothing goes wrong, except as a test arranges.
+const quiet = Plan {
+  seed: 1,
+  counties: 3,
+  days: 1,
+  forms_per_day: 0,
+  crashes_per_day: 0,
+  faults: Faults {},
+}
+
+fn play(plan: Plan) -> Run {
+  var run = Run.new(plan)
+  run.play()
+  run
+}
+
+fn finding(work: fn() fails Finding) -> Finding? {
+  work() catch found { return found }
+  none
+}
+
+fn visit(county: Int, action: Action, day: Int) -> Visit {
+  Visit { citizen: visitors.some_citizen(), county: County(county), request: for_ann(action, day) }
+}
+
+// Has the office take Ann's form, and gives the mail time to arrive.
+fn Run.complete(edit self, county: Int, action: Action, day: Int) {
+  _ = @attempt(County(county), :enter(visit(county, action, day)))
+  for _ in 0..5 { @play_minute() }
+}
+
+// Ann has moved from county 1 to county 2 and retired there. County 1 has then been restored from a
+// backup in which she's active, which its next sync with county 2 would put right.
+fn restored_from_backup() -> Run {
+  var run = Run.new(quiet)
+  run.complete(1, register(1), 1)
+  backup = copy run.cluster.offices[County(1)]
+  run.complete(2, move(1), 2)
+  run.complete(2, :retire, 3)
+  run.cluster = clusters.with_office(run.cluster, backup)
+  run
+}
+
+// Ann is about to register again in county 2, before that sync.
+pub fn briefly_active_twice() -> Run {
+  var run = restored_from_backup()
+  run.sites[County(2)].desk.push_back(visit(2, register(1), 4))
+  run
+}
+
+// Ann's home office is down for good, and another has taken her registration.
+pub fn stranded() -> Run {
+  var run = Run.new(quiet)
+  run.sites[County(1)].health = :down(Int.max_value())
+  run.complete(2, register(1), 1)
+  run
 }
 
 fn taken_count(run: Run) -> Int { run.taken.values().sum(forms => forms.size) }
@@ -41,3 +104,42 @@ test "offices that were cut off the whole time catch up afterward" {
 }
 
 test "a run of no days does nothing" { expect play(Plan { ..stormy, days: 0 }).taken.is_empty() }
+
+test "a form that makes a voter active twice stops the run at that step" {
+  var run = briefly_active_twice()
+  steps_before = run.step_count
+  expect finding(() => run.play()) == Finding { key: ann().key, violation: :active_twice }
+  expect run.step_count == steps_before + 1
+}
+
+test "a message that makes a voter active twice stops the run at that step" {
+  var run = restored_from_backup()
+
+  // County 3 has to hear that county 2 is the keeper, so that it doesn't ask county 1.
+  run.sites[County(1)].health = :down(Int.max_value())
+  for _ in 0..sync_interval { run.play_minute() }
+  expect run.attempt(County(3), :enter(visit(3, register(1), 4)))
+  run.play_minute()
+  run.play_minute()
+  expect clusters.active_count(run.cluster.offices, ann().key) == 1
+
+  // The confirmation arrives.
+  expect finding(() => run.play_minute()) == Finding { key: ann().key, violation: :active_twice }
+}
+
+test "a run that can't reconcile ends, and the audit finds the pending form" {
+  var run = stranded()
+  expect finding(() => run.play()) == Finding { key: ann().key, violation: :left_pending }
+}
+
+test "the audit covers every voter of a run" {
+  var run = play(Plan { ..stormy, days: 1 })
+  run.plan.days = 0
+  for citizen, forms in run.taken {
+    // This voter's clerk took a form that no office has.
+    var tampered = copy run
+    tampered.taken[citizen].push(Form { ..forms[0], id: FormId { ..forms[0].id, serial: -1 } })
+    expect finding(() => tampered.play())
+      == Finding { key: forms[0].person.key, violation: :wrong_history }
+  }
+}

@@ -1,6 +1,10 @@
 import ./names
 import ./samples { march }
 
+pub fn some_citizen() -> Citizen {
+  Citizen { first_name: 0, last_name: 0, born: samples.ann().key.born }
+}
+
 test "both spellings of a name match each other, and no other name" {
   all = each(first_names, last_names)
   expect all.all(((usual, other)) => names.normalize(usual) == names.normalize(other))
