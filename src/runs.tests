@@ -1,6 +1,7 @@
 import ./clusters
 import ./forms { Action, FormId }
-import ./samples { ann, for_ann, move, register }
+import ./offices { Office }
+import ./samples { ann, for_ann, march, move, register }
 import ./visitors
 
 type Few = Int where 1 <= it <= 4
@@ -142,4 +143,78 @@ test "the audit covers every voter of a run" {
     expect finding(() => tampered.play())
       == Finding { key: forms[0].person.key, violation: :wrong_history }
   }
+}
+
+// Plays until the mail that's in flight has arrived, and lists the offices that have Ann's file.
+fn Run.counties_with_file(edit self) -> List<Int> {
+  for _ in 0..5 { @play_minute() }
+  @cluster.offices.filter_map((county, office) => if office.files.has(ann().key) {
+    Int(county)
+  } else {
+    none
+  })
+}
+
+test "a crash after a save loses the messages that hadn't been sent" {
+  // County 1's sync writes to county 2 and then to county 3.
+  var reached = Set<List<Int>>()
+  for seed in 0..50 {
+    var run = Run.new(Plan { ..quiet, seed })
+    run.complete(1, register(1), 1)
+    run.sites[County(1)].health = :failing
+    is_saved = run.attempt(County(1), :sync)
+    expect run.cluster.sent_count == if is_saved { 2 } else { 0 }
+
+    counties = run.counties_with_file()
+    if is_saved { reached.add(counties) } else { expect counties == [1] }
+    expect run.cluster.in_flight.is_empty() and run.network.dropped == 0
+
+    run.play()
+    expect run.counties_with_file() == [1, 2, 3]
+  }
+
+  expect reached == Set.of<List<Int>>([[1], [1, 2], [1, 2, 3]])
+}
+
+test "an office that doesn't crash sends every message" {
+  var run = Run.new(Plan { ..quiet, seed: each(0..10) })
+  run.complete(1, register(1), 1)
+  expect run.attempt(County(1), :sync)
+  expect run.counties_with_file() == [1, 2, 3] and run.crash_count == 0
+}
+
+test "a crash keeps all of a step or none of it, and the form is entered once either way" {
+  var was_saved = Set<Bool>()
+  for seed in 0..20 {
+    var run = Run.new(Plan { ..quiet, seed })
+    run.sites[County(2)].desk.push_back(visit(2, register(1), 1))
+    run.sites[County(2)].health = :failing
+    var expected = copy run.cluster.offices[County(2)]
+    run.play_minute()
+    expect run.sites[County(2)].health is :down(until) and until <= 12 * 60
+
+    is_saved = run.sites[County(2)].desk.is_empty()
+    was_saved.add(is_saved)
+    if is_saved { _ = expected.step(:request(for_ann(register(1), 1))) }
+    expect run.cluster.offices[County(2)] == expected
+
+    run.play()
+    expect taken_count(run) == 1 and run.crash_count == 1
+  }
+
+  expect was_saved.size == 2
+}
+
+test "an office that's down loses its mail, and enters its paper forms at the restart" {
+  var run = Run.new(quiet)
+  run.sites[County(1)].health = :down(2 * minutes_per_day)
+  run.sites[County(1)].desk.push_back(visit(1, register(1), 1))
+  run.complete(2, register(1), 1)
+  expect run.cluster.in_flight.is_empty()
+  while run.now < 2 * minutes_per_day { run.play_minute() }
+  expect run.cluster.offices[County(1)] == Office.new(County(1), 3)
+
+  run.play_minute()
+  expect run.today() == march(3)
+  expect run.cluster.offices[County(1)].files[ann().key].record?.registered == march(1)
 }
