@@ -89,3 +89,12 @@ test "in a trace, each voter is deactivated before they're activated again" with
     expect output.ends_with(run_command(options).stdout)  // Tracing doesn't change the run.
   })
 }
+
+test "without crashes, forms are taken from 9:00 to 17:00" with scenarios {
+  with_tool(() => {
+    output = run_command("--days 1 --forms 200 --counties 1 --crashes 0 --trace").stdout
+    takings = output.lines().filter(line => line.contains(" takes form "))
+    hours = takings.filter_map(line => line.cut(' ').1?.cut(':').0.to_int())
+    expect Set.of(hours) == Set.of([9, 10, 11, 12, 13, 14, 15, 16])
+  })
+}

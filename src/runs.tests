@@ -218,3 +218,21 @@ test "an office that's down loses its mail, and enters its paper forms at the re
   expect run.today() == march(3)
   expect run.cluster.offices[County(1)].files[ann().key].record?.registered == march(1)
 }
+
+test "each office syncs once an hour" {
+  var run = Run.new(quiet)
+  for hour in 1..=24 {
+    for _ in 0..60 { run.play_minute() }
+    expect run.step_count == 3 * hour
+  }
+}
+
+test "an outage lasts up to 12 hours" {
+  var run = Run.new(quiet), lengths = List<Int>()
+  for _ in 0..10_000 {
+    run.crash(County(1))
+    if run.sites[County(1)].health is :down(until) { lengths.push(until) }
+  }
+
+  expect lengths.min() == 1 and lengths.max() == 12 * 60
+}

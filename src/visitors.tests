@@ -19,6 +19,13 @@ test "visitors come to every county, with every kind of form, and some come back
   expect visits.any(visit => visit.request.action is :move(_))
   expect visits.any(visit => visit.request.action is :retire)
 
+  precincts = visits.filter_map(visit => match visit.request.action {
+    :register(local) | :move(local) => local.precinct
+    :retire => none
+  })
+
+  expect Set.of(precincts) == Set.of([1, 2, 3])
+
   citizens = Set.of(visits.map(visit => visit.citizen))
   expect 100 < citizens.size < visits.count(visit => visit.request.action is :register(_))
   expect Set.of(visits.map(visit => visit.request.person)).size > citizens.size
