@@ -38,6 +38,13 @@ pub type VoterFile {
   // The voter is where their latest completed form says.
   claim @standing == standing_after(@history)
 
+  // No completed form has a later date than the one that stands.
+  claim every decision in @history {
+    if decision.outcome is :completed {
+      (@standing is :resident(_, since) | :retired(since)) and decision.form.dated <= since
+    }
+  }
+
   // The record has the earliest registration's date, and just the addresses on the voter's forms.
   claim (@record is not none) == has_registration(@history)
   claim if @record is some(record) { is_first_registration(@history, record.registered) }
