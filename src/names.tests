@@ -17,6 +17,31 @@ test normalize {
   ""                         => ""
 }
 
+test "any apostrophe is ignored" {
+  greek = "\u{1ffd}\u{384}\u{1fbd}"
+  letters = "\u{2b9}\u{2bd}\u{2be}\u{2bf}\u{a78b}\u{a78c}"
+  punctuation = "\u{201b}\u{2032}\u{55a}\u{5f3}"
+  mark = each("{greek}{letters}{punctuation}".char_list())
+  expect normalize("O{mark}Brien") == "obrien"
+}
+
+test "a name matches itself without its accents, or without characters that can't be seen" {
+  (typed, plain) = each(
+    ("Ħili", "Hili"),
+    ("\u{d0}ặng", "\u{110}ặng"),  // These two capitals look the same.
+    ("Guðrún Sæmundsdóttir", "Gudrun Saemundsdottir"),
+    ("Mu¨ller", "Müller"),
+    ("Dvorˇák", "Dvořák"),
+    ("I\u{fe20}u\u{fe21}rii", "Iurii"),
+    ("مُحَمَّد", "محمد"),
+    ("שָׂרָה", "שרה"),
+    ("カ\u{309b}トウ", "ガトウ"),
+    ("Le\u{7f}e", "Lee"),
+  )
+
+  expect normalize(typed) == normalize(plain)
+}
+
 test "different names stay different" {
   expect normalize("Ann Aly") != normalize("Anna Ly")
   expect normalize("Ann Lee") != normalize("Lee Ann")
