@@ -52,6 +52,46 @@ test "normalizing any text comes to an end, and is idempotent" (name: Text) {
   expect normalize(normalize(name)) == normalize(name)
 }
 
+// Every character that has a Unicode property.
+fn characters(property: Str) -> List<Char> {
+  ranges = unicode.property_ranges(property) else panic("Unicode has that property")
+  var found = List<Char>()
+  for range in ranges.chunks(2) {
+    for code in range[0]..=range[1] { found.push(Char.of(u32(code)) else continue) }
+  }
+
+  found
+}
+
+fn is_ignored_in_name(c: Char) -> Bool { normalize("a{c}b") == "ab" }
+
+test "neither case nor the way that a character is encoded changes a name" {
+  set_time_limit(120s)
+  for c in characters("Assigned") {
+    one = "{c}"
+    for other in [unicode.nfc(one), unicode.nfd(one), unicode.upper(one), unicode.lower(one)] {
+      if other != one { expect normalize("a{other}b") == normalize("a{one}b") }
+    }
+  }
+}
+
+test "every accent is ignored, whether it's on a letter or typed by itself" {
+  accents = characters("Diacritic").filter(c => {
+    unicode.category(c) is :nonspacing_mark | :modifier_symbol
+      and unicode.script(c) is :inherited | :common | :latin | :greek
+  })
+
+  // The Greek iota that's written below a vowel is a letter in capitals, and the voicing marks of
+  // Japanese make different syllables.
+  kept = accents.filter(c => not is_ignored_in_name(c))
+  expect kept == "\u{345}\u{3099}\u{309a}\u{309b}\u{309c}".char_list()
+}
+
+test "every control or formatting character is ignored, unless it's white space" {
+  invisible = characters(each("Control", "Format", "Default_Ignorable_Code_Point"))
+  expect invisible.filter(c => not c.is_space() and not is_ignored_in_name(c)) == []
+}
+
 test "normalizing comes to an end for every character" {
   set_time_limit(120s)
   for code in 0..=0x10ffff {
