@@ -1,4 +1,5 @@
 // Normalizes names, so that the ways in which clerks type one name come out the same.
+import text_search
 import unicode
 
 // Returns the name's words in lower case, with one space between them, and without accents or
@@ -7,7 +8,7 @@ pub fn normalize(name: Str) -> Text {
   claim simplify(result) == result
   claim if simplify(name) == name { result == name }
 
-  // One pass isn't always enough: decomposing "ℌ" gives a capital, and dropping a character can
+  // One pass isn't always enough: decomposing can give a capital, and dropping a character can
   // leave two marks out of their standard order.
   var current: Text = copy name
   loop {
@@ -28,34 +29,43 @@ pub fn has_letter_or_digit(name: Str) -> Bool {
 }
 
 fn simplify(name: Str) -> Text {
-  // "´" is often typed for an apostrophe, and would decompose into a space and an accent.
-  decomposed = unicode.nfkd(unicode.fold_full(name.replace("´", "'")))
   var spaced = ""
-  for c in decomposed.chars {
-    if is_ignored(c) { continue }
-    if is_part_of_word(c) { spaced.push_char(without_stroke(c)) } else { spaced.push(' ') }
+  for word in unicode.words(name) {
+    // An accent that's typed by itself, such as "´", decomposes into a space and a mark.
+    decomposed = unicode.nfkd(unicode.fold_full(word)).replace(" ", "")
+    for c in decomposed.chars {
+      if is_apostrophe(c) or is_accent(c) or is_invisible(c) { continue }
+      if is_part_of_word(c) { spaced.push_char(c) } else { spaced.push(' ') }
+    }
+
+    spaced.push(' ')
   }
 
-  spaced.words().list().join(" ")
+  // This folds the letters that don't decompose, such as "ø", and drops optional vowel points.
+  text_search.fold(spaced).words().list().join(" ")
 }
 
-// Accents, apostrophes and invisible characters. Other marks are kept, since they're the vowels of
-// scripts such as Devanagari.
-fn is_ignored(c: Char) -> Bool {
-  c is '\u{300}'..='\u{36f}' | '\'' | '‘' | '’' | 'ʼ' | 'ʻ' | '`' or unicode.is_default_ignorable(c)
+// Unicode counts some of these as letters, but a clerk may type any of them as "'".
+fn is_apostrophe(c: Char) -> Bool {
+  c is '\'' | '‘' | '’' | '‛' | '\u{2032}'
+    or c is '\u{2b9}'..='\u{2bf}' | '\u{a78c}'  // The ʻokina, the saltillo and the like.
+    or c is '\u{55a}' | '\u{5f3}'               // Armenian's and Hebrew's.
+}
+
+// Marks that belong to one script are kept, since they're the vowels of scripts such as Devanagari.
+// So are the voicing marks that the two Japanese kana share.
+fn is_accent(c: Char) -> Bool {
+  (unicode.script(c) is :inherited and c is not '\u{3099}' | '\u{309a}')
+    or unicode.category(c) is :modifier_symbol
+    or c is '\u{2c6}'..='\u{2cf}'  // Accents such as "ˇ", which Unicode counts as letters.
+}
+
+fn is_invisible(c: Char) -> Bool {
+  unicode.category(c) is :control | :format or unicode.is_default_ignorable(c)
 }
 
 fn is_part_of_word(c: Char) -> Bool {
   unicode.is_letter(c)
     or unicode.is_digit(c)
     or unicode.category(c) is :nonspacing_mark | :spacing_mark
-}
-
-// Unicode doesn't split these into a letter and an accent.
-table without_stroke(c: Char) -> Char {
-  'ø'  => 'o'
-  'ł'  => 'l'
-  'đ'  => 'd'
-  'ı'  => 'i'
-  else => c
 }

@@ -36,6 +36,7 @@ test "a name matches itself without its accents, or without characters that can'
     ("مُحَمَّد", "محمد"),
     ("שָׂרָה", "שרה"),
     ("カ\u{309b}トウ", "ガトウ"),
+    ("Андрей Фёдоров", "Андреи Федоров"),
     ("Le\u{7f}e", "Lee"),
   )
 
