@@ -49,6 +49,12 @@ test "different names stay different" {
   expect normalize("राम") != normalize("रमा")
 }
 
+test "names that differ in a rare character stay different" {
+  // Registries give private-use codes to the Chinese characters that Unicode lacks.
+  expect normalize("王\u{e000}") != normalize("王\u{e001}")
+  expect normalize("林〇子") != normalize("林 子")
+}
+
 test "normalizing any text comes to an end, and is idempotent" (name: Text) {
   expect normalize(normalize(name)) == normalize(name)
 }
