@@ -99,6 +99,28 @@ test "every control or formatting character is ignored, unless it's white space"
   expect invisible.filter(c => not c.is_space() and not is_ignored_in_name(c)) == []
 }
 
+test "only white space, punctuation and symbols turn into a space" {
+  set_time_limit(120s)
+  for c in characters("Assigned") {
+    // A few letters, such as "ŀ", are another way to write a letter and punctuation.
+    parts = unicode.nfkd("{c}")
+    if c.is_space() or parts.chars.any(part => unicode.is_punctuation_or_symbol(part)) { continue }
+    expect not normalize("a{c}b").contains(" ")
+  }
+}
+
+test "a Chinese character, or one that Unicode gives no meaning, is kept as it is" {
+  set_time_limit(120s)
+  for chunk in characters(each("Unified_Ideograph", "Private_Use", "Unassigned")).chunks(1000) {
+    var name = ""
+    for c in chunk {
+      if not unicode.is_default_ignorable(c) { name.push_char(c) }
+    }
+
+    expect normalize(name) == name
+  }
+}
+
 test "normalizing comes to an end for every character" {
   set_time_limit(120s)
   for code in 0..=0x10ffff {
