@@ -30,7 +30,8 @@
 
 ## Other rules
 - Normalizing ignores case, accents, apostrophes and invisible characters, and treats other
-  punctuation as a space. Word breaks and word order count, so "Ann Aly" isn't "Anna Ly".
+  punctuation and symbols as a space. Any other character counts, even a private-use one. So do word
+  breaks and word order: "Ann Aly" isn't "Anna Ly".
 - A letter such as ø, ħ, ð or æ matches the plain letters that are typed for it. The vowel points of
   Arabic and Hebrew are ignored, but Hindi's vowel signs and Japanese's voicing marks count.
 - A name with no letter or digit is refused, and so is one that has none left once it's normalized.

@@ -35,7 +35,7 @@ fn simplify(name: Str) -> Text {
     decomposed = unicode.nfkd(unicode.fold_full(word)).replace(" ", "")
     for c in decomposed.chars {
       if is_apostrophe(c) or is_accent(c) or is_invisible(c) { continue }
-      if is_part_of_word(c) { spaced.push_char(c) } else { spaced.push(' ') }
+      if unicode.is_punctuation_or_symbol(c) { spaced.push(' ') } else { spaced.push_char(c) }
     }
 
     spaced.push(' ')
@@ -62,10 +62,4 @@ fn is_accent(c: Char) -> Bool {
 
 fn is_invisible(c: Char) -> Bool {
   unicode.category(c) is :control | :format or unicode.is_default_ignorable(c)
-}
-
-fn is_part_of_word(c: Char) -> Bool {
-  unicode.is_letter(c)
-    or unicode.is_digit(c)
-    or unicode.category(c) is :nonspacing_mark | :spacing_mark
 }
