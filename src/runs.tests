@@ -133,6 +133,27 @@ test "a run that can't reconcile ends, and the audit finds the pending form" {
   expect finding(() => run.play()) == Finding { key: ann().key, violation: :left_pending }
 }
 
+test "a run fails if a form is still on the desk of an office that never comes back" {
+  var run = Run.new(quiet)
+  run.sites[County(2)].health = :down(Int.max_value())
+  run.sites[County(2)].desk.push_back(visit(2, register(1), 1))
+  expect finding(() => run.play())?.key == ann().key
+}
+
+test "a run fails if the syncs never end, even though the offices agree" {
+  var run = Run.new(quiet)
+  run.complete(1, register(1), 1)
+
+  // County 3 gets Ann's file, but its receipt is lost, and then it's down for good.
+  for id in run.cluster.sync(County(1)) {
+    for receipt in run.cluster.deliver(id) { run.cluster.discard(receipt) }
+    run.cluster.discard(id)
+  }
+
+  run.sites[County(3)].health = :down(Int.max_value())
+  expect finding(() => run.play())?.key == ann().key
+}
+
 test "the audit covers every voter of a run" {
   var run = play(Plan { ..stormy, days: 1 })
   run.plan.days = 0
