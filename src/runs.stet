@@ -70,6 +70,15 @@ pub fn Run.new(plan: Plan) -> Run {
 
 // Stops at the first rule that's found to be broken.
 pub fn Run.play(edit self) fails Finding {
+  // A run only passes if there's no work left.
+  claim if succeeds {
+    every _, site in @sites { site.desk.is_empty() }
+  }
+
+  claim if succeeds {
+    every _, office in @cluster.offices { office.is_reconciled() }
+  }
+
   for _ in 0..@plan.days { @play_day() }
   @reconcile()
   for _, forms in @taken {
