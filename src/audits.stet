@@ -9,7 +9,9 @@ import ./records { Record }
 pub table Violation | explanation: Str {
   active_twice      | "is active in two precincts"
   unmatched         | "has spellings that don't match"
+  never_entered     | "has a form that was never entered"
   left_pending      | "has a form that was neither completed nor cancelled"
+  left_unsynced     | "has a file that the offices never finished syncing"
   offices_disagree  | "has different files in different offices"
   wrong_history     | "has a history that doesn't list each of their forms once"
   wrong_outcome     | "has a form that was wrongly completed or cancelled"

@@ -86,6 +86,36 @@ pub fn Run.play(edit self) fails Finding {
       fail Finding { key: forms[0].person.key, violation }
     }
   }
+
+  if @unfinished_work() is some(finding) { fail finding }
+}
+
+fn Run.unfinished_work(self) -> Finding? {
+  claim if result is none {
+    every _, site in @sites { site.desk.is_empty() }
+  }
+
+  claim if result is none {
+    every _, office in @cluster.offices { office.is_reconciled() }
+  }
+
+  for _, site in @sites {
+    if site.desk.first() is some(visit) {
+      return Finding { key: visit.request.person.key, violation: :never_entered }
+    }
+  }
+
+  for _, office in @cluster.offices {
+    if not office.pending.is_empty() {
+      return Finding { key: office.pending.key_at(0), violation: :left_pending }
+    }
+
+    if not office.unsynced.is_empty() {
+      return Finding { key: office.unsynced.key_at(0), violation: :left_unsynced }
+    }
+  }
+
+  none
 }
 
 fn Run.today(self) -> Date {
@@ -117,7 +147,7 @@ fn Run.scatter(edit self, count: Int, start: Int, end: Int) -> List<Int> {
   counts
 }
 
-// Ends when there's no work left, or after a whole day without progress. The audit reports that.
+// Ends when there's no work left, or after a whole day without progress.
 fn Run.reconcile(edit self) {
   @network.stop_faults()
   last_delayed = @network.last_arrival

@@ -137,7 +137,7 @@ test "a run fails if a form is still on the desk of an office that never comes b
   var run = Run.new(quiet)
   run.sites[County(2)].health = :down(Int.max_value())
   run.sites[County(2)].desk.push_back(visit(2, register(1), 1))
-  expect finding(() => run.play())?.key == ann().key
+  expect finding(() => run.play()) == Finding { key: ann().key, violation: :never_entered }
 }
 
 test "a run fails if the syncs never end, even though the offices agree" {
@@ -151,7 +151,7 @@ test "a run fails if the syncs never end, even though the offices agree" {
   }
 
   run.sites[County(3)].health = :down(Int.max_value())
-  expect finding(() => run.play())?.key == ann().key
+  expect finding(() => run.play()) == Finding { key: ann().key, violation: :left_unsynced }
 }
 
 test "the audit covers every voter of a run" {
