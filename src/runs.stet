@@ -70,6 +70,15 @@ pub fn Run.new(plan: Plan) -> Run {
 
 // Stops at the first rule that's found to be broken.
 pub fn Run.play(edit self) fails Finding {
+  // No check's finding is dropped on its way out.
+  claim if succeeds {
+    every clusters.active_count(_, _) returned count { count <= 1 }
+  }
+
+  claim if succeeds {
+    every audits.check_voter(_, _) returned violation { violation is none }
+  }
+
   // A run only passes if there's no work left.
   claim if succeeds {
     every _, site in @sites { site.desk.is_empty() }
