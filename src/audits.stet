@@ -14,6 +14,7 @@ pub table Violation | explanation: Str {
   left_unsynced     | "has a file that the offices never finished syncing"
   offices_disagree  | "has different files in different offices"
   wrong_history     | "has a history that doesn't list each of their forms once"
+  wrong_order       | "has forms that weren't decided in the order that their office took them"
   wrong_outcome     | "has a form that was wrongly completed or cancelled"
   wrong_reason      | "has a form that was cancelled for the wrong reason"
   wrong_precinct    | "isn't on the roll that their latest completed form calls for"
@@ -36,6 +37,7 @@ pub fn check_voter(all: Map<County, Office>, taken: [Form]) -> Violation? {
   some(agreed) = file else return :wrong_history
   decided = Set.of(agreed.history.map(decision => decision.form))
   if agreed.history.size != taken.size or decided != Set.of(taken) { return :wrong_history }
+  if not keeps_each_offices_order(agreed.history) { return :wrong_order }
 
   var latest: Form? = none
   for decision in agreed.history {
@@ -48,6 +50,11 @@ pub fn check_voter(all: Map<County, Office>, taken: [Form]) -> Violation? {
   active = all.filter_map((_, office) => office.active_precinct(key))
   if active.first() != latest?.address()?.precinct { return :wrong_precinct }
   check_record(agreed.record, agreed.history)
+}
+
+fn keeps_each_offices_order(history: [Decision]) -> Bool {
+  ids = history.map(decision => decision.form.id)
+  ids.group_by(id => id.county).all((_, own) => own.map(id => id.serial).is_sorted())
 }
 
 // `latest` is the last form that was completed before this one was decided.

@@ -135,6 +135,15 @@ test "any outcome but the right one is found, and so is any other reason" {
   }
 }
 
+test "one office's forms that were decided out of order are found" {
+  sample = after([(register(1), 1), (move(2), 1), (move(3), 1)])
+  expect sample.violation() is none
+
+  var file = VoterFile.blank(ann().key, 2)
+  for at in [0, 2, 1] { file.decide(sample.taken[at]) }
+  expect sample.violation_with(file) == :wrong_order
+}
+
 test "a history with a form that nobody took is found" {
   sample = moved()
   all = sample.cluster.offices

@@ -1,3 +1,4 @@
+import ./audits
 import ./forms { Action }
 import ./samples { ann, for_ann, move, register }
 
@@ -73,6 +74,8 @@ test "whatever the network does, a voter is active once at most, and every form 
     expect office.custody(ann().key).version == taken.size
     expect taken.all(form => office.is_decided(form))
   }
+
+  if not taken.is_empty() { expect audits.check_voter(cluster.offices, taken) is none }
 }
 
 test "the count sees a voter who is active in two counties" {

@@ -109,6 +109,15 @@ test "an office's forms for one voter are decided in the order that it took them
   expect state.active() == [precinct(2, 2)] and not state.has_pending()
 }
 
+test "forms that waited for the file are decided in order when it arrives" {
+  var state = Offices {}
+  ask = state.enter(2, register(1), 1)
+  _ = state.enter(2, move(2), 1)
+  _ = state.enter(2, move(3), 1)
+  state.deliver_all(ask)
+  expect state.active() == [precinct(2, 3)] and not state.has_pending()
+}
+
 test "any office can retire a voter, and hears of a cancelled move" {
   var state = Offices {}
   state.complete(1, register(1), 1)
