@@ -270,9 +270,12 @@ fn Run.step(edit self, county: County, work: Work) -> List<MailId> {
     for event in view.changes(@cluster.offices[county]) { @log(county, event) }
   }
 
-  // A step changes one voter's file at most, so there's no need to count the others again.
-  if voter is some(key) and clusters.active_count(@cluster.offices, key) > 1 {
-    fail Finding { key, violation: :active_twice }
+  // A step changes one voter's file in one office at most, so no count can have gone up unless that
+  // voter is active there.
+  if voter is some(key) and @cluster.offices[county].active_precinct(key) is not none {
+    if clusters.active_count(@cluster.offices, key) > 1 {
+      fail Finding { key, violation: :active_twice }
+    }
   }
 
   mail

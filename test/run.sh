@@ -17,6 +17,7 @@ passes --days 365
 passes --days 65535 --forms 0 --counties 1
 passes --days 1 --forms 20000
 passes --days 2 --counties 100
+passes --counties 254  # Texas
 passes --days 5 --drop 100
 passes --days 1 --forms 10 --repeat 100 --delay 65535
 passes --days 5 --crashes 65535
