@@ -174,6 +174,32 @@ pub spec fn has_heard_of(office: Office, input: Input, form: Form) -> Bool {
   }
 }
 
+// `mail` has a copy of the voter's file for `county`.
+spec fn sends_file(mail: [Envelope], key: VoterKey, county: County) -> Bool {
+  any envelope in mail {
+    envelope.to == county and envelope.message is :file(file) and file.key == key
+  }
+}
+
+// `mail` asks the keeper about the oldest of the voter's pending forms.
+spec fn chases_form(office: Office, mail: [Envelope], key: VoterKey) -> Bool {
+  oldest = office.pending.get(key)?.first() else return true
+  mail.has(Envelope { from: office.county, to: office.custody(key).keeper, message: :ask(oldest) })
+}
+
+// `mail` has the office's copy of the voter's file for everyone who is owed it.
+spec fn spreads_file(office: Office, mail: [Envelope], key: VoterKey) -> Bool {
+  every county: County {
+    if office.files.has(key) and owes_file(office, key, county) { sends_file(mail, key, county) }
+  }
+}
+
+spec fn repeats_unanswered(office: Office, mail: [Envelope]) -> Bool {
+  every key: VoterKey {
+    chases_form(office, mail, key) and spreads_file(office, mail, key)
+  }
+}
+
 spec fn is_same_office(a: Office, b: Office) -> Bool {
   a.county == b.county and a.county_count == b.county_count and a.forms_taken == b.forms_taken
 }
@@ -244,6 +270,12 @@ pub fn Office.step(edit self, input: Input) -> List<Envelope> {
     if (old self).keeps(form.person.key) { @is_decided(form) }
   }
 
+  // A lost message is made up for: each sync asks again, and each ask gets the file in reply.
+  claim if input is :sync { repeats_unanswered(self, result) }
+  claim if input is :mail(envelope) and envelope.message is :ask(form) {
+    if @files.has(form.person.key) { sends_file(result, form.person.key, envelope.from) }
+  }
+
   match input {
     :request(request) => @take_form(request)
     :mail(envelope) => match envelope.message {
@@ -294,10 +326,22 @@ fn Office.note_receipt(edit self, from: County, key: VoterKey, version: Size) {
 // Sends everything that hasn't been answered. This is all that recovery from a crash takes, too.
 fn Office.sync(self) -> List<Envelope> {
   claim every envelope in result { is_truthful(self, envelope) }
+  claim repeats_unanswered(self, result)
 
   var mail = List<Envelope>()
-  for key, behind in @unsynced { mail += @send_file(key, behind) }
-  for key, _ in @pending { mail += @ask_keeper(key) }
+  for key, behind in @unsynced {
+    invariant every done: VoterKey { _rest.has(done) or spreads_file(self, mail, done) }
+
+    mail += @send_file(key, behind)
+  }
+
+  for key, _ in @pending {
+    invariant every done: VoterKey { spreads_file(self, mail, done) }
+    invariant every done: VoterKey { _rest.has(done) or chases_form(self, mail, done) }
+
+    mail += @ask_keeper(key)
+  }
+
   mail
 }
 
@@ -355,6 +399,7 @@ fn Office.settle(edit self, key: VoterKey) {
 // Asks about the voter's oldest form alone, so that the network can't reorder an office's forms.
 fn Office.ask_keeper(self, key: VoterKey) -> List<Envelope> {
   claim every envelope in result { envelope.message is :ask(form) and @is_pending(form) }
+  claim chases_form(self, result, key)
 
   waiting = @pending.get(key) else return []
   oldest = waiting.first() else return []
@@ -363,6 +408,9 @@ fn Office.ask_keeper(self, key: VoterKey) -> List<Envelope> {
 
 fn Office.send_file(self, key: VoterKey, recipients: [County]) -> List<Envelope> {
   claim every envelope in result { is_truthful(self, envelope) }
+  claim if @files.has(key) {
+    every county in recipients { sends_file(result, key, county) }
+  }
 
   file = @files.get(key) else return []
   recipients.map(to => Envelope { from: @county, to, message: :file(file) })
