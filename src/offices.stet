@@ -402,7 +402,7 @@ fn Office.ask_keeper(self, key: VoterKey) -> List<Envelope> {
   claim chases_form(self, result, key)
 
   waiting = @pending.get(key) else return []
-  oldest = waiting.first() else return []
+  oldest = waiting.first() else panic("a voter with no pending forms has no entry")
   [Envelope { from: @county, to: @custody(key).keeper, message: :ask(oldest) }]
 }
 
