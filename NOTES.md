@@ -1,6 +1,22 @@
 # Notes
 
 ## Open questions
+- **Should a voter's forms take effect in the order that they were filled in?** Between offices,
+  they take effect as they reach the keeper, and only a later date overrules that. With the driver's
+  default options, which make forms race on purpose, about 1 voter in 28 ends up somewhere else than
+  that order would put them, and the audit accepts it. There are three ways:
+  - Forms have a date and no time. Of two with one date, the last to arrive stands, even if it was
+    filled in first, and both clerks are told that theirs was completed. A time on each form would
+    settle this, if the offices' clocks can be trusted.
+  - A move or a retirement that gets there before the voter's registration is cancelled, and the
+    clerk has to enter it again. The keeper can't tell that case from a mistyped name.
+  - A retirement that gets there after a move with a later date is cancelled, so the voter stays
+    active. The other way round, they're retired and the move is cancelled.
+
+  To mend the last two, a keeper would have to revise outcomes that it has already given.
+- **Should an office refuse a form that's dated in the future?** It takes any date. After a move
+  that's dated 2207 for 2027, every correctly dated form is outdated, so the voter can't be moved or
+  retired. The driver never does this. Refusing it would mean telling each office what day it is.
 - **Can a registration wait for another office?** The spec has offices work independently, and also
   forbids two active records between syncs. Two counties that register one person at the same moment
   can't have both. Here the second rule wins: a clerk can always take a form, but a first
@@ -9,14 +25,10 @@
 - **What if two people share a name and a birth date?** They have one matching key, so they count as
   one registrant, and the later registration takes the earlier one off the roll. Telling them apart
   needs something that the spec's key doesn't have, such as an ID number.
-- **What if an office never comes back?** Forms for the voters whose files it keeps stay pending.
-  Nothing times out, since an office that gave up couldn't know whether the voter had already been
-  deactivated for it.
-- **Should a move or a retirement wait for a registration that's still pending in another county?**
-  It doesn't. If it reaches the keeper first it's cancelled, since the voter isn't registered yet,
-  and the clerk has to enter it again. The keeper can't tell that case from a mistyped name.
-- **Which of two forms with the same date stands?** Forms have a date and no time. If they were taken
-  in different offices, the one that reaches the keeper last stands, even if it was filled in first.
+- **What if an office never comes back?** Forms for the voters whose files it keeps stay pending,
+  and so do first registrations anywhere in the state whose birth date picks it. A voter whom it had
+  just deactivated may be left on no roll. Nothing times out, since an office that gave up couldn't
+  know whether the voter had already been deactivated for it.
 
 ## Rules that must always hold
 1. Nobody is active in two precincts at once, at any step, even between syncs.
