@@ -71,10 +71,7 @@ pub fn Run.new(plan: Plan) -> Run {
 // Stops at the first rule that's found to be broken.
 pub fn Run.play(edit self) fails Finding {
   // No check's finding is dropped on its way out.
-  claim if succeeds {
-    every clusters.active_count(_, _) returned count { count <= 1 }
-  }
-
+  claim if Run.step failed _ { fails }
   claim if succeeds {
     every audits.check_voter(_, _) returned violation { violation is none }
   }
@@ -242,6 +239,10 @@ fn Run.log(self, county: County, event: Str) {
 }
 
 fn Run.step(edit self, county: County, work: Work) -> List<MailId> {
+  claim if succeeds {
+    every clusters.active_count(_, _) returned count { count <= 1 }
+  }
+
   voter: VoterKey? = match work {
     :enter(visit) => visit.request.person.key
     :deliver(id) => @cluster.in_flight[id].message.voter()
