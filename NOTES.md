@@ -1,37 +1,11 @@
 # Notes
 
 ## Open questions
-- **Should a voter's forms take effect in the order that they were filled in?** Between offices,
-  they take effect as they reach the keeper, and only a later date overrules that. With the driver's
-  default options, which make forms race on purpose, about 1 voter in 28 ends up somewhere else than
-  that order would put them, and the audit accepts it. There are three ways:
-  - Forms have a date and no time. Of two with one date, the last to arrive stands, even if it was
-    filled in first, and both clerks are told that theirs was completed. A time on each form would
-    settle this, if the offices' clocks can be trusted.
-  - A move or a retirement that gets there before the voter's registration is cancelled, and the
-    clerk has to enter it again. The keeper can't tell that case from a mistyped name.
-  - A retirement that gets there after a move with a later date is cancelled, so the voter stays
-    active. The other way round, they're retired and the move is cancelled.
-
-  To mend the last two, a keeper would have to revise outcomes that it has already given.
-- **Should an office refuse a form that's dated in the future?** It takes any date. After a move
-  that's dated 2207 for 2027, every correctly dated form is outdated, so the voter can't be moved or
-  retired. The driver never does this. Refusing it would mean telling each office what day it is.
-- **Can a registration wait for another office?** The spec has offices work independently, and also
-  forbids two active records between syncs. Two counties that register one person at the same moment
-  can't have both. Here the second rule wins: a clerk can always take a form, but a first
-  registration stays pending until the voter's home office has answered. The birth date picks that
-  office.
-- **What if two people share a name and a birth date?** They have one matching key, so they count as
-  one registrant, and the later registration takes the earlier one off the roll. Telling them apart
-  needs something that the spec's key doesn't have, such as an ID number.
-- **What if an office never comes back?** Forms for the voters whose files it keeps stay pending,
-  and so do first registrations anywhere in the state whose birth date picks it. A voter whom it had
-  just deactivated may be left on no roll. Nothing times out, since an office that gave up couldn't
-  know whether the voter had already been deactivated for it.
+None.
 
 ## Rules that must always hold
-1. Nobody is active in two precincts at once, at any step, even between syncs.
+1. Nobody is active in two precincts at once, at any step, even between syncs or while an outcome is
+   being revised.
 2. A voter who crosses a county line is activated only after the old office has deactivated them.
 3. Every move that's asked for ends up completed or cancelled, and is never pending in both offices.
 4. Normalizing a name twice changes nothing more, and two records match in either order or in
@@ -39,6 +13,10 @@
 5. Merging two matched records keeps the earlier registration date and every address.
 6. A voter doesn't drop off the rolls unless they're retired: once the offices have reconciled, they
    are active where their latest completed form says.
+7. Once the offices have reconciled, every voter's precinct, record and outcomes are those of their
+   forms in the order filled in, whatever the network did and whoever crashed.
+8. No form is lost or counted twice, and no office loses an address or makes a registration date
+   later.
 
 ## Other rules
 - Normalizing ignores case, accents, apostrophes and invisible characters, and treats other
@@ -48,16 +26,38 @@
   Arabic and Hebrew are ignored, but Hindi's vowel signs and Japanese's voicing marks count.
 - A name with no letter or digit is refused, and so is one that has none left once it's normalized.
   A combining mark or a symbol such as ™ isn't a letter.
+- One name and birth date is one registrant, even if two people share them.
+- A form carries the minute at which it was filled in. That comes from the office's clock and never
+  from a clerk, so there are no future dates to refuse.
+- A voter's forms are ordered by that minute, then by the lower county, then by form number. Their
+  outcomes, and where the voter stands, are what the forms in the file give when they're taken one
+  by one in that order.
+- A move or a retirement with no registration before it is cancelled as not registered, and a move
+  of a retired voter is cancelled as retired. Every other form is completed.
+- An outcome can be revised, but only because an earlier form for that voter has come to light. The
+  form doesn't become pending again, and no office waits for forms that might still turn up.
+- A revision has no message of its own. An office hears of it with its next copy of the file, so a
+  voter whose move is completed by a revision may be active nowhere until the next sync.
 - Registering someone who is already on file merges the records, and moves the voter to the new
-  address. The record keeps the spelling of the earlier registration.
-- A form is cancelled if one with a later date has already taken effect. An outdated registration is
-  still merged, and a cancelled move still adds its address to the record if there is one.
-- Any office can retire any voter. A retired voter can't be moved, but can register again, and then
-  keeps their first registration date. A move that's dated before the retirement is cancelled as
-  outdated.
-- One office's forms for a voter are decided in the order that it took them.
+  address.
+- A record has the date and spelling of the first registration in that order, and the addresses of
+  all the voter's registrations and moves, whatever their outcomes. Someone with no registration has
+  no record.
+- Any office can retire any voter. A retired voter can register again, and then keeps their first
+  registration date.
+- One office's forms for a voter reach the file in the order that it took them.
+- A clerk can always take a form, but a first registration stays pending until the voter's home
+  office has answered. The birth date picks that office.
+- Nothing times out, and syncs don't back off. While an office is down, forms that it has to decide
+  stay pending, and a voter whom it had just deactivated may be on no roll.
 - Between the old office's confirmation and its arrival, a voter who is moving is active nowhere.
 - In the driver, offices are open from 9:00 to 17:00 and sync every hour, and each county has three
-  precincts. A crash lasts up to 12 hours. Forms that are filled in meanwhile keep their date, and
+  precincts. A crash lasts up to 12 hours. Forms that are filled in meanwhile keep their minute, and
   are entered at the restart.
-- The driver's `--days`, `--crashes` and `--delay` go up to 65,535.
+- In a trace, the `takes` line of a form that's taken in a later minute than it was filled in ends
+  like `, filled in 2027-03-01 09:41`.
+- When an office learns that a form which it closed has another outcome or reason, the trace says
+  that it `revises` the form. In one step, changes to the roll come first, and then `closes` and
+  `revises` lines by form number. The summary counts final outcomes.
+- The driver's `--counties` goes from 1 to 1,000, and `--forms`, `--days`, `--crashes` and `--delay`
+  from 0 to 65,535. Anything else is a bad option.
