@@ -12,7 +12,7 @@ data Options {
   seed: Int = 1,  // the same seed and options give the same run
   counties: CountyCount = 4,  // how many offices there are
   days: u16 = 30,  // how many registration days to play
-  forms: Size = 40,  // how many forms clerks fill in each day, in all
+  forms: u16 = 40,  // how many forms clerks fill in each day, in all
   crashes: u16 = 1,  // how many times a day a random office crashes, unless it's already down
   drop: Percent = 20,  // the percentage of messages that are lost
   repeat: Percent = 10,  // the percentage of the rest that arrive twice

@@ -39,6 +39,24 @@ test "an option that's out of range is refused" with scenarios {
   })
 }
 
+test "--counties goes from 1 to 1,000, and --forms from 0 to 65,535" with scenarios {
+  with_tool(() => {
+    for option in ["--counties 1", "--counties 1000", "--forms 0", "--forms 65535"] {
+      expect run_command("{option} --days 0").exit_code == 0
+    }
+
+    expect run_command("--counties 1001 --days 0") == CommandResult {
+      exit_code: 2,
+      stderr: "voter-rolls: --counties must be 1 to 1000 (see --help)\n",
+    }
+
+    expect run_command("--forms 65536 --days 0") == CommandResult {
+      exit_code: 2,
+      stderr: "voter-rolls: --forms must be from 0 to 65535 (see --help)\n",
+    }
+  })
+}
+
 test "a voter who is active twice is reported, with exit code 1 and no summary" with scenarios {
   scenarios.run(() => drive(runs.briefly_active_twice()), autostart: false, () => {
     expect run_command("") == CommandResult {

@@ -7,7 +7,7 @@ pub data Address { precinct: Precinct, street: Text }
 pub fn Precinct.label(self) -> Text { "precinct {Int(@county)}-{@number}" }
 
 // A state's counties are numbered from 1.
-pub type CountyCount = Int where it >= 1
+pub type CountyCount = Int where 1 <= it <= 1000
 
 pub fn counties(count: CountyCount) -> List<County> {
   claim every county: County { result.has(county) == (1 <= Int(county) <= count) }

@@ -22,7 +22,7 @@ pub data Plan {
   seed: Int,
   counties: CountyCount,
   days: u16,
-  forms_per_day: Size,
+  forms_per_day: u16,
   crashes_per_day: u16,
   faults: Faults,
   is_traced: Bool = false,

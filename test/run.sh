@@ -15,9 +15,10 @@ done
 # A year, and then each option at its extreme.
 passes --days 365
 passes --days 65535 --forms 0 --counties 1
-passes --days 1 --forms 20000
+passes --days 1 --forms 65535
 passes --days 2 --counties 100
 passes --counties 254  # Texas
+passes --days 2 --counties 1000
 passes --days 5 --drop 100
 passes --days 1 --forms 10 --repeat 100 --delay 65535
 passes --days 5 --crashes 65535
@@ -29,4 +30,4 @@ passes --seed -7
 code=0
 "$PROGRAM" --counties 0 2> err || code=$?
 test "$code" = 2
-grep -q 'must be at least 1' err
+grep -q 'must be 1 to 1000' err
