@@ -63,7 +63,7 @@ fn due_outcome(form: Form, latest: Form?) -> Outcome {
     return if form.action is :register(_) { :completed } else { :cancelled(:not_registered) }
   }
 
-  if form.dated < previous.dated { return :cancelled(:outdated) }
+  if form.filled_in.date < previous.filled_in.date { return :cancelled(:outdated) }
   if form.action is :move(_) and previous.action is :retire { return :cancelled(:retired) }
   :completed
 }
@@ -72,7 +72,7 @@ fn check_record(record: Record?, history: [Decision]) -> Violation? {
   // A move that was decided before any registration had no record to add its address to.
   first = history.find_where(decision => decision.form.action is :register(_)) else history.size
   recorded = history[first..].map(decision => decision.form)
-  dates = recorded.filter(form => form.action is :register(_)).map(form => form.dated)
+  dates = recorded.filter(form => form.action is :register(_)).map(form => form.filled_in.date)
   if record?.registered != dates.min() { return :wrong_date }
 
   kept = Set.of(record?.addresses else [])

@@ -2,7 +2,7 @@ import ./clusters { Cluster }
 import ./forms { Action }
 import ./offices
 import ./voter_files { VoterFile, with_last_outcome, with_record }
-import ./samples { address, ann, for_ann, march, move, person, register }
+import ./samples { address, ann, for_ann, march, move, on, person, register }
 
 type Sample { cluster: Cluster = Cluster.new(2), taken: List<Form> = [] }
 
@@ -148,7 +148,7 @@ test "a history with a form that nobody took is found" {
   sample = moved()
   all = sample.cluster.offices
   expect check_voter(all, sample.taken[..1]) == :wrong_history
-  expect check_voter(all, [sample.taken[0], Form { ..sample.taken[1], dated: march(3) }])
+  expect check_voter(all, [sample.taken[0], Form { ..sample.taken[1], filled_in: on(3) }])
     == :wrong_history
 }
 

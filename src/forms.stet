@@ -1,5 +1,5 @@
 // What clerks ask for, and what can come of it.
-import time { Date }
+import ./minutes { Minute }
 import ./places { Address, County, Precinct }
 import ./records { Person }
 
@@ -8,13 +8,14 @@ pub data LocalAddress { precinct: Int, street: Text }
 
 pub type Action = register(LocalAddress) | move(LocalAddress) | retire
 
-// A form that's filled in, but that the office hasn't numbered yet.
-pub data Request { person: Person, action: Action, dated: Date }
+// A form that's filled in, but that the office hasn't numbered yet. The minute comes from the
+// office's clock, and stays with the form however long that waits to be taken.
+pub data Request { person: Person, action: Action, filled_in: Minute }
 
 // The office that took the form, and the number that it gave it.
 pub data FormId { county: County, serial: Int }
 
-pub data Form { id: FormId, person: Person, action: Action, dated: Date }
+pub data Form { id: FormId, person: Person, action: Action, filled_in: Minute }
 
 // Where the form says that the voter lives now. A retirement has no address.
 pub fn Form.address(self) -> Address? {

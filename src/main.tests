@@ -4,6 +4,10 @@ import ./runs
 
 fn with_tool(scene: fn()) { scenarios.run(main, autostart: false, scene) }
 
+fn expect_output(options: Str, stdout: Str) {
+  with_tool(() => expect run_command(options) == CommandResult { stdout })
+}
+
 test "a run prints its summary" with scenarios {
   summary = """
     2 days in 2 counties, with seed 1
@@ -115,4 +119,39 @@ test "without crashes, forms are taken from 9:00 to 17:00" with scenarios {
     hours = takings.filter_map(line => line.cut(' ').1?.cut(':').0.to_int())
     expect Set.of(hours) == Set.of([9, 10, 11, 12, 13, 14, 15, 16])
   })
+}
+
+test "a form that waits out a crash keeps the minute at which it was filled in" with scenarios {
+  trace = """
+    2027-03-01 02:59  county 1 crashes
+    2027-03-01 13:37  county 1 restarts
+    2027-03-01 13:37  county 1 takes form 0: registration of "Søren Nguyễn" (1985-06-13) in precinct 1-2, filled in 2027-03-01 09:41
+    2027-03-01 13:37  county 1 activates soren nguyen (1985-06-13) in precinct 1-2
+    2027-03-01 13:37  county 1 closes form 0: completed
+    2027-03-01 14:21  county 1 takes form 1: move of "Søren Nguyễn" (1985-06-13) in precinct 1-3
+    2027-03-01 14:21  county 1 deactivates soren nguyen (1985-06-13) in precinct 1-2
+    2027-03-01 14:21  county 1 activates soren nguyen (1985-06-13) in precinct 1-3
+    2027-03-01 14:21  county 1 closes form 1: completed
+    2027-03-01 15:59  county 1 crashes
+    2027-03-01 22:13  county 1 restarts
+    2027-03-01 22:13  county 1 takes form 2: move of "Søren Nguyễn" (1985-06-13) in precinct 1-1, filled in 2027-03-01 16:26
+    2027-03-01 22:13  county 1 deactivates soren nguyen (1985-06-13) in precinct 1-3
+    2027-03-01 22:13  county 1 activates soren nguyen (1985-06-13) in precinct 1-1
+    2027-03-01 22:13  county 1 closes form 2: completed
+    1 day in 1 county, with seed 3
+
+    Registrations  1 completed, 0 cancelled
+    Moves          2 completed, 0 cancelled
+    Retirements    0 completed, 0 cancelled
+    Voters         1 active, 0 retired
+    Duplicates     0 merged
+    Messages       0 written, 0 dropped, 0 repeated
+    Crashes        2
+
+    Nobody was active in two precincts at any of 10 steps.
+    Every form was completed or cancelled, and the offices agree on every record.
+
+    """
+
+  expect_output("--seed 3 --days 1 --forms 3 --counties 1 --crashes 2 --trace", trace)
 }

@@ -100,10 +100,10 @@ pub fn Office.is_reconciled(self) -> Bool { @pending.is_empty() and @unsynced.is
 pub fn Office.next_form(self, request: Request) -> Form {
   claim result.person == request.person
     and result.action == request.action
-    and result.dated == request.dated
+    and result.filled_in == request.filled_in
 
   id = FormId { county: @county, serial: @forms_taken }
-  Form { id, person: request.person, action: request.action, dated: request.dated }
+  Form { id, person: request.person, action: request.action, filled_in: request.filled_in }
 }
 
 // The office's copy of a voter's file, which is blank if it hasn't heard of them.

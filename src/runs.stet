@@ -5,6 +5,7 @@ import time { Date }
 import ./audits { Violation }
 import ./clusters { Cluster, MailId }
 import ./forms { Form }
+import ./minutes { Minute, minutes_per_day }
 import ./networks { Faults, Network }
 import ./places { County, CountyCount }
 import ./records { VoterKey }
@@ -12,7 +13,6 @@ import ./traces
 import ./visitors { Citizen, Visit, Visitors }
 
 const first_day = Date.of(2027, 3, 1) else panic("it's a date")
-const minutes_per_day = 24 * 60
 const opening_time = 9 * 60
 const closing_time = 17 * 60
 const sync_interval = 60
@@ -124,8 +124,10 @@ fn Run.unfinished_work(self) -> Finding? {
   none
 }
 
-fn Run.today(self) -> Date {
-  first_day.plus_days(@now / minutes_per_day) else panic("a run ends long before the year 9999")
+// Every office's clock shows this.
+fn Run.clock(self) -> Minute {
+  date = first_day.plus_days(@now / minutes_per_day) else panic("a run ends before the year 9999")
+  Minute { date, of_day: @now % minutes_per_day }
 }
 
 fn Run.play_day(edit self) {
@@ -133,7 +135,7 @@ fn Run.play_day(edit self) {
   crashes = @scatter(@plan.crashes_per_day, 0, minutes_per_day)
   for minute in 0..minutes_per_day {
     for _ in 0..visits[minute] {
-      visit = @visitors.next(@today())
+      visit = @visitors.next(@clock())
       @sites[visit.county].desk.push_back(visit)
     }
 
@@ -234,8 +236,7 @@ fn Run.crash(edit self, county: County) {
 
 fn Run.log(self, county: County, event: Str) {
   if not @plan.is_traced { return }
-  time_of_day = "{(@now / 60 % 24).zero_pad(2)}:{(@now % 60).zero_pad(2)}"
-  Console.print("{@today()} {time_of_day}  county {Int(county)} {event}")
+  Console.print("{@clock().label()}  county {Int(county)} {event}")
 }
 
 fn Run.step(edit self, county: County, work: Work) -> List<MailId> {
@@ -260,7 +261,7 @@ fn Run.step(edit self, county: County, work: Work) -> List<MailId> {
     :enter(visit) => {
       form = @cluster.offices[county].next_form(visit.request)
       @taken.get_or_insert(visit.citizen, []).push(form)
-      @log(county, traces.taking(form))
+      @log(county, traces.taking(form, @clock()))
       @cluster.enter(county, visit.request)
     }
     :deliver(id) => @cluster.deliver(id)

@@ -236,7 +236,7 @@ test "an office that's down loses its mail, and enters its paper forms at the re
   expect run.cluster.offices[County(1)] == Office.new(County(1), 3)
 
   run.play_minute()
-  expect run.today() == march(3)
+  expect run.clock().date == march(3)
   expect run.cluster.offices[County(1)].files[ann().key].record?.registered == march(1)
 }
 

@@ -1,11 +1,15 @@
 // Short ways for tests to write dates, people and places.
 import time { Date }
 import ./forms { Action, LocalAddress, Request }
+import ./minutes { Minute }
 import ./places { Address, County, Precinct }
 import ./records { Person }
 
 // A day in March 2027.
 pub fn march(day: Int) -> Date { Date.of(2027, 3, day) else panic("March has that day") }
+
+// So many minutes after 9:00 on that day.
+pub fn on(day: Int, minute: Int = 0) -> Minute { Minute { date: march(day), of_day: 540 + minute } }
 
 pub fn person(name: Str, born: Str = "1980-05-17") -> Person {
   Person.of(name, Date.parse(born) else panic("it's a date")) else panic("it's a name")
@@ -31,5 +35,5 @@ pub fn move(precinct: Int) -> Action {
 pub fn ann() -> Person { person("Ann Lee", "1970-01-01") }
 
 pub fn for_ann(action: Action, day: Int) -> Request {
-  Request { person: ann(), action, dated: march(day) }
+  Request { person: ann(), action, filled_in: on(day) }
 }

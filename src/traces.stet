@@ -1,5 +1,6 @@
 // Describes what an office did in a step, by comparing it before and after.
 import ./forms { Decision, Form }
+import ./minutes { Minute }
 import ./offices { Office }
 import ./places { Precinct }
 import ./records { VoterKey }
@@ -28,7 +29,7 @@ pub fn View.changes(self, office: Office) -> List<Text> {
   events
 }
 
-pub fn taking(form: Form) -> Text {
+pub fn taking(form: Form, now: Minute) -> Text {
   kind = match form.action {
     :register(_) => "registration"
     :move(_) => "move"
@@ -36,7 +37,9 @@ pub fn taking(form: Form) -> Text {
   }
 
   place = form.address().map(address => " in {address.precinct.label()}") else ""
-  "takes form {form.id.serial}: {kind} of \"{form.person.name}\" ({form.person.key.born}){place}"
+  voter = "\"{form.person.name}\" ({form.person.key.born})"
+  delay = if form.filled_in < now { ", filled in {form.filled_in.label()}" } else { "" }
+  "takes form {form.id.serial}: {kind} of {voter}{place}{delay}"
 }
 
 fn closing(decision: Decision) -> Text {

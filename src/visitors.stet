@@ -2,6 +2,7 @@
 import random { Rng }
 import time { Date }
 import ./forms { Action, LocalAddress, Request }
+import ./minutes { Minute }
 import ./places { County, CountyCount }
 import ./records { Person }
 
@@ -45,7 +46,7 @@ pub fn Visitors.new(take rng: Rng, county_count: CountyCount) -> Visitors {
 }
 
 // 40% of visits are a newcomer's registration, 15% a duplicate, 38% a move and 7% a retirement.
-pub fn Visitors.next(edit self, today: Date) -> Visit {
+pub fn Visitors.next(edit self, now: Minute) -> Visit {
   draw = if @earlier.is_empty() { 0 } else { @rng.below(100) }
   citizen = if draw < 40 { @newcomer() } else { @returning() }
   @earlier.push(citizen)
@@ -55,7 +56,7 @@ pub fn Visitors.next(edit self, today: Date) -> Visit {
     else => :retire
   }
 
-  request = Request { person: @as_typed(citizen), action, dated: today }
+  request = Request { person: @as_typed(citizen), action, filled_in: now }
   Visit { citizen, county: County(@rng.between(1, @county_count)), request }
 }
 

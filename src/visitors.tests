@@ -1,5 +1,5 @@
 import ./names
-import ./samples { march }
+import ./samples { on }
 
 pub fn some_citizen() -> Citizen {
   Citizen { first_name: 0, last_name: 0, born: samples.ann().key.born }
@@ -13,7 +13,7 @@ test "both spellings of a name match each other, and no other name" {
 
 test "visitors come to every county, with every kind of form, and some come back" {
   var visitors = Visitors.new(random.new(1), 3), visits = List<Visit>()
-  for _ in 0..300 { visits.push(visitors.next(march(1))) }
+  for _ in 0..300 { visits.push(visitors.next(on(1))) }
 
   expect Set.of(visits.map(visit => visit.county)) == Set.of(places.counties(3))
   expect visits.any(visit => visit.request.action is :move(_))

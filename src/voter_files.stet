@@ -41,7 +41,7 @@ pub type VoterFile {
   // No completed form has a later date than the one that stands.
   claim every decision in @history {
     if decision.outcome is :completed {
-      (@standing is :resident(_, since) | :retired(since)) and decision.form.dated <= since
+      (@standing is :resident(_, since) | :retired(since)) and decision.form.filled_in.date <= since
     }
   }
 
@@ -57,8 +57,8 @@ pub type VoterFile {
 pub spec fn standing_after(history: [Decision]) -> Standing {
   latest = history.last_where(decision => decision.outcome is :completed) else return :unregistered
   match latest.form.address() {
-    some(address) => :resident(address, latest.form.dated)
-    none => :retired(latest.form.dated)
+    some(address) => :resident(address, latest.form.filled_in.date)
+    none => :retired(latest.form.filled_in.date)
   }
 }
 
@@ -69,7 +69,7 @@ spec fn has_registration(history: [Decision]) -> Bool {
 spec fn is_first_registration(history: [Decision], date: Date) -> Bool {
   dates = history
     .filter(decision => decision.form.action is :register(_))
-    .map(decision => decision.form.dated)
+    .map(decision => decision.form.filled_in.date)
   dates.has(date) and every other in dates { date <= other }
 }
 
@@ -107,7 +107,7 @@ pub fn Standing.since(self) -> Date? {
 }
 
 fn refusal(standing: Standing, form: Form) -> Refusal? {
-  if standing.since() is some(since) and form.dated < since { return :outdated }
+  if standing.since() is some(since) and form.filled_in.date < since { return :outdated }
   match (form.action, standing) {
     (:register(_), _) | (_, :resident(_, _)) | (:retire, :retired(_)) => none
     (_, :unregistered) => :not_registered
@@ -119,7 +119,12 @@ fn refusal(standing: Standing, form: Form) -> Refusal? {
 // registration is merged like any other duplicate.
 fn with_form(record: Record?, form: Form) -> Record? {
   address = form.address() else return record
-  registered = if form.action is :register(_) { form.dated } else { (try record).registered }
+  registered = if form.action is :register(_) {
+    form.filled_in.date
+  } else {
+    (try record).registered
+  }
+
   written = Record { person: form.person, registered, addresses: [address] }
   if record is some(known) { records.merge(known, written) } else { written }
 }
@@ -176,8 +181,8 @@ pub fn VoterFile.decide(edit self, form: Form) {
   // A completed form takes effect, and a cancelled one leaves the voter where they were.
   claim if (old self).outcome(form.id) is none and @outcome(form.id) is :completed {
     match form.address() {
-      some(address) => @standing == :resident(address, form.dated)
-      none => @standing == :retired(form.dated)
+      some(address) => @standing == :resident(address, form.filled_in.date)
+      none => @standing == :retired(form.filled_in.date)
     }
   }
 
@@ -194,7 +199,7 @@ pub fn VoterFile.decide(edit self, form: Form) {
   // A registration, or any form for an active voter, is only cancelled for being outdated.
   claim if (old self).outcome(form.id) is none and @outcome(form.id) is :cancelled(_) {
     if form.action is :register(_) or old @standing is :resident(_, _) {
-      (old @standing).since() is some(since) and form.dated < since
+      (old @standing).since() is some(since) and form.filled_in.date < since
     }
   }
 
@@ -202,16 +207,17 @@ pub fn VoterFile.decide(edit self, form: Form) {
   claim if (old self).outcome(form.id) is none and @outcome(form.id) is :cancelled(reason) {
     match reason {
       :not_registered => old @standing is :unregistered and form.action is not :register(_)
-      :retired =>
-        old @standing is :retired(since) and since <= form.dated and form.action is :move(_)
-      :outdated => (old @standing).since() is some(since) and form.dated < since
+      :retired => old @standing is :retired(since)
+        and since <= form.filled_in.date
+        and form.action is :move(_)
+      :outdated => (old @standing).since() is some(since) and form.filled_in.date < since
     }
   }
 
   // Every registration is merged into the record, even one that's cancelled.
   claim if (old self).outcome(form.id) is none and form.action is :register(_) {
     @record is some(now)
-      and now.registered <= form.dated
+      and now.registered <= form.filled_in.date
       and form.address() is some(address)
       and now.addresses.has(address)
   }
@@ -238,10 +244,10 @@ pub fn VoterFile.decide(edit self, form: Form) {
   }
 
   if form.address() is some(address) {
-    @standing = :resident(address, form.dated)
+    @standing = :resident(address, form.filled_in.date)
     @keeper = address.precinct.county
   } else {
-    @standing = :retired(form.dated)
+    @standing = :retired(form.filled_in.date)
   }
 
   @history.push(Decision { form, outcome: :completed })

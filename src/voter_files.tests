@@ -1,5 +1,5 @@
 import ./forms { Action }
-import ./samples { address, march, move, person, register }
+import ./samples { address, march, move, on, person, register }
 
 // Decides Ann's forms in order. Each is a county, an action and a day.
 fn decided(entries: [(Int, Action, Int)]) -> VoterFile {
@@ -7,7 +7,7 @@ fn decided(entries: [(Int, Action, Int)]) -> VoterFile {
   var file = VoterFile.blank(ann.key, 3)
   for serial, (county, action, day) in entries {
     id = FormId { county: County(county), serial }
-    file.decide(Form { id, person: ann, action, dated: march(day) })
+    file.decide(Form { id, person: ann, action, filled_in: on(day) })
   }
 
   file
