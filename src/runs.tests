@@ -1,7 +1,8 @@
 import ./clusters
 import ./forms { Action, FormId }
 import ./offices { Office }
-import ./samples { ann, for_ann, march, move, register }
+import ./places { Precinct }
+import ./samples { ann, for_ann, march, move, precinct, register }
 import ./visitors
 
 type Few = Int where 1 <= it <= 4
@@ -102,6 +103,32 @@ test "a stormy run has every kind of fault, and repeats exactly" {
 
 test "offices that were cut off the whole time catch up afterward" {
   expect taken_count(play(Plan { ..stormy, faults: Faults { drop: 100 } })) == 60
+}
+
+// Plays two offices that can't reach each other until the last day is over, and lists the precinct
+// of each active voter.
+fn rolls_after_cut_off(seed: Int, days: u16, forms_per_day: u16) -> List<Precinct> {
+  faults = Faults { drop: 100, repeat: 10, max_delay: 90 }
+  run = play(Plan { seed, counties: 2, days, forms_per_day, crashes_per_day: 0, faults })
+  run.taken.values().flat_map(forms => {
+    run.cluster.offices.filter_map((_, office) => office.active_precinct(forms[0].person.key))
+  })
+}
+
+test "a voter who was retired before a move isn't left active" {
+  expect rolls_after_cut_off(seed: 50, days: 3, forms_per_day: 1) == []
+}
+
+test "a move isn't lost by overtaking the voter's registration" {
+  expect rolls_after_cut_off(seed: 11, days: 1, forms_per_day: 2) == [precinct(2, 2)]
+}
+
+test "a retirement isn't lost by overtaking the voter's registration" {
+  expect rolls_after_cut_off(seed: 18, days: 1, forms_per_day: 2) == []
+}
+
+test "a move that was held up doesn't undo a later one from the same day" {
+  expect rolls_after_cut_off(seed: 3, days: 1, forms_per_day: 3) == [precinct(1, 1)]
 }
 
 test "a run of no days does nothing" { expect play(Plan { ..stormy, days: 0 }).taken.is_empty() }
