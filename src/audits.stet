@@ -19,6 +19,7 @@ pub table Violation | explanation: Str {
   wrong_reason      | "has a form that was cancelled for the wrong reason"
   wrong_precinct    | "isn't on the roll that their latest completed form calls for"
   wrong_date        | "doesn't have their earliest registration date"
+  wrong_spelling    | "doesn't have the spelling of their first registration"
   lost_address      | "has lost an address"
   stray_address     | "has an address that none of their forms added"
 }
@@ -39,17 +40,20 @@ pub fn check_voter(all: Map<County, Office>, taken: [Form]) -> Violation? {
   if agreed.history.size != taken.size or decided != Set.of(taken) { return :wrong_history }
   if not keeps_each_offices_order(agreed.history) { return :wrong_order }
 
+  in_order = taken.sorted_by(form => (form.filled_in, form.id.county, form.id.serial))
+  outcomes = Map.of(agreed.history, decision => (decision.form, decision.outcome))
   var latest: Form? = none
-  for decision in agreed.history {
-    due = due_outcome(decision.form, latest)
-    if (decision.outcome is :completed) != (due is :completed) { return :wrong_outcome }
-    if decision.outcome != due { return :wrong_reason }
-    if decision.outcome is :completed { latest = decision.form }
+  for form in in_order {
+    given = outcomes[form]
+    due = due_outcome(form, latest)
+    if (given is :completed) != (due is :completed) { return :wrong_outcome }
+    if given != due { return :wrong_reason }
+    if due is :completed { latest = form }
   }
 
   active = all.filter_map((_, office) => office.active_precinct(key))
   if active.first() != latest?.address()?.precinct { return :wrong_precinct }
-  check_record(agreed.record, agreed.history)
+  check_record(agreed.record, in_order)
 }
 
 fn keeps_each_offices_order(history: [Decision]) -> Bool {
@@ -57,26 +61,24 @@ fn keeps_each_offices_order(history: [Decision]) -> Bool {
   ids.group_by(id => id.county).all((_, own) => own.map(id => id.serial).is_sorted())
 }
 
-// `latest` is the last form that was completed before this one was decided.
+// `latest` is the last form that was completed, of those that come before this one.
 fn due_outcome(form: Form, latest: Form?) -> Outcome {
   some(previous) = latest else {
     return if form.action is :register(_) { :completed } else { :cancelled(:not_registered) }
   }
 
-  if form.filled_in.date < previous.filled_in.date { return :cancelled(:outdated) }
   if form.action is :move(_) and previous.action is :retire { return :cancelled(:retired) }
   :completed
 }
 
-fn check_record(record: Record?, history: [Decision]) -> Violation? {
-  // A move that was decided before any registration had no record to add its address to.
-  first = history.find_where(decision => decision.form.action is :register(_)) else history.size
-  recorded = history[first..].map(decision => decision.form)
-  dates = recorded.filter(form => form.action is :register(_)).map(form => form.filled_in.date)
-  if record?.registered != dates.min() { return :wrong_date }
+fn check_record(record: Record?, in_order: [Form]) -> Violation? {
+  first = in_order.first_where(form => form.action is :register(_))
+  if record?.registered != first?.filled_in.date { return :wrong_date }
+  if record?.person != first?.person { return :wrong_spelling }
 
-  kept = Set.of(record?.addresses else [])
-  given = Set.of(recorded.filter_map(form => form.address()))
+  // Someone who never registered has no record to keep addresses in.
+  kept = Set.of((try record).addresses)
+  given = Set.of(in_order.filter_map(form => form.address()))
   if not kept.has_all(given) { return :lost_address }
   if not given.has_all(kept) { return :stray_address }
   none

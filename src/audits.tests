@@ -89,12 +89,13 @@ test "a voter who is on nobody's roll is found" {
   expect check_voter(all, sample.taken) == :wrong_precinct
 }
 
-test "a later registration date, a lost address and a stray one are all found" {
+test "a later registration date, another spelling, a lost address and a stray one are all found" {
   sample = moved()
   right = Record { person: ann(), registered: march(1), addresses: [address(1, 1), address(2, 2)] }
   cases: [(Record, Violation?)] = [
     (right, none),
     (Record { ..right, registered: march(2) }, :wrong_date),
+    (Record { ..right, person: person("ANN LEE", "1970-01-01") }, :wrong_spelling),
     (Record { ..right, addresses: [address(2, 2)] }, :lost_address),
     (Record { ..right, addresses: [address(1, 1)] }, :lost_address),
     (Record { ..right, addresses: right.addresses + [address(2, 3)] }, :stray_address),
@@ -106,7 +107,7 @@ test "a later registration date, a lost address and a stray one are all found" {
 }
 
 test "any outcome but the right one is found, and so is any other reason" {
-  // Each has the outcome that its last form should get.
+  // Each has the outcome that its latest form should get.
   cases: [(Sample, Outcome)] = [
     (after([(register(1), 1)]), :completed),
     (after([(register(1), 1), (move(2), 1)]), :completed),
@@ -116,8 +117,10 @@ test "any outcome but the right one is found, and so is any other reason" {
     (after([(move(2), 1)]), :cancelled(:not_registered)),
     (after([(move(2), 1), (:retire, 2)]), :cancelled(:not_registered)),
     (after([(register(1), 1), (:retire, 2), (move(2), 2)]), :cancelled(:retired)),
-    (after([(register(1), 1), (:retire, 3), (move(2), 2)]), :cancelled(:outdated)),
-    (after([(register(1), 2), (register(2), 1)]), :cancelled(:outdated)),
+    (after([(register(1), 1), (:retire, 3), (move(2), 2)]), :completed),
+    (after([(register(1), 2), (register(2), 1)]), :completed),
+    (after([(move(2), 2), (register(1), 1)]), :completed),
+    (after([(register(1), 1), (move(2), 3), (:retire, 2)]), :cancelled(:retired)),
   ]
 
   for (sample, right) in cases {

@@ -1,13 +1,13 @@
 import ./audits
 import ./forms { Action }
-import ./samples { ann, for_ann, move, register }
+import ./samples { ann, for_ann, move, on, register }
 
 type Three = Int where 1 <= it <= 3
 type Kind = register | move | retire
 
 // `which` picks one of the messages in flight.
 type Event =
-  | enter(county: Three, kind: Kind, day: Three)
+  | enter(county: Three, kind: Kind, day: Three, minute: Three, is_capitals: Bool)
   | sync(county: Three)
   | deliver(which: u8, is_repeated: Bool)
   | deliver_newest
@@ -51,8 +51,9 @@ test "whatever the network does, a voter is active once at most, and every form 
   var cluster = Cluster.new(3), taken = List<Form>()
   for event in events {
     match event {
-      :enter(county, kind, day) => {
-        request = for_ann(action_of(kind), day)
+      :enter(county, kind, day, minute, is_capitals) => {
+        person = if is_capitals { samples.person("ANN LEE", "1970-01-01") } else { ann() }
+        request = Request { person, action: action_of(kind), filled_in: on(day, minute) }
         taken.push(cluster.offices[County(county)].next_form(request))
         _ = cluster.enter(County(county), request)
       }

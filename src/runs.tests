@@ -1,9 +1,11 @@
 import ./clusters
-import ./forms { Action, FormId }
+import ./forms { Action, Decision, FormId }
 import ./offices { Office }
-import ./places { Precinct }
+import ./places { Address, Precinct }
+import ./records { Person }
 import ./samples { ann, for_ann, march, move, precinct, register }
 import ./visitors
+import ./voter_files { Standing }
 
 type Few = Int where 1 <= it <= 4
 type Delay = u16 where it <= 600
@@ -91,6 +93,31 @@ test "any plan passes its audit, and enters every form" (
   run = play(Plan { seed, counties, days: u16(days), forms_per_day: 6, crashes_per_day, faults })
   expect taken_count(run) == days * 6
   expect run.cluster.offices.all((_, office) => office.is_reconciled())
+}
+
+// What an office has on each voter, and what came of each form.
+fn results(
+  office: Office,
+) -> Map<VoterKey, (Standing, Person?, Date?, Set<Address>, Set<Decision>)> {
+  Map.of(office.files.values(), file => {
+    addresses = Set.of(file.record?.addresses else [])
+    outcomes = Set.of(file.history)
+    (file.key, (file.standing, file.record?.person, file.record?.registered, addresses, outcomes))
+  })
+}
+
+test "the same forms have the same results, whatever the network does" (
+  seed: Int,
+  counties: Few,
+  drop: networks.Percent,
+  repeat: networks.Percent,
+  max_delay: Delay,
+) {
+  set_time_limit(120s)
+  calm = Plan { ..quiet, seed, counties, days: 2, forms_per_day: 10 }
+  faulty = Plan { ..calm, faults: Faults { drop, repeat, max_delay } }
+  expect results(play(faulty).cluster.offices[County(1)])
+    == results(play(calm).cluster.offices[County(1)])
 }
 
 test "a stormy run has every kind of fault, and repeats exactly" {
