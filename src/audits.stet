@@ -15,6 +15,7 @@ pub table Violation | explanation: Str {
   offices_disagree  | "has different files in different offices"
   wrong_history     | "has a history that doesn't list each of their forms once"
   wrong_order       | "has forms that weren't decided in the order that their office took them"
+  out_of_turn       | "has forms that didn't take effect in the order that they were filled in"
   wrong_outcome     | "has a form that was wrongly completed or cancelled"
   wrong_reason      | "has a form that was cancelled for the wrong reason"
   wrong_precinct    | "isn't on the roll that their latest completed form calls for"
@@ -36,29 +37,39 @@ pub fn check_voter(all: Map<County, Office>, taken: [Form]) -> Violation? {
   file = all.value_at(0).files.get(key)
   if all.any((_, office) => office.files.get(key) != file) { return :offices_disagree }
   some(agreed) = file else return :wrong_history
-  decided = Set.of(agreed.history.map(decision => decision.form))
-  if agreed.history.size != taken.size or decided != Set.of(taken) { return :wrong_history }
-  if not keeps_each_offices_order(agreed.history) { return :wrong_order }
-
-  in_order = taken.sorted_by(form => (form.filled_in, form.id.county, form.id.serial))
-  outcomes = Map.of(agreed.history, decision => (decision.form, decision.outcome))
-  var latest: Form? = none
-  for form in in_order {
-    given = outcomes[form]
-    due = due_outcome(form, latest)
-    if (given is :completed) != (due is :completed) { return :wrong_outcome }
-    if given != due { return :wrong_reason }
-    if due is :completed { latest = form }
+  if agreed.forms.size != taken.size or Set.of(agreed.forms) != Set.of(taken) {
+    return :wrong_history
   }
 
+  if not keeps_each_offices_order(agreed.forms) { return :wrong_order }
+
+  in_order = taken.sorted_by(form => (form.filled_in, form.id.county, form.id.serial))
+  history = agreed.history()
+  if check_history(history, in_order) is some(violation) { return violation }
+
+  latest = history.last_where(decision => decision.outcome is :completed)
   active = all.filter_map((_, office) => office.active_precinct(key))
-  if active.first() != latest?.address()?.precinct { return :wrong_precinct }
+  if active.first() != latest?.form.address()?.precinct { return :wrong_precinct }
   check_record(agreed.record, in_order)
 }
 
-fn keeps_each_offices_order(history: [Decision]) -> Bool {
-  ids = history.map(decision => decision.form.id)
+fn keeps_each_offices_order(forms: [Form]) -> Bool {
+  ids = forms.map(form => form.id)
   ids.group_by(id => id.county).all((_, own) => own.map(id => id.serial).is_sorted())
+}
+
+fn check_history(history: [Decision], in_order: [Form]) -> Violation? {
+  if history.map(decision => decision.form) != in_order { return :out_of_turn }
+
+  var latest: Form? = none
+  for decision in history {
+    due = due_outcome(decision.form, latest)
+    if (decision.outcome is :completed) != (due is :completed) { return :wrong_outcome }
+    if decision.outcome != due { return :wrong_reason }
+    if decision.outcome is :completed { latest = decision.form }
+  }
+
+  none
 }
 
 // `latest` is the last form that was completed, of those that come before this one.

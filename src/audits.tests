@@ -1,7 +1,7 @@
 import ./clusters { Cluster }
 import ./forms { Action }
 import ./offices
-import ./voter_files { VoterFile, with_last_outcome, with_record }
+import ./voter_files { VoterFile, with_record }
 import ./samples { address, ann, for_ann, march, move, on, person, register }
 
 type Sample { cluster: Cluster = Cluster.new(2), taken: List<Form> = [] }
@@ -124,7 +124,8 @@ test "any outcome but the right one is found, and so is any other reason" {
   ]
 
   for (sample, right) in cases {
-    expect sample.file().history.last()?.outcome == right and sample.violation() is none
+    history = sample.file().history()
+    expect history.last()?.outcome == right and sample.violation() is none
     for given in [Outcome.completed] + forms.Refusal.all.map(reason => Outcome.cancelled(reason)) {
       if given == right { continue }
       expected: Violation = if given is :completed or right is :completed {
@@ -133,7 +134,9 @@ test "any outcome but the right one is found, and so is any other reason" {
         :wrong_reason
       }
 
-      expect sample.violation_with(with_last_outcome(sample.file(), given)) == expected
+      var forged = copy history
+      forged[forged.size - 1].outcome = given
+      expect check_history(forged, history.map(decision => decision.form)) == expected
     }
   }
 }
@@ -145,6 +148,15 @@ test "one office's forms that were decided out of order are found" {
   var file = VoterFile.blank(ann().key, 2)
   for at in [0, 2, 1] { file.decide(sample.taken[at]) }
   expect sample.violation_with(file) == :wrong_order
+}
+
+test "forms that took effect out of turn are found" {
+  sample = after([(register(1), 1), (move(2), 2), (move(3), 3)])
+  var history = sample.file().history()
+  expect check_history(history, sample.taken) is none
+
+  history.swap(1, 2)
+  expect check_history(history, sample.taken) == :out_of_turn
 }
 
 test "a history with a form that nobody took is found" {

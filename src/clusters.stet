@@ -7,7 +7,7 @@ import ./forms { Form, FormId, Request }
 import ./offices { Envelope, Input, Office, is_tracked, owes_file }
 import ./places { County, CountyCount }
 import ./records { VoterKey }
-import ./voter_files { VoterFile, is_older, preserves, standing_after }
+import ./voter_files { VoterFile, due_outcome, is_older, preserves }
 
 pub type MailId = distinct Int
 
@@ -68,12 +68,10 @@ pub type Cluster {
   }
   claim every _, envelope in @in_flight { is_real_ask(@taken, envelope) }
   claim every key: VoterKey {
-    every decision in latest(@newest, @county_count, key).history {
-      @taken.get(decision.form.id) == decision.form
-    }
+    every form in latest(@newest, @county_count, key).forms { @taken.get(form.id) == form }
   }
 
-  // No office loses a decision or an address, or makes a registration date later, even when it
+  // No office loses a form or an address, or makes a registration date later, even when it
   // replaces its copy of a file with one from the mail.
   claim every method {
     every county, before in old @offices {
@@ -126,7 +124,7 @@ pub proof fn nobody_is_active_by_an_old_file(
 ) {
   require cluster.offices.has(a), cluster.offices.has(b)
   claim if cluster.offices[a].active_precinct(key) is not none {
-    cluster.offices[b].file(key).history.is_prefix_of(cluster.offices[a].file(key).history)
+    cluster.offices[b].file(key).forms.is_prefix_of(cluster.offices[a].file(key).forms)
   }
 }
 
@@ -140,23 +138,29 @@ pub proof fn nothing_is_pending_twice(cluster: Cluster, form: Form) {
   }
 }
 
-// A form is decided once, however often the file changes hands. If two offices have a decision on
-// it, that's the same entry of the same history.
-pub proof fn nothing_is_decided_twice(cluster: Cluster, key: VoterKey, a: County, b: County) {
+// Two offices only differ on a form's outcome if one has an earlier form that the other lacks.
+pub proof fn outcomes_differ_by_an_earlier_form(
+  cluster: Cluster,
+  key: VoterKey,
+  a: County,
+  b: County,
+) {
   require cluster.offices.has(a), cluster.offices.has(b)
-  claim every i, first in cluster.offices[a].file(key).history {
-    every j, second in cluster.offices[b].file(key).history {
-      if first.form.id == second.form.id { i == j and first == second }
+
+  spec first = cluster.offices[a].file(key).forms
+  spec second = cluster.offices[b].file(key).forms
+  claim every form: Form {
+    due_outcome(first, form) == due_outcome(second, form) or any other: Form {
+      other.is_before(form) and first.has(other) != second.has(other)
     }
   }
 }
 
-// Every form that a clerk has entered is pending in their office, or else in its file's history.
+// Every form that a clerk has entered is pending in their office, or else in its voter's file.
 pub proof fn no_form_is_lost(cluster: Cluster, form: Form) {
   require cluster.taken.get(form.id) == form
   claim cluster.offices.get(form.id.county) is some(office)
-    and (office.is_pending(form)
-      or office.file(form.person.key).history.any(decision => decision.form == form))
+    and (office.is_pending(form) or office.file(form.person.key).forms.has(form))
 }
 
 // Once no office has anything left to sync, they all have the same file.
@@ -172,13 +176,12 @@ pub proof fn reconciled_rolls_are_right(cluster: Cluster, key: VoterKey, county:
   require every _, office in cluster.offices { office.is_reconciled() }
   require cluster.offices.has(county)
 
-  spec history = cluster.offices[county].file(key).history
+  spec forms = cluster.offices[county].file(key).forms
   claim every form: Form {
-    history.any(decision => decision.form == form)
-      == (cluster.taken.get(form.id) == form and form.person.key == key)
+    forms.has(form) == (cluster.taken.get(form.id) == form and form.person.key == key)
   }
 
-  claim if standing_after(history) is :resident(address, _) {
+  claim if cluster.offices[county].file(key).standing is :resident(address) {
     cluster.offices.get(address.precinct.county) is some(office)
       and office.active_precinct(key) == address.precinct
   } else {
@@ -192,9 +195,7 @@ pub proof fn reconciled_rolls_are_right(cluster: Cluster, key: VoterKey, county:
   }
 
   prove every form: Form {
-    if cluster.taken.get(form.id) == form and form.person.key == key {
-      history.any(decision => decision.form == form)
-    }
+    if cluster.taken.get(form.id) == form and form.person.key == key { forms.has(form) }
   } by {
     no_form_is_lost(cluster, form)
   }
@@ -247,7 +248,7 @@ fn Cluster.step(edit self, county: County, input: Input) -> List<MailId> {
     proof_only(if changed is some(key) { @authors.with_entry(key, county) } else { @authors })
   @taken = proof_only(with_request(@taken, before, input))
   prove every key: VoterKey { preserves(after.file(key), before.file(key)) } by {
-    voter_files.longer_history_loses_nothing(before.file(key), after.file(key))
+    voter_files.later_version_loses_nothing(before.file(key), after.file(key))
   }
 
   @post(mail)
@@ -288,7 +289,7 @@ spec fn is_safe(
   identical(seen, newest)
     or (is_older(seen, newest)
       and all.get(seen.keeper) is some(keeper)
-      and keeper.file(key).history.size > seen.history.size)
+      and keeper.file(key).forms.size > seen.forms.size)
 }
 
 spec fn is_safe_mail(
@@ -301,7 +302,7 @@ spec fn is_safe_mail(
     :ask(_) => true
     :file(file) => is_safe(all, latest(newest, count, file.key), file.key, file.value)
     :receipt(key, version) =>
-      all.get(envelope.from) is some(sender) and version <= sender.file(key).history.size
+      all.get(envelope.from) is some(sender) and version <= sender.file(key).forms.size
   }
 }
 
@@ -313,7 +314,7 @@ spec fn new_version(
   input: Input,
 ) -> VoterKey? {
   key = try input.voter()
-  if office.file(key).history.size > latest(newest, count, key).history.size { key } else { none }
+  if office.file(key).forms.size > latest(newest, count, key).forms.size { key } else { none }
 }
 
 spec fn is_real_ask(taken: SpecMap<FormId, Form>, envelope: Envelope) -> Bool {

@@ -83,7 +83,7 @@ fn run_offices(desks: Desks) {
   )
 
   expect Disks.saved.all((_, office) => office.files == Disks.saved[County(1)].files)
-  expect Disks.saved[County(1)].files[ann().key].history.size == desks.sum(desk => desk.size)
+  expect Disks.saved[County(1)].files[ann().key].forms.size == desks.sum(desk => desk.size)
 }
 
 fn active() -> List<Precinct> {
@@ -116,4 +116,14 @@ test "two counties ask for one voter at once, and the later move stands" {
 test "a retirement races an earlier move, and the voter ends up retired" {
   race_after_registering(for_ann(move(2), 3), for_ann(:retire, 4))
   expect active() == []
+}
+
+test "a retirement races a later move, and the voter ends up retired" {
+  race_after_registering(for_ann(move(2), 4), for_ann(:retire, 3))
+  expect active() == []
+}
+
+test "two moves race the voter's registration, and the later one stands" {
+  run_offices([[for_ann(move(1), 2)], [for_ann(register(1), 1)], [for_ann(move(3), 3)]])
+  expect active() == [precinct(3, 3)]
 }

@@ -17,6 +17,20 @@ pub data FormId { county: County, serial: Int }
 
 pub data Form { id: FormId, person: Person, action: Action, filled_in: Minute }
 
+// The order in which a voter's forms take effect.
+pub fn Form.is_before(self, other: Form) -> Bool {
+  claim result
+    == if @filled_in != other.filled_in {
+      @filled_in < other.filled_in
+    } else if @id.county != other.id.county {
+      @id.county < other.id.county
+    } else {
+      @id.serial < other.id.serial
+    }
+
+  (@filled_in, @id.county, @id.serial) < (other.filled_in, other.id.county, other.id.serial)
+}
+
 // Where the form says that the voter lives now. A retirement has no address.
 pub fn Form.address(self) -> Address? {
   claim match @action {
@@ -41,7 +55,6 @@ pub type Outcome = completed | cancelled(Refusal)
 pub table Refusal | explanation: Str {
   not_registered  | "the voter isn't registered"
   retired         | "the record has been retired"
-  outdated        | "a later form has already taken effect"
 }
 
 pub data Decision { form: Form, outcome: Outcome }

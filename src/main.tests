@@ -13,14 +13,14 @@ test "a run prints its summary" with scenarios {
     2 days in 2 counties, with seed 1
 
     Registrations  10 completed, 0 cancelled
-    Moves          1 completed, 1 cancelled
+    Moves          2 completed, 0 cancelled
     Retirements    0 completed, 0 cancelled
     Voters         9 active, 0 retired
     Duplicates     1 merged
-    Messages       96 written, 17 dropped, 8 repeated
+    Messages       90 written, 17 dropped, 8 repeated
     Crashes        2
 
-    Nobody was active in two precincts at any of 191 steps.
+    Nobody was active in two precincts at any of 185 steps.
     Every form was completed or cancelled, and the offices agree on every record.
 
     """

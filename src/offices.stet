@@ -3,10 +3,11 @@
 // An office that takes a form asks the file's keeper to decide it. The keeper does so in one step,
 // which also deactivates a voter who is leaving, and confirms by sending the file. The new office
 // activates the voter when that arrives. So a form is only ever pending in the office that took it.
+// An earlier form that turns up later may revise its outcome, which then spreads with the file.
 //
 // Whoever runs an office has to save all of it after each step, and only then send the messages
 // that the step returned. Any of those may be lost, delayed or repeated.
-import ./forms { Form, FormId, Outcome, Request }
+import ./forms { Form, FormId, Request }
 import ./places { County, CountyCount, Precinct }
 import ./records { VoterKey }
 import ./voter_files { Custody, VoterFile, home_county, is_older }
@@ -69,20 +70,15 @@ pub fn Office.keeps(self, key: VoterKey) -> Bool { @custody(key).keeper == @coun
 // The precinct on whose roll this office has the voter, if any.
 pub fn Office.active_precinct(self, key: VoterKey) -> Precinct? {
   claim if result is some(precinct) { @keeps(key) and precinct.county == @county }
-  claim if @file(key).standing is :resident(address, _) and address.precinct.county == @county {
+  claim if @file(key).standing is :resident(address) and address.precinct.county == @county {
     result == address.precinct
   } else {
     result is none
   }
 
   file = try @files.get(key)
-  if file.keeper == @county and file.standing is :resident(address, _) { return address.precinct }
+  if file.keeper == @county and file.standing is :resident(address) { return address.precinct }
   none
-}
-
-// What came of a form, as far as this office knows.
-pub fn Office.outcome(self, key: VoterKey, id: FormId) -> Outcome? {
-  (try @files.get(key)).outcome(id)
 }
 
 pub fn Office.is_pending(self, form: Form) -> Bool {
@@ -90,7 +86,7 @@ pub fn Office.is_pending(self, form: Form) -> Bool {
 }
 
 pub fn Office.is_decided(self, form: Form) -> Bool {
-  @outcome(form.person.key, form.id) is not none
+  @files.get(form.person.key) is some(file) and file.has(form.id)
 }
 
 // Whether a sync would have nothing to do.
@@ -117,13 +113,13 @@ pub spec fn Office.file(self, key: VoterKey) -> VoterFile {
 pub spec fn file_with(office: Office, input: Input, key: VoterKey) -> VoterFile {
   known = office.file(key)
   if input is :mail(envelope) and envelope.message is :file(file) {
-    if file.key == key and file.history.size > known.history.size { return file.value }
+    if file.key == key and file.forms.size > known.forms.size { return file.value }
   }
 
   known
 }
 
-// Only a file's keeper makes a new version of it, and only by adding to its history.
+// Only a file's keeper makes a new version of it, and only by adding forms to it.
 pub spec fn may_follow(county: County, before: VoterFile, after: VoterFile) -> Bool {
   identical(after, before) or (before.keeper == county and is_older(before, after))
 }
@@ -135,7 +131,7 @@ pub spec fn is_truthful(office: Office, envelope: Envelope) -> Bool {
     :ask(form) => office.is_pending(form)
     :file(file) => identical(file.value, office.file(file.key))
     :receipt(key, version) =>
-      envelope.from == office.county and version <= office.file(key).history.size
+      envelope.from == office.county and version <= office.file(key).forms.size
   }
 }
 
@@ -162,7 +158,7 @@ spec fn owes_everyone(office: Office, key: VoterKey) -> Bool {
 spec fn is_receipt_for(input: Input, county: County, file: VoterFile) -> Bool {
   :mail(envelope) = input else return false
   :receipt(key, version) = envelope.message else return false
-  envelope.from == county and key == file.key and version >= file.history.size
+  envelope.from == county and key == file.key and version >= file.forms.size
 }
 
 // The form was pending in the office, or else `input` brought it.
@@ -246,9 +242,8 @@ pub fn Office.step(edit self, input: Input) -> List<Envelope> {
   }
 
   claim every key: VoterKey {
-    every decision in @file(key).history {
-      file_with(old self, input, key).history.has(decision)
-        or has_heard_of(old self, input, decision.form)
+    every form in @file(key).forms {
+      file_with(old self, input, key).forms.has(form) or has_heard_of(old self, input, form)
     }
   }
 
@@ -351,8 +346,8 @@ fn Office.decide_if_keeper(edit self, form: Form) {
   claim shares_change(old self, self, form.person.key)
   claim identical(@pending, old @pending)
   claim if (old self).keeps(form.person.key) { @is_decided(form) }
-  claim every decision in @file(form.person.key).history {
-    (old self).file(form.person.key).history.has(decision) or decision.form == form
+  claim every other in @file(form.person.key).forms {
+    (old self).file(form.person.key).forms.has(other) or other == form
   }
 
   key = form.person.key
@@ -376,8 +371,8 @@ fn Office.settle(edit self, key: VoterKey) {
     if @is_pending(form) { (old self).is_pending(form) }
   }
 
-  claim every decision in @file(key).history {
-    (old self).file(key).history.has(decision) or (old self).is_pending(decision.form)
+  claim every form in @file(key).forms {
+    (old self).file(key).forms.has(form) or (old self).is_pending(form)
   }
 
   waiting = copy @pending.get(key) else return
@@ -385,8 +380,8 @@ fn Office.settle(edit self, key: VoterKey) {
     invariant changes_only(old self, self, key) and identical(@pending, old @pending)
     invariant shares_change(old self, self, key)
     invariant may_follow(@county, (old self).file(key), @file(key))
-    invariant every decision in @file(key).history {
-      (old self).file(key).history.has(decision) or (old self).is_pending(decision.form)
+    invariant every other in @file(key).forms {
+      (old self).file(key).forms.has(other) or (old self).is_pending(other)
     }
 
     @decide_if_keeper(form)

@@ -1,4 +1,4 @@
-import ./forms { Action }
+import ./forms { Action, Outcome }
 import ./samples { ann, for_ann, move, precinct, register }
 
 // The office with a file that it never decided or received, for testing the audit.
@@ -51,7 +51,9 @@ fn Offices.active(self) -> List<Precinct> {
 fn Offices.has_pending(self) -> Bool { @all.any(office => not office.pending.is_empty()) }
 
 fn Offices.first_outcome(self, county: Int) -> Outcome? {
-  @at(county).outcome(ann().key, FormId { county: County(county), serial: 0 })
+  id = FormId { county: County(county), serial: 0 }
+  history = (try @at(county).files.get(ann().key)).history()
+  history.first_where(decision => decision.form.id == id)?.outcome
 }
 
 test "the keeper registers, moves and retires a voter without waiting for anyone" {
@@ -92,10 +94,10 @@ test "two offices that register one person at once end up with one record" {
 test "old messages that arrive again don't bring a voter back" {
   var state = Offices {}
   state.complete(1, register(1), 1)
-  ask = state.enter(2, move(1), 1)
+  ask = state.enter(2, move(1), 2)
   confirmation = state.deliver(ask)
   state.deliver_all(confirmation)
-  state.complete(1, move(2), 1)
+  state.complete(1, move(2), 3)
 
   state.deliver_all(ask + confirmation)
   expect state.active() == [precinct(1, 2)]
@@ -105,6 +107,7 @@ test "an office's forms for one voter are decided in the order that it took them
   var state = Offices {}
   first = state.enter(2, register(1), 1)
   second = state.enter(2, move(2), 1)
+  expect second == first  // It asks about the older form again.
   state.deliver_all(second + first)
   expect state.active() == [precinct(2, 2)] and not state.has_pending()
 }
@@ -125,6 +128,30 @@ test "any office can retire a voter, and hears of a cancelled move" {
   state.complete(3, move(1), 3)
   expect state.active() == [] and not state.has_pending()
   expect state.first_outcome(3) == :cancelled(:retired)
+}
+
+test "a revision that moves a voter to a third county reaches it with the next sync" {
+  var state = Offices {}
+  state.complete(3, move(3), 2)
+  expect state.first_outcome(3) == :cancelled(:not_registered)
+
+  state.complete(2, register(1), 1)
+  expect state.active() == [] and not state.has_pending()
+
+  state.sync_all()
+  expect state.active() == [precinct(3, 3)] and state.first_outcome(3) == :completed
+}
+
+test "a late retirement takes a voter off the roll, even while their file is in the mail" {
+  var state = Offices {}
+  state.complete(1, register(1), 1)
+  retirement = state.enter(3, :retire, 2)
+  ask = state.enter(2, move(2), 3)
+  confirmation = state.deliver(ask)
+  state.deliver_all(retirement + confirmation)
+  state.sync_all()
+  expect state.active() == [] and not state.has_pending()
+  expect state.first_outcome(2) == :cancelled(:retired)
 }
 
 test "a sync makes up for a lost request or a lost confirmation" {

@@ -31,7 +31,7 @@ pub fn Person.of(name: Str, born: Date) -> Person? {
 pub data Record {
   person: Person,
   registered: Date,
-  addresses: List<Address>,  // Every address that has been recorded, past or present.
+  addresses: List<Address>,  // Every address that has been recorded, in no particular order.
 }
 
 pub fn matches(a: Record, b: Record) -> Bool {

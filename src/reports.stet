@@ -6,9 +6,9 @@ import ./runs { Run }
 pub fn summary(run: Run) -> Text {
   // The audit has found that every office has the same files.
   files = run.cluster.offices.value_at(0).files.values()
-  decisions = files.flat_map(file => copy file.history)
-  active = files.count(file => file.standing is :resident(_, _))
-  retired = files.count(file => file.standing is :retired(_))
+  decisions = files.flat_map(file => file.history())
+  active = files.count(file => file.standing is :resident(_))
+  retired = files.count(file => file.standing is :retired)
   duplicates = decisions.count(decision => decision.form.action is :register(_)) - active - retired
   days = Int(run.plan.days).with_noun("day", "days")
   counties = run.plan.counties.with_noun("county", "counties")

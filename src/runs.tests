@@ -101,7 +101,7 @@ fn results(
 ) -> Map<VoterKey, (Standing, Person?, Date?, Set<Address>, Set<Decision>)> {
   Map.of(office.files.values(), file => {
     addresses = Set.of(file.record?.addresses else [])
-    outcomes = Set.of(file.history)
+    outcomes = Set.of(file.history())
     (file.key, (file.standing, file.record?.person, file.record?.registered, addresses, outcomes))
   })
 }

@@ -4,12 +4,13 @@ import ./minutes { Minute }
 import ./offices { Office }
 import ./places { Precinct }
 import ./records { VoterKey }
+import ./voter_files { VoterFile }
 
 // What one office knew of one voter.
-pub type View { key: VoterKey, active: Precinct?, version: Size }
+pub type View { key: VoterKey, active: Precinct?, file: Frozen<VoterFile>? }
 
 pub fn View.of(office: Office, key: VoterKey) -> View {
-  View { key, active: office.active_precinct(key), version: office.custody(key).version }
+  View { key, active: office.active_precinct(key), file: office.files.get(key) }
 }
 
 // Lists the changes to the office's roll, and the outcomes that it has learned of its own forms.
@@ -22,8 +23,11 @@ pub fn View.changes(self, office: Office) -> List<Text> {
   }
 
   file = office.files.get(@key) else return events
-  for decision in file.history[@version..] {
-    if decision.form.id.county == office.county { events.push(closing(decision)) }
+  if file.custody() == @file?.custody() { return events }
+  known = Map.of(@file?.history() else [], decision => (decision.form.id, decision.outcome))
+  own = file.history().filter(decision => decision.form.id.county == office.county)
+  for decision in own.sorted_by(decision => decision.form.id.serial) {
+    if not known.has(decision.form.id) { events.push(closing(decision)) }
   }
 
   events

@@ -1,7 +1,7 @@
 import ./forms { Action }
 import ./samples { address, march, move, on, person, register }
 
-// Decides Ann's forms in order. Each is a county, an action and a day.
+// Decides Ann's forms as they arrive. Each is a county, an action and a day.
 fn decided(entries: [(Int, Action, Int)]) -> VoterFile {
   ann = person("Ann Lee")
   var file = VoterFile.blank(ann.key, 3)
@@ -13,49 +13,66 @@ fn decided(entries: [(Int, Action, Int)]) -> VoterFile {
   file
 }
 
-// These two forge files that no keeper would make, for testing the audit.
-pub fn with_last_outcome(file: VoterFile, outcome: Outcome) -> VoterFile {
-  var history = copy file.history
-  history[history.size - 1].outcome = outcome
-  VoterFile { ..file, history }
-}
-
+// Forges a file that no keeper would make, for testing the audit.
 pub fn with_record(file: VoterFile, record: Record) -> VoterFile { VoterFile { ..file, record } }
 
-fn last_outcome(file: VoterFile) -> Outcome? { file.history.last()?.outcome }
+fn last_outcome(file: VoterFile) -> Outcome? { file.history().last()?.outcome }
+
+fn outcomes(file: VoterFile) -> List<Outcome> { file.history().map(decision => decision.outcome) }
+
+fn addresses(file: VoterFile) -> List<Address> {
+  (file.record?.addresses else []).sorted_by(each => (each.precinct.county, each.precinct.number))
+}
 
 test "a move hands the file to the new county, and keeps the old address" {
   file = decided([(1, register(1), 1), (2, move(4), 5)])
   expect file.custody() == Custody { version: 2, keeper: County(2) }
-  expect file.standing == :resident(address(2, 4), march(5))
+  expect file.standing == :resident(address(2, 4))
   expect file.record?.registered == march(1)
-  expect file.record?.addresses == [address(1, 1), address(2, 4)]
+  expect addresses(file) == [address(1, 1), address(2, 4)]
 }
 
 test "a second registration is merged, and moves the voter" {
   file = decided([(1, register(1), 1), (2, register(4), 5)])
-  expect file.standing == :resident(address(2, 4), march(5))
+  expect file.standing == :resident(address(2, 4))
   expect file.record?.registered == march(1)
 }
 
 test "an earlier registration that arrives late is merged, and moves nobody" {
   file = decided([(2, register(4), 5), (1, register(1), 1)])
-  expect last_outcome(file) == :cancelled(:outdated)
-  expect file.standing == :resident(address(2, 4), march(5))
+  expect outcomes(file) == [:completed, :completed]
+  expect file.standing == :resident(address(2, 4)) and file.keeper == County(2)
   expect file.record?.registered == march(1)
-  expect file.record?.addresses == [address(2, 4), address(1, 1)]
+  expect addresses(file) == [address(1, 1), address(2, 4)]
 }
 
-test "an outdated move adds its address, but isn't a registration" {
-  file = decided([(2, register(4), 5), (1, move(1), 1)])
-  expect last_outcome(file) == :cancelled(:outdated)
+test "a move from before the first registration adds its address, but isn't a registration" {
+  entries: List<(Int, Action, Int)> = [(2, register(4), 5), (1, move(1), 1)]
+  file = decided(each(entries, entries.reversed()))
+  expect outcomes(file) == [:cancelled(:not_registered), :completed]
   expect file.record?.registered == march(5)
-  expect file.record?.addresses == [address(2, 4), address(1, 1)]
+  expect addresses(file) == [address(1, 1), address(2, 4)]
 }
 
-test "of two forms with one date, the one that's decided last stands" {
-  file = decided([(1, register(1), 1), (2, move(2), 1), (3, move(3), 1)])
-  expect file.standing == :resident(address(3, 3), march(1))
+test "of forms from one minute, the lower county's come first, and then the lower number" {
+  file = decided([(3, move(3), 1), (3, move(1), 1), (2, move(2), 1), (1, register(1), 1)])
+  expect file.history().map(decision => decision.form.id.serial) == [3, 2, 0, 1]
+  expect file.standing == :resident(address(3, 1))
+}
+
+test "a record has the spelling of the day's first registration, whichever arrives first" {
+  id = FormId { county: County(2), serial: 0 }
+  first = Form { id, person: person("ANN LEE"), action: register(1), filled_in: on(1) }
+  second = Form {
+    id: FormId { county: County(1), serial: 0 },
+    person: person("Ann Lee"),
+    action: register(1),
+    filled_in: on(1, minute: 1),
+  }
+
+  var file = VoterFile.blank(first.person.key, 3)
+  for form in each([first, second], [second, first]) { file.decide(form) }
+  expect file.record?.person.name == "ANN LEE"
 }
 
 test "someone who isn't registered can't be moved or retired" {
@@ -70,28 +87,50 @@ test "a retired voter can't move, but can register again" {
   expect last_outcome(decided(retired + [(2, move(1), 3)])) == :cancelled(:retired)
 
   again = decided(retired + [(2, register(1), 3)])
-  expect again.standing == :resident(address(2, 1), march(3))
+  expect again.standing == :resident(address(2, 1))
   expect again.record?.registered == march(1)
 }
 
-test "a move from before a retirement is cancelled as outdated" {
+test "a late move from before a retirement is completed, and the voter stays retired" {
   file = decided([(1, register(1), 1), (1, :retire, 3), (2, move(1), 2)])
-  expect last_outcome(file) == :cancelled(:outdated)
+  expect outcomes(file) == [:completed, :completed, :completed]
+  expect file.standing == :retired and file.keeper == County(1)
 }
 
 test "a late retirement doesn't remove a voter who has registered since" {
-  expect last_outcome(decided([(1, register(1), 5), (2, :retire, 4)])) == :cancelled(:outdated)
+  file = decided([(1, register(1), 5), (2, :retire, 4)])
+  expect outcomes(file) == [:cancelled(:not_registered), :completed]
+  expect file.standing == :resident(address(1, 1))
 }
 
-test "a second retirement outdates a registration from between the two" {
+test "a late retirement cancels the moves after it, and the file stays where it is" {
+  file = decided([(1, register(1), 1), (2, move(2), 3), (3, move(3), 4), (1, :retire, 2)])
+  expect outcomes(file) == [:completed, :completed, :cancelled(:retired), :cancelled(:retired)]
+  expect file.standing == :retired and file.keeper == County(3)
+  expect addresses(file) == [address(1, 1), address(2, 2), address(3, 3)]
+}
+
+test "a late registration completes the move after it, and hands the file to that move's county" {
+  file = decided([(3, move(3), 2), (2, register(1), 1)])
+  expect outcomes(file) == [:completed, :completed]
+  expect file.standing == :resident(address(3, 3)) and file.keeper == County(3)
+}
+
+test "a late registration can change just the reason that a move was cancelled" {
+  early: List<(Int, Action, Int)> = [(1, :retire, 2), (1, move(1), 3)]
+  expect last_outcome(decided(early)) == :cancelled(:not_registered)
+  expect last_outcome(decided(early + [(2, register(1), 1)])) == :cancelled(:retired)
+}
+
+test "a registration from between two retirements leaves the voter retired" {
   file = decided([(1, register(1), 1), (1, :retire, 2), (1, :retire, 4), (2, register(1), 3)])
-  expect file.standing == :retired(march(4))
+  expect file.standing == :retired
 }
 
-test "a cancelled move stays cancelled when it arrives again" {
-  before = decided([(2, move(1), 5), (1, register(1), 1)])
+test "a form that arrives again changes nothing" {
+  before = decided([(2, move(1), 1), (1, register(1), 2), (2, move(2), 3)])
   var after = copy before
-  after.decide(before.history[0].form)
+  after.decide(before.forms[each(0..3)])
   expect after == before
 }
 
