@@ -1,5 +1,5 @@
 // Describes what an office did in a step, by comparing it before and after.
-import ./forms { Decision, Form }
+import ./forms { Form, Outcome }
 import ./minutes { Minute }
 import ./offices { Office }
 import ./places { Precinct }
@@ -13,7 +13,8 @@ pub fn View.of(office: Office, key: VoterKey) -> View {
   View { key, active: office.active_precinct(key), file: office.files.get(key) }
 }
 
-// Lists the changes to the office's roll, and the outcomes that it has learned of its own forms.
+// Lists the changes to the office's roll, and then its own forms that have a new outcome, by
+// number.
 pub fn View.changes(self, office: Office) -> List<Text> {
   var events = List<Text>()
   active = office.active_precinct(@key)
@@ -27,7 +28,10 @@ pub fn View.changes(self, office: Office) -> List<Text> {
   known = Map.of(@file?.history() else [], decision => (decision.form.id, decision.outcome))
   own = file.history().filter(decision => decision.form.id.county == office.county)
   for decision in own.sorted_by(decision => decision.form.id.serial) {
-    if not known.has(decision.form.id) { events.push(closing(decision)) }
+    earlier = known.get(decision.form.id)
+    if earlier == decision.outcome { continue }
+    verb = if earlier is none { "closes" } else { "revises" }
+    events.push("{verb} form {decision.form.id.serial}: {wording(decision.outcome)}")
   }
 
   events
@@ -46,10 +50,9 @@ pub fn taking(form: Form, now: Minute) -> Text {
   "takes form {form.id.serial}: {kind} of {voter}{place}{delay}"
 }
 
-fn closing(decision: Decision) -> Text {
-  match decision.outcome {
-    :completed => "closes form {decision.form.id.serial}: completed"
-    :cancelled(reason) =>
-      "closes form {decision.form.id.serial}: cancelled, as {reason.explanation}"
+fn wording(outcome: Outcome) -> Text {
+  match outcome {
+    :completed => "completed"
+    :cancelled(reason) => "cancelled, as {reason.explanation}"
   }
 }
