@@ -59,7 +59,7 @@ fn keeps_each_offices_order(forms: [Form]) -> Bool {
 }
 
 fn check_history(history: [Decision], in_order: [Form]) -> Violation? {
-  if history.map(decision => decision.form) != in_order { return :out_of_turn }
+  if history.map(decision => copy decision.form) != in_order { return :out_of_turn }
 
   var latest: Form? = none
   for decision in history {

@@ -136,7 +136,7 @@ test "any outcome but the right one is found, and so is any other reason" {
 
       var forged = copy history
       forged[forged.size - 1].outcome = given
-      expect check_history(forged, history.map(decision => decision.form)) == expected
+      expect check_history(forged, history.map(decision => copy decision.form)) == expected
     }
   }
 }

@@ -57,4 +57,4 @@ pub table Refusal | explanation: Str {
   retired         | "the record has been retired"
 }
 
-pub data Decision { form: Form, outcome: Outcome }
+pub data Decision { form: read Form, outcome: Outcome }

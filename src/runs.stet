@@ -256,6 +256,7 @@ fn Run.step(edit self, county: County, work: Work) -> List<MailId> {
     none
   }
 
+  was_active = @is_active(county, voter)
   @step_count += 1
   mail = match work {
     :enter(visit) => {
@@ -273,12 +274,16 @@ fn Run.step(edit self, county: County, work: Work) -> List<MailId> {
   }
 
   // A step changes one voter's file in one office at most, so no count can have gone up unless that
-  // voter is active there.
-  if voter is some(key) and @cluster.offices[county].active_precinct(key) is not none {
+  // voter has just become active there.
+  if voter is some(key) and not was_active and @is_active(county, voter) {
     if clusters.active_count(@cluster.offices, key) > 1 {
       fail Finding { key, violation: :active_twice }
     }
   }
 
   mail
+}
+
+fn Run.is_active(self, county: County, voter: VoterKey?) -> Bool {
+  voter is some(key) and @cluster.offices[county].active_precinct(key) is not none
 }

@@ -1,5 +1,5 @@
 import ./clusters
-import ./forms { Action, Decision, FormId }
+import ./forms { Action, FormId, Outcome }
 import ./offices { Office }
 import ./places { Address, Precinct }
 import ./records { Person }
@@ -98,10 +98,10 @@ test "any plan passes its audit, and enters every form" (
 // What an office has on each voter, and what came of each form.
 fn results(
   office: Office,
-) -> Map<VoterKey, (Standing, Person?, Date?, Set<Address>, Set<Decision>)> {
+) -> Map<VoterKey, (Standing, Person?, Date?, Set<Address>, Map<FormId, Outcome>)> {
   Map.of(office.files.values(), file => {
     addresses = Set.of(file.record?.addresses else [])
-    outcomes = Set.of(file.history())
+    outcomes = Map.of(file.history(), decision => (decision.form.id, decision.outcome))
     (file.key, (file.standing, file.record?.person, file.record?.registered, addresses, outcomes))
   })
 }

@@ -130,11 +130,12 @@ fn refusal(standing: Standing, form: Form) -> Refusal? {
 // Takes the forms one by one, in the order that they were filled in. Returns what came of each, and
 // where they leave the voter.
 fn replay(forms: [Form]) -> (List<Decision>, Standing) {
-  var in_order = copy forms
+  var in_order = List<read Form>()
+  for form in forms { in_order.push(form) }
   in_order.sort_with((a, b) => a.is_before(b))
 
   var history = List<Decision>(), standing = Standing.unregistered
-  for form in take in_order {
+  for form in in_order {
     if refusal(standing, form) is some(reason) {
       history.push(Decision { form, outcome: :cancelled(reason) })
     } else {
