@@ -64,6 +64,20 @@ spec fn is_retired_before(forms: [Form], form: Form) -> Bool {
   }
 }
 
+// A history has each form once, in the order that they were filled in, with its due outcome.
+pub spec fn is_due_history(forms: [Form], history: [Decision]) -> Bool {
+  history.size == forms.size
+    and (every form in forms {
+      any decision in history { decision.form == form }
+    })
+    and (every decision in history {
+      forms.has(decision.form) and decision.outcome == due_outcome(forms, decision.form)
+    })
+    and every later in 0..history.size {
+      every earlier in 0..later { history[earlier].form.is_before(history[later].form) }
+    }
+}
+
 // The voter is where the latest of their completed forms says.
 pub spec fn is_due_standing(forms: [Form], standing: Standing) -> Bool {
   match standing {
@@ -117,7 +131,11 @@ pub fn VoterFile.custody(self) -> Custody { Custody { version: @forms.size, keep
 pub fn VoterFile.has(self, id: FormId) -> Bool { @forms.any(form => form.id == id) }
 
 // The forms in the order that they were filled in, each with its outcome as things stand.
-pub fn VoterFile.history(self) -> List<Decision> { replay(@forms).0 }
+pub fn VoterFile.history(self) -> List<Decision> {
+  claim is_due_history(@forms, result)
+
+  replay(@forms).0
+}
 
 fn refusal(standing: Standing, form: Form) -> Refusal? {
   match (form.action, standing) {
@@ -127,28 +145,100 @@ fn refusal(standing: Standing, form: Form) -> Refusal? {
   }
 }
 
+fn in_order(forms: [Form]) -> List<read Form> {
+  proved require has_distinct_ids(forms)
+  claim is_in_order(forms, result)
+
+  var ordered = List<read Form>()
+  for at, form in forms {
+    invariant ordered.size == at and every i in 0..at { ordered[i] == forms[i] }
+
+    ordered.push(form)
+  }
+
+  ordered.sort_with((a, b) => a.is_before(b))
+  ordered
+}
+
+spec fn is_in_order(forms: [Form], ordered: [read Form]) -> Bool {
+  ordered.size == forms.size
+    and (every form in forms {
+      any other in ordered { other == form }
+    })
+    and (every form in ordered { forms.has(form) })
+    and every later in 0..ordered.size {
+      every earlier in 0..later { ordered[earlier].is_before(ordered[later]) }
+    }
+}
+
 // Takes the forms one by one, in the order that they were filled in. Returns what came of each, and
 // where they leave the voter.
 fn replay(forms: [Form]) -> (List<Decision>, Standing) {
-  var in_order = List<read Form>()
-  for form in forms { in_order.push(form) }
-  in_order.sort_with((a, b) => a.is_before(b))
+  proved require has_distinct_ids(forms)
+  claim is_due_history(forms, result.0)
+  claim is_due_standing(forms, result.1)
 
+  ordered = in_order(forms)
   var history = List<Decision>(), standing = Standing.unregistered
-  for form in in_order {
+
+  // Where the latest registration and the latest completed form are.
+  spec var registration = -1
+  spec var latest = -1
+  for at, form in ordered {
+    invariant history.size == at and -1 <= registration <= latest < at
+    invariant every i in 0..at {
+      history[i].form == ordered[i] and history[i].outcome == due_outcome(forms, ordered[i])
+    }
+
+    invariant every i in registration + 1..at { ordered[i].action is not :register(_) }
+    invariant every i in latest + 1..at { history[i].outcome is not :completed }
+    invariant if standing is :unregistered {
+      latest == -1
+    } else {
+      registration >= 0
+        and ordered[registration].action is :register(_)
+        and history[latest].outcome is :completed
+    }
+
+    invariant if standing is :retired { ordered[latest].action is :retire }
+    invariant if standing is :resident(address) {
+      ordered[latest].address() == address
+        and every i in registration..at { ordered[i].action is not :retire }
+    }
+
+    prove every other in forms {
+      other.is_before(form) == any i in 0..at { ordered[i] == other }
+    }
+
+    prove (standing is not :unregistered)
+      == any other in forms { other.action is :register(_) and other.is_before(form) }
+    prove if standing is :retired { is_retired_before(forms, form) }
+    prove if standing is :resident(_) { not is_retired_before(forms, form) }
+
     if refusal(standing, form) is some(reason) {
       history.push(Decision { form, outcome: :cancelled(reason) })
     } else {
       standing = if form.address() is some(address) { :resident(address) } else { :retired }
       history.push(Decision { form, outcome: :completed })
+      spec latest = at
+      spec registration = if form.action is :register(_) { at } else { registration }
     }
   }
 
+  prove if latest >= 0 { stands(forms, ordered[latest]) }
   (history, standing)
 }
 
 // Adds what `form` says to the record, whatever its outcome. `history` has the form already.
 fn with_form(record: Record?, form: Form, history: [Decision]) -> Record? {
+  claim every earlier: List<Form> {
+    if is_due_record(earlier, record)
+        and is_due_history(earlier + [form], history)
+        and has_distinct_ids(earlier + [form]) {
+      is_due_record(earlier + [form], result)
+    }
+  }
+
   address = form.address() else return record
   first = (try history.first_where(decision => decision.form.action is :register(_))).form
   written = Record { person: first.person, registered: first.filled_in.date, addresses: [address] }
@@ -191,6 +281,12 @@ pub proof fn later_version_loses_nothing(earlier: VoterFile, later: VoterFile) {
   }
 }
 
+proof fn only_registering_brings_back(forms: [Form], form: Form, was: Standing, now: Standing) {
+  require has_distinct_ids(forms + [form])
+  require is_due_standing(forms, was), is_due_standing(forms + [form], now)
+  claim if now is :resident(_) { was is :resident(_) or form.action is :register(_) }
+}
+
 // Adds a form, which may revise the outcomes of those that were filled in after it. If the voter
 // then lives in another county, that hands the file to that county.
 pub fn VoterFile.decide(edit self, form: Form) {
@@ -213,8 +309,18 @@ pub fn VoterFile.decide(edit self, form: Form) {
 
   if @has(form.id) { return }
   @forms.push(form)
+  prove @forms == old @forms + [form]
+  prove has_distinct_ids(@forms)
   (history, standing) = replay(@forms)
+  proof only_registering_brings_back(old @forms, form, @standing, standing)
   @standing = standing
   @record = with_form(@record, form, history)
+  prove is_due_record(@forms, @record)
+  prove if @record is some(record) { record.person.key == @key }
+  prove (@record is none) == (@standing is :unregistered)
+  prove if @standing is :resident(address) {
+    @record is some(record) and record.addresses.has(address)
+  }
+
   if @standing is :resident(address) { @keeper = address.precinct.county }
 }
