@@ -7,7 +7,7 @@ import ./forms { Form, FormId, Request }
 import ./offices { Envelope, Input, Office, is_tracked, owes_file }
 import ./places { County, CountyCount }
 import ./records { VoterKey }
-import ./voter_files { VoterFile, due_outcome, is_older, preserves }
+import ./voter_files { VoterFile, due_outcome, is_due_record, is_due_standing, is_older, preserves }
 
 pub type MailId = distinct Int
 
@@ -171,17 +171,20 @@ pub proof fn reconciled_offices_agree(cluster: Cluster, key: VoterKey, a: County
 }
 
 // Once no office has anything left to sync, a file has just the forms that were entered for its
-// voter, and they're active where the latest completed one says.
+// voter. The record is the one that those call for, and the voter is active where the latest
+// completed one says.
 pub proof fn reconciled_rolls_are_right(cluster: Cluster, key: VoterKey, county: County) {
   require every _, office in cluster.offices { office.is_reconciled() }
   require cluster.offices.has(county)
 
-  spec forms = cluster.offices[county].file(key).forms
+  spec file = cluster.offices[county].file(key)
+  spec forms = file.forms
   claim every form: Form {
     forms.has(form) == (cluster.taken.get(form.id) == form and form.person.key == key)
   }
 
-  claim if cluster.offices[county].file(key).standing is :resident(address) {
+  claim is_due_standing(forms, file.standing) and is_due_record(forms, file.record)
+  claim if file.standing is :resident(address) {
     cluster.offices.get(address.precinct.county) is some(office)
       and office.active_precinct(key) == address.precinct
   } else {

@@ -241,6 +241,13 @@ pub fn Office.step(edit self, input: Input) -> List<Envelope> {
     if @is_pending(form) { has_heard_of(old self, input, form) }
   }
 
+  // Mail and syncs make no form pending, even one whose outcome they revise.
+  claim every form: Form {
+    if @is_pending(form) and not (old self).is_pending(form) {
+      input is :request(request) and form == (old self).next_form(request)
+    }
+  }
+
   claim every key: VoterKey {
     every form in @file(key).forms {
       file_with(old self, input, key).forms.has(form) or has_heard_of(old self, input, form)

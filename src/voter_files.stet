@@ -281,6 +281,37 @@ pub proof fn later_version_loses_nothing(earlier: VoterFile, later: VoterFile) {
   }
 }
 
+// The order in which forms reach a file makes no difference to the voter.
+pub proof fn same_forms_same_results(a: VoterFile, b: VoterFile) {
+  require every form: Form { a.forms.has(form) == b.forms.has(form) }
+  claim every form: Form { due_outcome(a.forms, form) == due_outcome(b.forms, form) }
+  claim a.standing == b.standing
+  claim (a.record is none) == (b.record is none)
+  claim if a.record is some(first) and b.record is some(second) {
+    first.person == second.person
+      and first.registered == second.registered
+      and every address: Address {
+        first.addresses.has(address) == second.addresses.has(address)
+      }
+  }
+
+  prove every form: Form { due_outcome(a.forms, form) == due_outcome(b.forms, form) }
+  prove every form: Form { stands(a.forms, form) == stands(b.forms, form) }
+}
+
+// A cancelled form leaves the voter where they were.
+pub proof fn cancelled_forms_move_nobody(before: VoterFile, form: Form, after: VoterFile) {
+  require after.forms == before.forms + [form]
+  require due_outcome(after.forms, form) is :cancelled(_)
+  claim after.standing == before.standing
+
+  prove every other: Form {
+    due_outcome(after.forms, other) == due_outcome(before.forms, other)
+  }
+
+  prove every other: Form { stands(after.forms, other) == stands(before.forms, other) }
+}
+
 proof fn only_registering_brings_back(forms: [Form], form: Form, was: Standing, now: Standing) {
   require has_distinct_ids(forms + [form])
   require is_due_standing(forms, was), is_due_standing(forms + [form], now)
