@@ -13,8 +13,7 @@ pub fn View.of(office: Office, key: VoterKey) -> View {
   View { key, active: office.active_precinct(key), file: office.files.get(key) }
 }
 
-// Lists the changes to the office's roll, and then its own forms that have a new outcome, by
-// number.
+// Lists the changes to the office's roll, and then its own forms' new outcomes, by form number.
 pub fn View.changes(self, office: Office) -> List<Text> {
   var events = List<Text>()
   active = office.active_precinct(@key)

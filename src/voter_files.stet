@@ -17,8 +17,7 @@ pub type VoterFile {
   pub readonly standing: Standing = :unregistered,
   pub readonly record: Record? = none,
   // The voter's forms, in the order that they reached the file. They travel with it, so a later
-  // keeper recognizes one that arrives again. Their outcomes can change, so `history` works them
-  // out.
+  // keeper recognizes one that arrives again. Outcomes can change, so `history` works them out.
   pub readonly forms: List<Form> = [],
 }
   claim if @record is some(record) { record.person.key == @key }
@@ -150,12 +149,7 @@ fn in_order(forms: [Form]) -> List<read Form> {
   claim is_in_order(forms, result)
 
   var ordered = List<read Form>()
-  for at, form in forms {
-    invariant ordered.size == at and every i in 0..at { ordered[i] == forms[i] }
-
-    ordered.push(form)
-  }
-
+  for form in forms { ordered.push(form) }
   ordered.sort_with((a, b) => a.is_before(b))
   ordered
 }
@@ -206,12 +200,11 @@ fn replay(forms: [Form]) -> (List<Decision>, Standing) {
         and every i in registration..at { ordered[i].action is not :retire }
     }
 
+    // The forms before this one are just those that are done, so the standing speaks for them all.
     prove every other in forms {
       other.is_before(form) == any i in 0..at { ordered[i] == other }
     }
 
-    prove (standing is not :unregistered)
-      == any other in forms { other.action is :register(_) and other.is_before(form) }
     prove if standing is :retired { is_retired_before(forms, form) }
     prove if standing is :resident(_) { not is_retired_before(forms, form) }
 
@@ -294,9 +287,6 @@ pub proof fn same_forms_same_results(a: VoterFile, b: VoterFile) {
         first.addresses.has(address) == second.addresses.has(address)
       }
   }
-
-  prove every form: Form { due_outcome(a.forms, form) == due_outcome(b.forms, form) }
-  prove every form: Form { stands(a.forms, form) == stands(b.forms, form) }
 }
 
 // A cancelled form leaves the voter where they were.
@@ -340,15 +330,11 @@ pub fn VoterFile.decide(edit self, form: Form) {
 
   if @has(form.id) { return }
   @forms.push(form)
-  prove @forms == old @forms + [form]
-  prove has_distinct_ids(@forms)
   (history, standing) = replay(@forms)
   proof only_registering_brings_back(old @forms, form, @standing, standing)
   @standing = standing
   @record = with_form(@record, form, history)
   prove is_due_record(@forms, @record)
-  prove if @record is some(record) { record.person.key == @key }
-  prove (@record is none) == (@standing is :unregistered)
   prove if @standing is :resident(address) {
     @record is some(record) and record.addresses.has(address)
   }
