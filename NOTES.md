@@ -17,6 +17,9 @@ None.
    forms in the order filled in, whatever the network did and whoever crashed.
 8. No form is lost or counted twice, and no office loses an address or makes a registration date
    later.
+9. A script's report has each of its forms exactly once, and is the same whatever the seed, faults,
+   crashes and cuts.
+10. A look changes no office, and looks in one minute never show a voter in two precincts.
 
 ## Other rules
 - Normalizing ignores case, accents, apostrophes and invisible characters, and treats other
@@ -28,7 +31,7 @@ None.
   A combining mark or a symbol such as ™ isn't a letter.
 - One name and birth date is one registrant, even if two people share them.
 - A form carries the minute at which it was filled in. That comes from the office's clock and never
-  from a clerk, so there are no future dates to refuse.
+  from a clerk, so there are no future dates to refuse. A script's TIME is what that clock reads.
 - A voter's forms are ordered by that minute, then by the lower county, then by form number. Their
   outcomes, and where the voter stands, are what the forms in the file give when they're taken one
   by one in that order.
@@ -51,9 +54,9 @@ None.
 - Nothing times out, and syncs don't back off. While an office is down, forms that it has to decide
   stay pending, and a voter whom it had just deactivated may be on no roll.
 - Between the old office's confirmation and its arrival, a voter who is moving is active nowhere.
-- In the driver, offices are open from 9:00 to 17:00 and sync every hour, and each county has three
-  precincts. A crash lasts up to 12 hours. Forms that are filled in meanwhile keep their minute, and
-  are entered at the restart.
+- In the driver, offices sync every hour. Made-up voters come from 9:00 to 17:00, and live in three
+  precincts of each county. A random crash lasts up to 12 hours. Forms that are filled in while an
+  office is down keep their minute, and are entered at the restart.
 - In a trace, the `takes` line of a form that's taken in a later minute than it was filled in ends
   like `, filled in 2027-03-01 09:41`.
 - When an office learns that a form which it closed has another outcome or reason, the trace says
@@ -61,3 +64,18 @@ None.
   `revises` lines by form number. The summary counts final outcomes.
 - The driver's `--counties` goes from 1 to 1,000, and `--forms`, `--days`, `--crashes` and `--delay`
   from 0 to 65,535. Anything else is a bad option.
+- A script is UTF-8, and may begin with a byte order mark. A line in another encoding is bad, unless
+  it's a comment. A comment may be indented, and a line of just spaces and tabs is blank.
+- Any Unicode space around a field is ignored, but a tab is a control character. COUNTY and PRECINCT
+  are plain digits, and the word after COUNTY is in lower case. A bad line gets one reason.
+- A script with nothing to play is fine, and its report is just the counts.
+- In each minute of a script, outages begin first, then the offices work in county order, and then
+  come the looks. So the script's order numbers one office's forms and orders the looks, but of two
+  counties' forms in one minute the lower county's still comes first.
+- An outage that begins in the minute when another of its kind ends continues it, with no restart or
+  reconnection between them. A cut begins and ends on time even if the office is down.
+- A random crash that's still waiting for the office's next step happens when a `down` begins, and
+  the office stays down until both are over.
+- A cut loses the messages that are sent from the office or arrive at it during the cut. One that
+  was sent to it then, but is delayed until after UNTIL, gets through.
+- A look's counts have commas from 1,000 up, as the summary's do. Line numbers have none.
