@@ -1,0 +1,103 @@
+// Reads a script, which says what happens at the offices and when. README.md gives its format.
+import time { Date }
+import unicode
+import ./forms { Action, LocalAddress, Request }
+import ./minutes { Minute }
+import ./places { County, CountyCount }
+import ./records { Person }
+
+const first_year = 2000
+const last_year = 2099
+const last_precinct = 9999
+
+pub type Event = form(Request)
+
+pub data Line { number: Int, time: Minute, county: County, event: Event }
+
+// The lines are in order of time, and those with one time are in the order that they were written.
+pub type Script { pub readonly lines: List<Line> }
+
+pub table Problem   | explanation: Str {
+  not_utf8          | "it isn't UTF-8"
+  control_character | "it has a control character, such as a tab"
+  empty_field       | "it has an empty field"
+  unknown_kind      | "expected TIME|COUNTY| and then register, move or retire"
+  address_fields    | "expected NAME|BORN|PRECINCT|STREET after register or move"
+  retire_fields     | "expected NAME|BORN after retire"
+  bad_time          | "TIME must be a real time like 2027-03-01 09:41, from 2000 through 2099"
+  bad_county        | "COUNTY must be a number from 1 to --counties"
+  bad_name          | "NAME must have a letter or a digit"
+  bad_birth_date    | "BORN must be a real date like 1990-08-06"
+  not_yet_born      | "BORN is after TIME"
+  bad_precinct      | "PRECINCT must be a number from 1 to 9999"
+}
+
+pub data BadLine { number: Int, problem: Problem }
+pub data BadScript { lines: List<BadLine> }
+
+// Fails with every bad line, if there are any.
+pub fn parse(contents: [u8], counties: CountyCount) -> Script fails BadScript {
+  var lines = List<Line>(), bad = List<BadLine>()
+  for index, written in (contents.strip_prefix("\u{feff}") else contents).split('\n').list() {
+    if is_skipped(written) { continue }
+    number = index + 1
+    line = parse_line(number, written, counties) catch problem {
+      bad.push(BadLine { number, problem })
+      continue
+    }
+
+    lines.push(line)
+  }
+
+  if not bad.is_empty() { fail BadScript { lines: bad } }
+  lines.sort_by(line => (line.time, line.number))
+  Script { lines }
+}
+
+fn is_skipped(written: [u8]) -> Bool { written.trim().first() is none | some('#') }
+
+fn parse_line(number: Int, written: [u8], counties: CountyCount) -> Line fails Problem {
+  text = (written.strip_suffix("\r") else written).utf8() else fail Problem.not_utf8
+  if text.chars.any(c => unicode.category(c) is :control) { fail Problem.control_character }
+  fields = text.split('|').map(field => unicode.trim(field))
+  if fields.any(field => field.is_empty()) { fail Problem.empty_field }
+
+  [when, office, kind, ..] = fields else fail Problem.unknown_kind
+  time = parse_time(when) else fail Problem.bad_time
+  county = parse_number(office, counties) else fail Problem.bad_county
+  Line { number, time, county: County(county), event: parse_event(kind, fields[3..], time) }
+}
+
+fn parse_event(kind: Str, details: [Str], time: Minute) -> Event fails Problem {
+  match kind {
+    "register" | "move" => {
+      [name, born, precinct, street] = details else fail Problem.address_fields
+      number = parse_number(precinct, last_precinct) else fail Problem.bad_precinct
+      address = LocalAddress { precinct: number, street }
+      action: Action = if kind == "register" { :register(address) } else { :move(address) }
+      :form(parse_request(name, born, action, time))
+    }
+    "retire" => {
+      [name, born] = details else fail Problem.retire_fields
+      :form(parse_request(name, born, :retire, time))
+    }
+    else => fail Problem.unknown_kind
+  }
+}
+
+fn parse_request(name: Str, born: Str, action: Action, now: Minute) -> Request fails Problem {
+  birth_date = Date.parse(born) else fail Problem.bad_birth_date
+  if birth_date > now.date { fail Problem.not_yet_born }
+  person = Person.of(name, birth_date) else fail Problem.bad_name
+  Request { person, action, filled_in: now }
+}
+
+fn parse_time(text: Str) -> Minute? {
+  minute = try Minute.parse(text)
+  if first_year <= minute.date.year <= last_year { minute } else { none }
+}
+
+fn parse_number(text: Str, highest: Int) -> Int? {
+  number = try text.parse_digits(10)
+  if 1 <= number <= highest { number } else { none }
+}

@@ -1,0 +1,61 @@
+import ./samples { for_ann, move, on, register }
+
+fn bad_lines(contents: [u8]) -> List<BadLine> {
+  _ = parse(contents, 4) catch bad { return bad.lines }
+  []
+}
+
+fn problem(line: Str) -> Problem? { bad_lines(line).first()?.problem }
+
+test "forms go by time and then as written, and skipped lines still count" {
+  text = "\u{feff}# Ann's forms\r\n"
+    + " 2027-03-02 09:00 | 4 | retire | Ann Lee\u{a0} | 1970-01-01 \r\n"
+    + " \t\r\n"
+    + "2027-03-02 09:00|1|move|Ann Lee|1970-01-01|3|3 Elm St\n"
+    + "  # A comment may have\ta tab.\n"
+    + "2027-03-01 09:00|2|register|Ann Lee|1970-01-01|1|1 Elm St"
+
+  expect parse(text, 4).lines == [
+    Line { number: 6, time: on(1), county: County(2), event: :form(for_ann(register(1), 1)) },
+    Line { number: 2, time: on(2), county: County(4), event: :form(for_ann(:retire, 2)) },
+    Line { number: 4, time: on(2), county: County(1), event: :form(for_ann(move(3), 2)) },
+  ]
+}
+
+test "a script may have nothing to play" { expect parse(each("", "\n", "# Soon"), 4).lines == [] }
+
+test "every bad line is named, even one that isn't UTF-8" {
+  latin_1: List<u8> = [0xe9]
+  contents = concat(["x\n2027-03-01 09:00|1|retire|Ann|1970-01-01\n#", latin_1, "\n", latin_1])
+  expect bad_lines(contents)
+    == [BadLine { number: 1, problem: :unknown_kind }, BadLine { number: 4, problem: :not_utf8 }]
+}
+
+test problem {
+  "2000-01-01 00:00|1|move|A|2000-01-01|1|#"         => none
+  "2099-12-31 23:59|4|move|7|0001-01-01|9999|x"      => none
+  "2027-03-01 09:00|1|retire|A\u{200d}n|1970-01-01"  => none
+  "1999-12-31 23:59|1|retire|Ann|1970-01-01"         => :bad_time
+  "2100-01-01 00:00|1|retire|Ann|1970-01-01"         => :bad_time
+  "2027-02-29 09:00|1|retire|Ann|1970-01-01"         => :bad_time
+  "2027-03-01 09:00|0|retire|Ann|1970-01-01"         => :bad_county
+  "2027-03-01 09:00|5|retire|Ann|1970-01-01"         => :bad_county
+  "2027-03-01 09:00|+1|retire|Ann|1970-01-01"        => :bad_county
+  "2027-03-01 09:00|1"                               => :unknown_kind
+  "2027-03-01 09:00|1|Retire|Ann|1970-01-01"         => :unknown_kind
+  "2027-03-01 09:00|1|retire|Ann"                    => :retire_fields
+  "2027-03-01 09:00|1|retire|Ann|1970-01-01|1|x"     => :retire_fields
+  "2027-03-01 09:00|1|move|Ann|1970-01-01|1"         => :address_fields
+  "2027-03-01 09:00|1|register|Ann|1970-01-01|1|x|y" => :address_fields
+  "2027-03-01 09:00|1|retire|Ann|1970-01-01|"        => :empty_field
+  "2027-03-01 09:00|1|move|Ann|1970-01-01|1|  "      => :empty_field
+  "2027-03-01 09:00|1|retire|™|1970-01-01"           => :bad_name
+  "2027-03-01 09:00|1|retire|Ann|1970-02-30"         => :bad_birth_date
+  "2027-03-01 23:59|1|retire|Ann|2027-03-02"         => :not_yet_born
+  "2027-03-01 09:00|1|move|Ann|1970-01-01|0|x"       => :bad_precinct
+  "2027-03-01 09:00|1|move|Ann|1970-01-01|10000|x"   => :bad_precinct
+  "2027-03-01 09:00|1|retire|\tAnn|1970-01-01"       => :control_character
+  "2027-03-01 09:00|1|retire|A\rnn|1970-01-01"       => :control_character
+  "2027-03-01 09:00|1|move|Ann|1970-01-01|1|x\u{7f}" => :control_character
+  "2027-03-01 09:00|1|move|Ann|1970-01-01|1|x\u{85}" => :control_character
+}
