@@ -8,6 +8,14 @@ pub data LocalAddress { precinct: Int, street: Text }
 
 pub type Action = register(LocalAddress) | move(LocalAddress) | retire
 
+pub fn Action.label(self) -> Str {
+  match self {
+    :register(_) => "registration"
+    :move(_) => "move"
+    :retire => "retirement"
+  }
+}
+
 // A form that's filled in, but that the office hasn't numbered yet. The minute comes from the
 // office's clock, and stays with the form however long that waits to be taken.
 pub data Request { person: Person, action: Action, filled_in: Minute }
@@ -51,6 +59,13 @@ pub fn Form.address(self) -> Address? {
 }
 
 pub type Outcome = completed | cancelled(Refusal)
+
+pub fn Outcome.label(self) -> Text {
+  match self {
+    :completed => "completed"
+    :cancelled(reason) => "cancelled, as {reason.explanation}"
+  }
+}
 
 pub table Refusal | explanation: Str {
   not_registered  | "the voter isn't registered"

@@ -1,5 +1,5 @@
 // These tests run the real main on a simulated machine.
-import server/scenarios { CommandResult, run_command }
+import server/scenarios { CommandResult, run_command, write_file }
 import ./runs
 
 fn with_tool(scene: fn()) { scenarios.run(main, autostart: false, scene) }
@@ -311,4 +311,140 @@ test "of two forms from one minute, the lower county's comes first" with scenari
     """
 
   expect_output("--seed 5132 --days 1 --forms 2 --counties 2 --crashes 0 --drop 100 --trace", trace)
+}
+
+fn play(script: Str, options: Str = "") -> CommandResult {
+  write_file("script.txt", script)
+  run_command("--play script.txt {options}")
+}
+
+fn expect_played(script: Str, options: Str, stdout: Str) {
+  with_tool(() => expect play(script, options) == CommandResult { stdout })
+}
+
+test "a script's report has one entry for a voter who was typed three ways" with scenarios {
+  script = """
+    # One voter, typed three ways in three counties. The lines are out of order.
+    2027-03-02 10:15 | 2 | move | Jose Nunez | 1962-01-15 | 1 | 5 Oak Ave
+
+    2024-10-07 18:30 | 3 | register | JOSE NUNEZ | 1962-01-15 | 12 | 40 Mill Rd, Apt #2
+    2023-05-02 09:41 | 1 | register | José Núñez | 1962-01-15 | 2 | 12 Elm St
+    2025-06-30 11:00 | 1 | move | José Núñez | 1962-01-15 | 2 | 12 Elm St
+    2027-03-02 10:15 | 4 | register | José Núñez | 1990-08-06 | 3 | 9 River Way
+    """
+
+  output = """
+    José Núñez (1962-01-15): active at 5 Oak Ave, precinct 2-1
+      registered 2023-05-02
+      address 12 Elm St, precinct 1-2
+      address 40 Mill Rd, Apt #2, precinct 3-12
+      address 5 Oak Ave, precinct 2-1
+      line 5: registration completed
+      line 4: registration completed
+      line 6: move completed
+      line 2: move completed
+
+    José Núñez (1990-08-06): active at 9 River Way, precinct 4-3
+      registered 2027-03-02
+      address 9 River Way, precinct 4-3
+      line 7: registration completed
+
+    Registrations  3 completed, 0 cancelled
+    Moves          2 completed, 0 cancelled
+    Retirements    0 completed, 0 cancelled
+    Voters         2 active, 0 retired
+    Duplicates     1 merged
+
+    """
+
+  expect_played(script, "", output)
+}
+
+test "a report has forms and addresses in the order that they take effect" with scenarios {
+  script = """
+    2027-03-01 09:00|3|move|Ann Lee|1990-08-06|1|7 School Ln
+    2027-03-01 09:00|2|register|ANN LEE|1990-08-06|2|12 Elm St
+    2027-03-01 09:00|1|move|Ann Lee|1990-08-06|1|5 Oak Ave
+    2027-03-01 09:00|3|retire|Ann Lee|1990-08-06
+    2027-03-01 09:01|2|move|Ann Lee|1990-08-06|2|12 elm st
+    2027-03-01 23:59|2|move|Wei Okafor|1948-11-30|3|1 Mill Rd
+    2027-03-01 00:00|1|retire|wei okafor|1948-11-30
+    """
+
+  output = """
+    ANN LEE (1990-08-06): retired
+      registered 2027-03-01
+      address 5 Oak Ave, precinct 1-1
+      address 12 Elm St, precinct 2-2
+      address 7 School Ln, precinct 3-1
+      address 12 elm st, precinct 2-2
+      line 3: move cancelled, as the voter isn't registered
+      line 2: registration completed
+      line 1: move completed
+      line 4: retirement completed
+      line 5: move cancelled, as the record has been retired
+
+    wei okafor (1948-11-30): not registered
+      line 7: retirement cancelled, as the voter isn't registered
+      line 6: move cancelled, as the voter isn't registered
+
+    Registrations  1 completed, 0 cancelled
+    Moves          1 completed, 3 cancelled
+    Retirements    1 completed, 1 cancelled
+    Voters         0 active, 1 retired
+    Duplicates     0 merged
+
+    """
+
+  expect_played(script, "--counties 3 --seed 7 --drop 100 --delay 3000 --crashes 50", output)
+}
+
+test "a script with nothing to play has just the counts" with scenarios {
+  counts = """
+    Registrations  0 completed, 0 cancelled
+    Moves          0 completed, 0 cancelled
+    Retirements    0 completed, 0 cancelled
+    Voters         0 active, 0 retired
+    Duplicates     0 merged
+
+    """
+
+  expect_played("# Nothing yet.", "--trace", counts)
+}
+
+test "a bad script isn't played, and each bad line is named" with scenarios {
+  script = """
+    # County 5 doesn't exist, and neither does 29 February 2027.
+    2027-03-01 09:00|1|retire|Ann Lee|1990-08-06
+    2027-03-01 09:10|5|register|Ann Lee|1990-08-06|2|12 Elm St
+
+    2027-02-29 09:20|1|retire|Ann Lee|1990-08-06
+    """
+
+  stderr = """
+    line 3: COUNTY must be a number from 1 to --counties
+    line 5: TIME must be a real time like 2027-03-01 09:41, from 2000 through 2099
+
+    """
+
+  with_tool(() => expect play(script, "--trace") == CommandResult { exit_code: 2, stderr })
+}
+
+test "a script that can't be read is refused" with scenarios {
+  stderr = "voter-rolls: \"missing.txt\": no such file or folder\n"
+  with_tool(
+    () => expect run_command("--play missing.txt") == CommandResult { exit_code: 2, stderr }
+  )
+}
+
+test "--days and --forms can't go with --play, even at their defaults" with scenarios {
+  with_tool(() => {
+    for (option, value) in [("--days", 30), ("--forms", 40)] {
+      expect play("2027-03-01 09:00|1|retire|Ann Lee|1990-08-06", "{option} {value}")
+        == CommandResult {
+          exit_code: 2,
+          stderr: "voter-rolls: {option} can't be used with --play (see --help)\n",
+        }
+    }
+  })
 }

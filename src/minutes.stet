@@ -13,6 +13,11 @@ pub fn Minute.label(self) -> Text {
   "{@date} {(@of_day / 60).zero_pad(2)}:{(@of_day % 60).zero_pad(2)}"
 }
 
+// How many minutes this is after the start of `day`.
+pub fn Minute.since(self, day: Date) -> Int {
+  time.days_between(day, @date) * minutes_per_day + @of_day
+}
+
 // Reads just what `label` writes, such as "2027-03-01 09:41".
 pub fn Minute.parse(text: Str) -> Minute? {
   (date, some(clock)) = text.cut(' ') else return none

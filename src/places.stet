@@ -6,6 +6,8 @@ pub data Address { precinct: Precinct, street: Text }
 
 pub fn Precinct.label(self) -> Text { "precinct {Int(@county)}-{@number}" }
 
+pub fn Address.label(self) -> Text { "{@street}, {@precinct.label()}" }
+
 // A state's counties are numbered from 1.
 pub type CountyCount = Int where 1 <= it <= 1000
 

@@ -11,6 +11,8 @@ pub fn VoterKey.label(self) -> Text { "{@name} ({@born})" }
 // Someone as a clerk wrote them down.
 pub type Person { pub readonly name: Text, pub readonly key: VoterKey }
 
+pub fn Person.label(self) -> Text { "{@name} ({@key.born})" }
+
 // Returns none if the name has no letter or digit, either as it's typed or once it's normalized.
 // Those can differ: "™" normalizes to "tm", and the letter "ʼ" to nothing.
 pub fn Person.of(name: Str, born: Date) -> Person? {

@@ -1,26 +1,16 @@
 // What the command prints about a run.
 import unicode
 import ./forms { Action, Decision }
+import ./offices { Office }
+import ./rolls
 import ./runs { Run }
 
 pub fn summary(run: Run) -> Text {
-  // The audit has found that every office has the same files.
-  files = run.cluster.offices.value_at(0).files.values()
-  decisions = files.flat_map(file => file.history())
-  active = files.count(file => file.standing is :resident(_))
-  retired = files.count(file => file.standing is :retired)
-  duplicates = decisions.count(decision => decision.form.action is :register(_)) - active - retired
   days = Int(run.plan.days).with_noun("day", "days")
   counties = run.plan.counties.with_noun("county", "counties")
-  rows: [List<Text>] = [
-    ["Registrations", outcomes(decisions, action => action is :register(_))],
-    ["Moves", outcomes(decisions, action => action is :move(_))],
-    ["Retirements", outcomes(decisions, action => action is :retire)],
-    ["Voters", tally([(active, "active"), (retired, "retired")])],
-    ["Duplicates", tally([(duplicates, "merged")])],
-    ["Messages", messages(run)],
-    ["Crashes", run.crash_count.with_commas()],
-  ]
+  var rows = totals(agreed_office(run))
+  rows.push(["Messages", messages(run)])
+  rows.push(["Crashes", run.crash_count.with_commas()])
 
   """
     {days} in {counties}, with seed {run.plan.seed}
@@ -29,6 +19,31 @@ pub fn summary(run: Run) -> Text {
     Nobody was active in two precincts at any of {run.step_count.with_noun("step", "steps")}.
     Every form was completed or cancelled, and the offices agree on every record.
     """
+}
+
+// What a script's run prints in place of the summary.
+pub fn voter_report(run: Run) -> Text {
+  office = agreed_office(run)
+  rolls.all_voters(office, run.line_numbers)
+    + unicode.format_table(totals(office), [:left, :left]).trim_end()
+}
+
+// The audit has found that every office has the same files.
+fn agreed_office(run: Run) -> read Office { run.cluster.offices.value_at(0) }
+
+fn totals(office: Office) -> List<List<Text>> {
+  files = office.files.values()
+  decisions = files.flat_map(file => file.history())
+  active = files.count(file => file.standing is :resident(_))
+  retired = files.count(file => file.standing is :retired)
+  duplicates = decisions.count(decision => decision.form.action is :register(_)) - active - retired
+  [
+    ["Registrations", outcomes(decisions, action => action is :register(_))],
+    ["Moves", outcomes(decisions, action => action is :move(_))],
+    ["Retirements", outcomes(decisions, action => action is :retire)],
+    ["Voters", tally([(active, "active"), (retired, "retired")])],
+    ["Duplicates", tally([(duplicates, "merged")])],
+  ]
 }
 
 fn outcomes(decisions: [Decision], is_kind: fn(Action) -> Bool) -> Text {

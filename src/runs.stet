@@ -4,15 +4,16 @@ import random { Rng }
 import time { Date }
 import ./audits { Violation }
 import ./clusters { Cluster, MailId }
-import ./forms { Form }
+import ./forms { Form, FormId }
 import ./minutes { Minute, minutes_per_day }
 import ./networks { Faults, Network }
 import ./places { County, CountyCount }
 import ./records { VoterKey }
+import ./scripts { Line, Script }
 import ./traces
-import ./visitors { Citizen, Visit, Visitors }
+import ./visitors { Identity, Visit, Visitors }
 
-const first_day = Date.of(2027, 3, 1) else panic("it's a date")
+const usual_first_day = Date.of(2027, 3, 1) else panic("it's a date")
 const opening_time = 9 * 60
 const closing_time = 17 * 60
 const sync_interval = 60
@@ -26,6 +27,15 @@ pub data Plan {
   crashes_per_day: u16,
   faults: Faults,
   is_traced: Bool = false,
+  first_day: Date = usual_first_day,
+  script: Script? = none,
+}
+
+// Plays the script's days and forms in place of the plan's.
+pub fn Plan.with_script(self, script: Script) -> Plan {
+  (first_day, last_day) = script.span() else return Plan { ..self, days: 0, script }
+  days = u16(time.days_between(first_day, last_day) + 1)
+  Plan { ..self, first_day, days, forms_per_day: 0, script }
 }
 
 // A rule that was broken for one voter.
@@ -47,10 +57,13 @@ pub type Run {
   pub readonly cluster: Cluster,
   pub readonly network: Network,
   // Each real person's forms, as the offices took them.
-  pub readonly taken: Map<Citizen, List<Form>> = Map(),
+  pub readonly taken: Map<Identity, List<Form>> = Map(),
+  // Where each form that the offices took is in the script.
+  pub readonly line_numbers: Map<FormId, Int> = Map(),
   pub readonly step_count: Int = 0,
   pub readonly crash_count: Int = 0,
   visitors: Visitors,
+  upcoming: Deque<Line>,  // The script's lines whose time hasn't come.
   sites: Map<County, Site>,
   rng: Rng,
   now: Int = 0,  // Minutes since the first day began.
@@ -63,6 +76,7 @@ pub fn Run.new(plan: Plan) -> Run {
     cluster: Cluster.new(plan.counties),
     network: Network.new(random.stream(plan.seed, 0), plan.faults),
     visitors: Visitors.new(random.stream(plan.seed, 1), plan.counties),
+    upcoming: Deque.of(plan.script?.lines else []),
     sites: Map.of(places.counties(plan.counties), county => (county, Site {})),
     rng: random.stream(plan.seed, 2),
   }
@@ -126,7 +140,8 @@ fn Run.unfinished_work(self) -> Finding? {
 
 // Every office's clock shows this.
 fn Run.clock(self) -> Minute {
-  date = first_day.plus_days(@now / minutes_per_day) else panic("a run ends before the year 9999")
+  date =
+    @plan.first_day.plus_days(@now / minutes_per_day) else panic("a run ends before the year 9999")
   Minute { date, of_day: @now % minutes_per_day }
 }
 
@@ -134,6 +149,7 @@ fn Run.play_day(edit self) {
   visits = @scatter(@plan.forms_per_day, opening_time, closing_time)
   crashes = @scatter(@plan.crashes_per_day, 0, minutes_per_day)
   for minute in 0..minutes_per_day {
+    @start_lines()
     for _ in 0..visits[minute] {
       visit = @visitors.next(@clock())
       @sites[visit.county].desk.push_back(visit)
@@ -145,6 +161,22 @@ fn Run.play_day(edit self) {
     }
 
     @play_minute()
+  }
+}
+
+// Starts what the script has for this minute.
+fn Run.start_lines(edit self) {
+  while @upcoming.first() is some(line) and line.time.since(@plan.first_day) <= @now {
+    match line.event {
+      :form(request) => @sites[line.county].desk.push_back(Visit {
+        identity: :scripted(request.person.key),
+        county: line.county,
+        request,
+        line: line.number,
+      })
+    }
+
+    @upcoming.pop_front()
   }
 }
 
@@ -261,7 +293,8 @@ fn Run.step(edit self, county: County, work: Work) -> List<MailId> {
   mail = match work {
     :enter(visit) => {
       form = @cluster.offices[county].next_form(visit.request)
-      @taken.get_or_insert(visit.citizen, []).push(form)
+      @taken.get_or_insert(visit.identity, []).push(form)
+      if visit.line is some(number) { @line_numbers[form.id] = number }
       @log(county, traces.taking(form, @clock()))
       @cluster.enter(county, visit.request)
     }

@@ -41,7 +41,11 @@ fn finding(work: fn() fails Finding) -> Finding? {
 }
 
 fn visit(county: Int, action: Action, day: Int) -> Visit {
-  Visit { citizen: visitors.some_citizen(), county: County(county), request: for_ann(action, day) }
+  Visit {
+    identity: :made_up(visitors.some_citizen()),
+    county: County(county),
+    request: for_ann(action, day),
+  }
 }
 
 // Has the office take Ann's form, and gives the mail time to arrive.
@@ -211,10 +215,10 @@ test "a run fails if the syncs never end, even though the offices agree" {
 test "the audit covers every voter of a run" {
   var run = play(Plan { ..stormy, days: 1 })
   run.plan.days = 0
-  for citizen, forms in run.taken {
+  for identity, forms in run.taken {
     // This voter's clerk took a form that no office has.
     var tampered = copy run
-    tampered.taken[citizen].push(Form { ..forms[0], id: FormId { ..forms[0].id, serial: -1 } })
+    tampered.taken[identity].push(Form { ..forms[0], id: FormId { ..forms[0].id, serial: -1 } })
     expect finding(() => tampered.play())
       == Finding { key: forms[0].person.key, violation: :wrong_history }
   }

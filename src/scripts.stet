@@ -17,6 +17,11 @@ pub data Line { number: Int, time: Minute, county: County, event: Event }
 // The lines are in order of time, and those with one time are in the order that they were written.
 pub type Script { pub readonly lines: List<Line> }
 
+// The first and last days of the script's run, unless it has nothing to play.
+pub fn Script.span(self) -> (Date, Date)? {
+  ((try @lines.first()).time.date, (try @lines.last()).time.date)
+}
+
 pub table Problem   | explanation: Str {
   not_utf8          | "it isn't UTF-8"
   control_character | "it has a control character, such as a tab"

@@ -1,5 +1,5 @@
 // Describes what an office did in a step, by comparing it before and after.
-import ./forms { Form, Outcome }
+import ./forms { Form }
 import ./minutes { Minute }
 import ./offices { Office }
 import ./places { Precinct }
@@ -30,28 +30,15 @@ pub fn View.changes(self, office: Office) -> List<Text> {
     earlier = known.get(decision.form.id)
     if earlier == decision.outcome { continue }
     verb = if earlier is none { "closes" } else { "revises" }
-    events.push("{verb} form {decision.form.id.serial}: {wording(decision.outcome)}")
+    events.push("{verb} form {decision.form.id.serial}: {decision.outcome.label()}")
   }
 
   events
 }
 
 pub fn taking(form: Form, now: Minute) -> Text {
-  kind = match form.action {
-    :register(_) => "registration"
-    :move(_) => "move"
-    :retire => "retirement"
-  }
-
   place = form.address().map(address => " in {address.precinct.label()}") else ""
   voter = "\"{form.person.name}\" ({form.person.key.born})"
   delay = if form.filled_in < now { ", filled in {form.filled_in.label()}" } else { "" }
-  "takes form {form.id.serial}: {kind} of {voter}{place}{delay}"
-}
-
-fn wording(outcome: Outcome) -> Text {
-  match outcome {
-    :completed => "completed"
-    :cancelled(reason) => "cancelled, as {reason.explanation}"
-  }
+  "takes form {form.id.serial}: {form.action.label()} of {voter}{place}{delay}"
 }

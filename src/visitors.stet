@@ -4,7 +4,7 @@ import time { Date }
 import ./forms { Action, LocalAddress, Request }
 import ./minutes { Minute }
 import ./places { County, CountyCount }
-import ./records { Person }
+import ./records { Person, VoterKey }
 
 const precincts_per_county = 3
 const first_birthday = Date.of(1930, 1, 1) else panic("it's a date")
@@ -37,7 +37,11 @@ const last_names: List<(Text, Text)> = [
 // Who someone really is, however their name gets typed. The offices never see this.
 pub type Citizen { first_name: Size, last_name: Size, born: Date }
 
-pub data Visit { citizen: Citizen, county: County, request: Request }
+// A script only tells people apart by their names and birth dates.
+pub type Identity = made_up(Citizen) | scripted(VoterKey)
+
+// `line` is the form's line number, if it comes from a script.
+pub data Visit { identity: Identity, county: County, request: Request, line: Int? = none }
 
 pub type Visitors { rng: Rng, county_count: CountyCount, earlier: List<Citizen> = [] }
 
@@ -57,7 +61,7 @@ pub fn Visitors.next(edit self, now: Minute) -> Visit {
   }
 
   request = Request { person: @as_typed(citizen), action, filled_in: now }
-  Visit { citizen, county: County(@rng.between(1, @county_count)), request }
+  Visit { identity: :made_up(citizen), county: County(@rng.between(1, @county_count)), request }
 }
 
 fn Visitors.newcomer(edit self) -> Citizen {

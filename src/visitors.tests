@@ -26,7 +26,7 @@ test "visitors come to every county, with every kind of form, and some come back
 
   expect Set.of(precincts) == Set.of([1, 2, 3])
 
-  citizens = Set.of(visits.map(visit => visit.citizen))
+  citizens = Set.of(visits.map(visit => visit.identity))
   expect 100 < citizens.size < visits.count(visit => visit.request.action is :register(_))
   expect Set.of(visits.map(visit => visit.request.person)).size > citizens.size
 }
