@@ -415,7 +415,7 @@ test "a script with nothing to play has just the counts" with scenarios {
 test "a bad script isn't played, and each bad line is named" with scenarios {
   script = """
     # County 5 doesn't exist, and neither does 29 February 2027.
-    2027-03-01 09:00|1|retire|Ann Lee|1990-08-06
+    2027-03-01 09:00|1|look
     2027-03-01 09:10|5|register|Ann Lee|1990-08-06|2|12 Elm St
 
     2027-02-29 09:20|1|retire|Ann Lee|1990-08-06
@@ -440,11 +440,65 @@ test "a script that can't be read is refused" with scenarios {
 test "--days and --forms can't go with --play, even at their defaults" with scenarios {
   with_tool(() => {
     for (option, value) in [("--days", 30), ("--forms", 40)] {
-      expect play("2027-03-01 09:00|1|retire|Ann Lee|1990-08-06", "{option} {value}")
-        == CommandResult {
-          exit_code: 2,
-          stderr: "voter-rolls: {option} can't be used with --play (see --help)\n",
-        }
+      expect play("2027-03-01 09:00|1|look", "{option} {value}") == CommandResult {
+        exit_code: 2,
+        stderr: "voter-rolls: {option} can't be used with --play (see --help)\n",
+      }
     }
+  })
+}
+
+const calm = "--drop 0 --repeat 0 --delay 0 --crashes 0"
+
+test "looks show the end of their minute, and a moving voter is on one roll at most"
+    with scenarios {
+  script = """
+    2027-03-01 09:00|1|look
+    2027-03-01 09:00|1|register|Ann Lee|1990-08-06|2|12 Elm St
+    2027-03-01 11:30|2|move|ANN LEE|1990-08-06|1|5 Oak Ave
+    2027-03-01 11:30|2|look
+    2027-03-01 11:30|1|look
+    2027-03-01 11:31|1|look
+    2027-03-01 11:31|2|look
+    2027-03-01 11:32|1|look
+    2027-03-01 11:32|2|look
+    """
+
+  looks = """
+    2027-03-01 09:00  county 1 has 1 active and 0 pending
+      Ann Lee (1990-08-06) at 12 Elm St, precinct 1-2
+
+    2027-03-01 11:30  county 2 has 0 active and 1 pending
+      line 3: move pending
+
+    2027-03-01 11:30  county 1 has 1 active and 0 pending
+      Ann Lee (1990-08-06) at 12 Elm St, precinct 1-2
+
+    2027-03-01 11:31  county 1 has 0 active and 0 pending
+
+    2027-03-01 11:31  county 2 has 0 active and 1 pending
+      line 3: move pending
+
+    2027-03-01 11:32  county 1 has 0 active and 0 pending
+
+    2027-03-01 11:32  county 2 has 1 active and 0 pending
+      Ann Lee (1990-08-06) at 5 Oak Ave, precinct 2-1
+
+    Ann Lee (1990-08-06): active at 5 Oak Ave, precinct 2-1
+    """
+
+  with_tool(() => expect play(script, "--counties 2 {calm}").stdout.starts_with(looks))
+}
+
+test "voters go by their normalized names' code points, and not by how they're typed"
+    with scenarios {
+  names = ["7", "Ann Lee", "anna", "Émile", "ZOE", "Ёж", "\u{e000}x", "𠮷"]
+  script =
+    names.reversed().map(name => "2027-03-01 09:00|1|register|{name}|1990-08-06|1|x\n").join("")
+  with_tool(() => {
+    output = play(script + "2027-03-01 09:00|1|look", "--counties 1 {calm}").stdout
+    listed =
+      output.lines().filter(line => line.contains(" (")).map(line => line.cut_text(" (").0.trim())
+    expect listed.join(",") == "{names.join(",")},{names.join(",")}"
   })
 }

@@ -6,6 +6,9 @@ import ./places { Address }
 // The matching key. Everyone with the same key counts as one registrant.
 pub type VoterKey { pub readonly name: Text, pub readonly born: Date }
 
+// By the name's code points, and then by birth date.
+pub VoterKey is Ordered
+
 pub fn VoterKey.label(self) -> Text { "{@name} ({@born})" }
 
 // Someone as a clerk wrote them down.

@@ -2,7 +2,37 @@
 import ./forms { Decision, Form, FormId }
 import ./offices { Office }
 import ./places { Address }
+import ./records { Person }
 import ./voter_files { VoterFile }
+
+data Resident { person: Person, address: Address }
+
+// Counts the office's active voters and pending forms, and then has a line for each.
+pub fn look(office: Office, line_numbers: Map<FormId, Int>) -> Text {
+  active = roll(office)
+  pending = office.pending.values().join([]).sorted_by(form => line_numbers[form.id])
+  var text = "has {active.size.with_commas()} active and {pending.size.with_commas()} pending\n"
+  for voter in active {
+    text.add("  {voter.person.label()} at {voter.address.label()}\n")
+  }
+
+  for form in pending { text.add(form_row(form, "pending", line_numbers)) }
+  text
+}
+
+// The voters who are active in the office's precincts, by precinct, name and birth date.
+fn roll(office: Office) -> List<Resident> {
+  var active = List<Resident>()
+  for _, file in office.files {
+    if file.keeper == office.county and file.standing is :resident(address) {
+      record = file.record else panic("a resident has a record")
+      active.push(Resident { person: record.person, address })
+    }
+  }
+
+  active.sort_by(voter => (voter.address.precinct.number, voter.person.key))
+  active
+}
 
 // Everyone whom the office has a file on, each followed by a blank line.
 pub fn all_voters(office: Office, line_numbers: Map<FormId, Int>) -> Text {
@@ -10,7 +40,7 @@ pub fn all_voters(office: Office, line_numbers: Map<FormId, Int>) -> Text {
 }
 
 fn files_by_name(office: Office) -> List<Frozen<VoterFile>> {
-  office.files.values().sorted_by(file => (file.key.name[..], file.key.born))
+  office.files.values().sorted_by(file => file.key)
 }
 
 fn voter_entry(file: VoterFile, line_numbers: Map<FormId, Int>) -> Text {

@@ -9,6 +9,7 @@ import ./minutes { Minute, minutes_per_day }
 import ./networks { Faults, Network }
 import ./places { County, CountyCount }
 import ./records { VoterKey }
+import ./rolls
 import ./scripts { Line, Script }
 import ./traces
 import ./visitors { Identity, Visit, Visitors }
@@ -149,7 +150,7 @@ fn Run.play_day(edit self) {
   visits = @scatter(@plan.forms_per_day, opening_time, closing_time)
   crashes = @scatter(@plan.crashes_per_day, 0, minutes_per_day)
   for minute in 0..minutes_per_day {
-    @start_lines()
+    looks = @start_lines()
     for _ in 0..visits[minute] {
       visit = @visitors.next(@clock())
       @sites[visit.county].desk.push_back(visit)
@@ -161,11 +162,13 @@ fn Run.play_day(edit self) {
     }
 
     @play_minute()
+    for line in looks { Console.print(@look(line)) }
   }
 }
 
-// Starts what the script has for this minute.
-fn Run.start_lines(edit self) {
+// Starts what the script has for this minute, and returns the looks, which wait for its end.
+fn Run.start_lines(edit self) -> List<Line> {
+  var looks = List<Line>()
   while @upcoming.first() is some(line) and line.time.since(@plan.first_day) <= @now {
     match line.event {
       :form(request) => @sites[line.county].desk.push_back(Visit {
@@ -174,10 +177,19 @@ fn Run.start_lines(edit self) {
         request,
         line: line.number,
       })
+      :look => looks.push(line)
     }
 
     @upcoming.pop_front()
   }
+
+  looks
+}
+
+fn Run.look(self, line: Line) -> Text {
+  heading = "{line.time.label()}  county {Int(line.county)}"
+  if @sites[line.county].health is :down(_) { return "{heading} is down\n" }
+  "{heading} {rolls.look(@cluster.offices[line.county], @line_numbers)}"
 }
 
 // Spreads events over the minutes from `start` up to `end`, and counts each minute's.

@@ -10,7 +10,7 @@ const first_year = 2000
 const last_year = 2099
 const last_precinct = 9999
 
-pub type Event = form(Request)
+pub type Event = form(Request) | look
 
 pub data Line { number: Int, time: Minute, county: County, event: Event }
 
@@ -26,9 +26,10 @@ pub table Problem   | explanation: Str {
   not_utf8          | "it isn't UTF-8"
   control_character | "it has a control character, such as a tab"
   empty_field       | "it has an empty field"
-  unknown_kind      | "expected TIME|COUNTY| and then register, move or retire"
+  unknown_kind      | "expected TIME|COUNTY| and then register, move, retire or look"
   address_fields    | "expected NAME|BORN|PRECINCT|STREET after register or move"
   retire_fields     | "expected NAME|BORN after retire"
+  look_fields       | "expected nothing after look"
   bad_time          | "TIME must be a real time like 2027-03-01 09:41, from 2000 through 2099"
   bad_county        | "COUNTY must be a number from 1 to --counties"
   bad_name          | "NAME must have a letter or a digit"
@@ -86,6 +87,7 @@ fn parse_event(kind: Str, details: [Str], time: Minute) -> Event fails Problem {
       [name, born] = details else fail Problem.retire_fields
       :form(parse_request(name, born, :retire, time))
     }
+    "look" => if details.is_empty() { :look } else { fail Problem.look_fields }
     else => fail Problem.unknown_kind
   }
 }

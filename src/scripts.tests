@@ -42,6 +42,8 @@ test problem {
   "2027-03-01 09:00|5|retire|Ann|1970-01-01"         => :bad_county
   "2027-03-01 09:00|+1|retire|Ann|1970-01-01"        => :bad_county
   "2027-03-01 09:00|1"                               => :unknown_kind
+  "2027-03-01 09:00|1|look"                          => none
+  "2027-03-01 09:00|1|look|Ann"                      => :look_fields
   "2027-03-01 09:00|1|Retire|Ann|1970-01-01"         => :unknown_kind
   "2027-03-01 09:00|1|retire|Ann"                    => :retire_fields
   "2027-03-01 09:00|1|retire|Ann|1970-01-01|1|x"     => :retire_fields
