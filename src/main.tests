@@ -502,3 +502,119 @@ test "voters go by their normalized names' code points, and not by how they're t
     expect listed.join(",") == "{names.join(",")},{names.join(",")}"
   })
 }
+
+test "a retirement that waits out a long crash cancels a later move" with scenarios {
+  script = """
+    2027-03-01 09:00|1|register|Priya Nguyen|1990-08-06|1|12 Elm St
+    2027-03-02 08:00|3|down|2027-03-10 08:00
+    2027-03-02 10:00|3|retire|Priya Nguyen|1990-08-06
+    2027-03-03 10:00|2|move|Priya Nguyen|1990-08-06|2|5 Oak Ave
+    2027-03-05 12:00|2|look
+    2027-03-05 12:00|3|look
+    2027-03-11 12:00|2|look
+    """
+
+  output = """
+    2027-03-05 12:00  county 2 has 1 active and 0 pending
+      Priya Nguyen (1990-08-06) at 5 Oak Ave, precinct 2-2
+
+    2027-03-05 12:00  county 3 is down
+
+    2027-03-11 12:00  county 2 has 0 active and 0 pending
+
+    Priya Nguyen (1990-08-06): retired
+      registered 2027-03-01
+      address 12 Elm St, precinct 1-1
+      address 5 Oak Ave, precinct 2-2
+      line 1: registration completed
+      line 3: retirement completed
+      line 4: move cancelled, as the record has been retired
+
+    Registrations  1 completed, 0 cancelled
+    Moves          0 completed, 1 cancelled
+    Retirements    1 completed, 0 cancelled
+    Voters         0 active, 1 retired
+    Duplicates     0 merged
+
+    """
+
+  expect_played(script, "--counties 3 --drop 0 --repeat 0 --delay 0 --crashes 0", output)
+}
+
+test "a look lists voters by precinct and forms by line, in a script from Windows" with scenarios {
+  script = """
+    2028-02-29 16:00|1|look
+    2028-02-29 09:00|1|register|Zoë O'Brien|1990-08-06|2|3 Elm St
+    2028-02-29 09:05|1|register|Ann Lee|1990-08-06|10|5 Oak Ave
+    2028-02-29 09:10|1|register|Émile Roy|1990-08-06|2|8 Mill Rd
+    2028-02-29 09:15|1|register|Ann Lee|1948-11-30|10|5 Oak Ave
+    2028-02-29 09:20|1|retire|Zoe O’Brien|1990-08-06
+    2028-02-29 09:25|1|register|Zoe OBrien|1990-08-06|2|4 Elm St
+    2028-02-29 08:00|2|down|2028-03-15 00:00
+    2028-02-29 15:00|1|move|Søren Lee|1990-08-07|1|2 River Way
+    2028-02-29 14:00|1|register|Soren Lee|1990-08-07|1|1 River Way
+    """
+
+  output = """
+    2028-02-29 16:00  county 1 has 4 active and 2 pending
+      Émile Roy (1990-08-06) at 8 Mill Rd, precinct 1-2
+      Zoë O'Brien (1990-08-06) at 4 Elm St, precinct 1-2
+      Ann Lee (1948-11-30) at 5 Oak Ave, precinct 1-10
+      Ann Lee (1990-08-06) at 5 Oak Ave, precinct 1-10
+      line 9: move pending
+      line 10: registration pending
+
+    Ann Lee (1948-11-30): active at 5 Oak Ave, precinct 1-10
+      registered 2028-02-29
+      address 5 Oak Ave, precinct 1-10
+      line 5: registration completed
+
+    Ann Lee (1990-08-06): active at 5 Oak Ave, precinct 1-10
+      registered 2028-02-29
+      address 5 Oak Ave, precinct 1-10
+      line 3: registration completed
+
+    Émile Roy (1990-08-06): active at 8 Mill Rd, precinct 1-2
+      registered 2028-02-29
+      address 8 Mill Rd, precinct 1-2
+      line 4: registration completed
+
+    Soren Lee (1990-08-07): active at 2 River Way, precinct 1-1
+      registered 2028-02-29
+      address 1 River Way, precinct 1-1
+      address 2 River Way, precinct 1-1
+      line 10: registration completed
+      line 9: move completed
+
+    Zoë O'Brien (1990-08-06): active at 4 Elm St, precinct 1-2
+      registered 2028-02-29
+      address 3 Elm St, precinct 1-2
+      address 4 Elm St, precinct 1-2
+      line 2: registration completed
+      line 6: retirement completed
+      line 7: registration completed
+
+    Registrations  6 completed, 0 cancelled
+    Moves          1 completed, 0 cancelled
+    Retirements    1 completed, 0 cancelled
+    Voters         5 active, 0 retired
+    Duplicates     1 merged
+
+    """
+
+  expect_played(
+    script.replace("\n", "\r\n"),
+    "--counties 2 --drop 0 --repeat 0 --delay 0 --crashes 0",
+    output,
+  )
+}
+
+test "a crash that begins as another ends continues it" with scenarios {
+  script = """
+    2027-03-01 10:00|1|down|2027-03-01 10:01
+    2027-03-01 09:00|1|down|2027-03-01 10:00
+    """
+
+  trace = "2027-03-01 09:00  county 1 crashes\n2027-03-01 10:01  county 1 restarts\nRegistrations"
+  with_tool(() => expect play(script, "--trace {calm}").stdout.starts_with(trace))
+}

@@ -177,6 +177,7 @@ fn Run.start_lines(edit self) -> List<Line> {
         request,
         line: line.number,
       })
+      :down(until) => @keep_down(line.county, until.since(@plan.first_day))
       :look => looks.push(line)
     }
 
@@ -272,9 +273,21 @@ fn Run.attempt(edit self, county: County, work: Work) -> Bool {
   true
 }
 
-fn Run.crash(edit self, county: County) {
+fn Run.crash(edit self, county: County) { @go_down(county, @now + @rng.between(1, longest_outage)) }
+
+// A script's crash. It joins any that the office is in already, or was about to have.
+fn Run.keep_down(edit self, county: County, until: Int) {
+  if @sites[county].health is :failing { @crash(county) }
+  if @sites[county].health is :down(restart) {
+    @sites[county].health = :down(max(restart, until))
+  } else {
+    @go_down(county, until)
+  }
+}
+
+fn Run.go_down(edit self, county: County, until: Int) {
   @crash_count += 1
-  @sites[county].health = :down(@now + @rng.between(1, longest_outage))
+  @sites[county].health = :down(until)
   @log(county, "crashes")
 }
 

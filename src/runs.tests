@@ -315,3 +315,17 @@ test "an outage lasts up to 12 hours" {
 
   expect lengths.min() == 1 and lengths.max() == 12 * 60
 }
+
+test "a script's crash ends no random one early, and they count as one" {
+  until = each(1, 300, 2000)
+  var alone = Run.new(Plan { ..quiet, seed: each(0..5) })
+  var crashed = copy alone, failing = copy alone
+  alone.crash(County(1))
+  :down(restart) = alone.sites[County(1)].health else panic("it has crashed")
+
+  crashed.crash(County(1))
+  failing.sites[County(1)].health = :failing
+  var run = each(crashed, failing)
+  run.keep_down(County(1), until)
+  expect run.sites[County(1)].health == :down(max(restart, until)) and run.crash_count == 1
+}

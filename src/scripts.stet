@@ -10,25 +10,34 @@ const first_year = 2000
 const last_year = 2099
 const last_precinct = 9999
 
-pub type Event = form(Request) | look
+pub type Event = form(Request) | down(until: Minute) | look
 
 pub data Line { number: Int, time: Minute, county: County, event: Event }
+
+// The latest time that the line gives.
+fn Line.end(self) -> Minute {
+  match @event {
+    :down(until) => until
+    :form(_) | :look => @time
+  }
+}
 
 // The lines are in order of time, and those with one time are in the order that they were written.
 pub type Script { pub readonly lines: List<Line> }
 
 // The first and last days of the script's run, unless it has nothing to play.
 pub fn Script.span(self) -> (Date, Date)? {
-  ((try @lines.first()).time.date, (try @lines.last()).time.date)
+  ((try @lines.first()).time.date, (try @lines.map(line => line.end()).max()).date)
 }
 
 pub table Problem   | explanation: Str {
   not_utf8          | "it isn't UTF-8"
   control_character | "it has a control character, such as a tab"
   empty_field       | "it has an empty field"
-  unknown_kind      | "expected TIME|COUNTY| and then register, move, retire or look"
+  unknown_kind      | "expected TIME|COUNTY| and then register, move, retire, down or look"
   address_fields    | "expected NAME|BORN|PRECINCT|STREET after register or move"
   retire_fields     | "expected NAME|BORN after retire"
+  outage_fields     | "expected UNTIL after down"
   look_fields       | "expected nothing after look"
   bad_time          | "TIME must be a real time like 2027-03-01 09:41, from 2000 through 2099"
   bad_county        | "COUNTY must be a number from 1 to --counties"
@@ -36,6 +45,8 @@ pub table Problem   | explanation: Str {
   bad_birth_date    | "BORN must be a real date like 1990-08-06"
   not_yet_born      | "BORN is after TIME"
   bad_precinct      | "PRECINCT must be a number from 1 to 9999"
+  bad_until         | "UNTIL must be a real time like 2027-03-01 09:41, from 2000 through 2099"
+  until_too_early   | "UNTIL isn't after TIME"
 }
 
 pub data BadLine { number: Int, problem: Problem }
@@ -87,6 +98,7 @@ fn parse_event(kind: Str, details: [Str], time: Minute) -> Event fails Problem {
       [name, born] = details else fail Problem.retire_fields
       :form(parse_request(name, born, :retire, time))
     }
+    "down" => :down(parse_until(details, time))
     "look" => if details.is_empty() { :look } else { fail Problem.look_fields }
     else => fail Problem.unknown_kind
   }
@@ -97,6 +109,13 @@ fn parse_request(name: Str, born: Str, action: Action, now: Minute) -> Request f
   if birth_date > now.date { fail Problem.not_yet_born }
   person = Person.of(name, birth_date) else fail Problem.bad_name
   Request { person, action, filled_in: now }
+}
+
+fn parse_until(details: [Str], now: Minute) -> Minute fails Problem {
+  [text] = details else fail Problem.outage_fields
+  until = parse_time(text) else fail Problem.bad_until
+  if until <= now { fail Problem.until_too_early }
+  until
 }
 
 fn parse_time(text: Str) -> Minute? {

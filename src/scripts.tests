@@ -1,4 +1,4 @@
-import ./samples { for_ann, move, on, register }
+import ./samples { for_ann, march, move, on, register }
 
 fn bad_lines(contents: [u8]) -> List<BadLine> {
   _ = parse(contents, 4) catch bad { return bad.lines }
@@ -44,6 +44,11 @@ test problem {
   "2027-03-01 09:00|1"                               => :unknown_kind
   "2027-03-01 09:00|1|look"                          => none
   "2027-03-01 09:00|1|look|Ann"                      => :look_fields
+  "2027-03-01 09:00|1|down|2027-03-01 09:01"         => none
+  "2027-03-01 09:00|1|down|2027-03-01 09:00"         => :until_too_early
+  "2027-03-01 09:00|1|down|2027-02-28 23:00"         => :until_too_early
+  "2027-03-01 09:00|1|down|2100-01-01 00:00"         => :bad_until
+  "2027-03-01 09:00|1|down"                          => :outage_fields
   "2027-03-01 09:00|1|Retire|Ann|1970-01-01"         => :unknown_kind
   "2027-03-01 09:00|1|retire|Ann"                    => :retire_fields
   "2027-03-01 09:00|1|retire|Ann|1970-01-01|1|x"     => :retire_fields
@@ -60,4 +65,9 @@ test problem {
   "2027-03-01 09:00|1|retire|A\rnn|1970-01-01"       => :control_character
   "2027-03-01 09:00|1|move|Ann|1970-01-01|1|x\u{7f}" => :control_character
   "2027-03-01 09:00|1|move|Ann|1970-01-01|1|x\u{85}" => :control_character
+}
+
+test "a run lasts through the day of the latest UNTIL, even one at midnight on an early line" {
+  text = "2027-03-03 09:00|1|look\n2027-03-02 23:59|1|down|2027-03-09 00:00"
+  expect parse(text, 4).span() == (march(2), march(9))
 }
