@@ -47,6 +47,7 @@ type Health = running | failing | down(until: Int)
 
 type Site {
   health: Health = :running,
+  cut_until: Int? = none,  // Until then, the office's messages are lost, in both directions.
   // Clerks go on filling in paper forms while the office is down.
   desk: Deque<Visit> = Deque(),
 }
@@ -178,6 +179,7 @@ fn Run.start_lines(edit self) -> List<Line> {
         line: line.number,
       })
       :down(until) => @keep_down(line.county, until.since(@plan.first_day))
+      :cut(until) => @cut_off(line.county, until.since(@plan.first_day))
       :look => looks.push(line)
     }
 
@@ -230,7 +232,8 @@ fn Run.backlog(self) -> (Int, Int) {
 fn Run.play_minute(edit self) {
   for number in 1..=@plan.counties { @tend_office(County(number)) }
   for arrival in @network.take_arrivals(@now) {
-    _ = @attempt(@cluster.in_flight[arrival.id].to, :deliver(arrival.id))
+    county = @cluster.in_flight[arrival.id].to
+    if not @is_cut_off(county) { _ = @attempt(county, :deliver(arrival.id)) }
     if arrival.is_last { @cluster.discard(arrival.id) }
   }
 
@@ -238,6 +241,11 @@ fn Run.play_minute(edit self) {
 }
 
 fn Run.tend_office(edit self, county: County) {
+  if @sites[county].cut_until == @now {
+    @sites[county].cut_until = none
+    @log(county, "is reconnected")
+  }
+
   if @sites[county].health is :down(until) {
     if @now < until { return }
     @sites[county].health = :running
@@ -265,8 +273,9 @@ fn Run.attempt(edit self, county: County, work: Work) -> Bool {
 
   mail = @step(county, work)
   sent_count = if is_failing { @rng.between(0, mail.size) } else { mail.size }
+  is_cut_off = @is_cut_off(county)
   for at, id in mail {
-    if at >= sent_count or not @network.send(id, @now) { @cluster.discard(id) }
+    if at >= sent_count or is_cut_off or not @network.send(id, @now) { @cluster.discard(id) }
   }
 
   if is_failing { @crash(county) }
@@ -290,6 +299,17 @@ fn Run.go_down(edit self, county: County, until: Int) {
   @sites[county].health = :down(until)
   @log(county, "crashes")
 }
+
+fn Run.cut_off(edit self, county: County, until: Int) {
+  if @sites[county].cut_until is some(reconnection) {
+    @sites[county].cut_until = max(reconnection, until)
+  } else {
+    @sites[county].cut_until = until
+    @log(county, "is cut off")
+  }
+}
+
+fn Run.is_cut_off(self, county: County) -> Bool { @sites[county].cut_until is not none }
 
 fn Run.log(self, county: County, event: Str) {
   if not @plan.is_traced { return }

@@ -10,14 +10,14 @@ const first_year = 2000
 const last_year = 2099
 const last_precinct = 9999
 
-pub type Event = form(Request) | down(until: Minute) | look
+pub type Event = form(Request) | down(until: Minute) | cut(until: Minute) | look
 
 pub data Line { number: Int, time: Minute, county: County, event: Event }
 
 // The latest time that the line gives.
 fn Line.end(self) -> Minute {
   match @event {
-    :down(until) => until
+    :down(until) | :cut(until) => until
     :form(_) | :look => @time
   }
 }
@@ -34,10 +34,10 @@ pub table Problem   | explanation: Str {
   not_utf8          | "it isn't UTF-8"
   control_character | "it has a control character, such as a tab"
   empty_field       | "it has an empty field"
-  unknown_kind      | "expected TIME|COUNTY| and then register, move, retire, down or look"
+  unknown_kind      | "expected TIME|COUNTY| and then register, move, retire, down, cut or look"
   address_fields    | "expected NAME|BORN|PRECINCT|STREET after register or move"
   retire_fields     | "expected NAME|BORN after retire"
-  outage_fields     | "expected UNTIL after down"
+  outage_fields     | "expected UNTIL after down or cut"
   look_fields       | "expected nothing after look"
   bad_time          | "TIME must be a real time like 2027-03-01 09:41, from 2000 through 2099"
   bad_county        | "COUNTY must be a number from 1 to --counties"
@@ -99,6 +99,7 @@ fn parse_event(kind: Str, details: [Str], time: Minute) -> Event fails Problem {
       :form(parse_request(name, born, :retire, time))
     }
     "down" => :down(parse_until(details, time))
+    "cut" => :cut(parse_until(details, time))
     "look" => if details.is_empty() { :look } else { fail Problem.look_fields }
     else => fail Problem.unknown_kind
   }

@@ -49,6 +49,9 @@ test problem {
   "2027-03-01 09:00|1|down|2027-02-28 23:00"         => :until_too_early
   "2027-03-01 09:00|1|down|2100-01-01 00:00"         => :bad_until
   "2027-03-01 09:00|1|down"                          => :outage_fields
+  "2027-03-01 09:00|1|cut|2099-12-31 23:59"          => none
+  "2027-03-01 09:00|1|cut|2027-03-01 09:00"          => :until_too_early
+  "2027-03-01 09:00|1|cut|2027-03-02 09:00|x"        => :outage_fields
   "2027-03-01 09:00|1|Retire|Ann|1970-01-01"         => :unknown_kind
   "2027-03-01 09:00|1|retire|Ann"                    => :retire_fields
   "2027-03-01 09:00|1|retire|Ann|1970-01-01|1|x"     => :retire_fields
@@ -68,6 +71,7 @@ test problem {
 }
 
 test "a run lasts through the day of the latest UNTIL, even one at midnight on an early line" {
-  text = "2027-03-03 09:00|1|look\n2027-03-02 23:59|1|down|2027-03-09 00:00"
+  kind = each("down", "cut")
+  text = "2027-03-03 09:00|1|look\n2027-03-02 23:59|1|{kind}|2027-03-09 00:00"
   expect parse(text, 4).span() == (march(2), march(9))
 }
