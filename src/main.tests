@@ -1,6 +1,7 @@
 // These tests run the real main on a simulated machine.
 import server/scenarios { CommandResult, run_command, write_file }
 import ./runs
+import ./script_model { Entry }
 
 fn with_tool(scene: fn()) { scenarios.run(main, autostart: false, scene) }
 
@@ -745,4 +746,64 @@ test "a cut loses what's sent or would arrive from TIME's minute until UNTIL's" 
   is_lost = (county, minute) is (2, 10) | (1, 11) | (2, 12)
   counts = if is_lost { "0 active and 1 pending" } else { "1 active and 0 pending" }
   with_tool(() => expect play("{forms}\n{cut}", "--counties 2 {calm}").stdout.contains(counts))
+}
+
+type Entries = List<Entry> where it.size <= 20
+type Delay = u16 where it <= 3000
+data Trouble { seed: Int, crashes: u8, drop: Percent, repeat: Percent, delay: Delay }
+
+fn Trouble.options(self) -> Text {
+  "--counties 3 --seed={@seed} --crashes {@crashes} --drop {@drop} --repeat {@repeat} --delay {@delay}"
+}
+
+test "a report is the model's, whatever the faults, crashes and cuts" (
+  entries: Entries,
+  trouble: Trouble,
+) with scenarios {
+  set_time_limit(120s)
+  with_tool(() => {
+    run = play(script_model.script(entries), trouble.options())
+    expect run.exit_code == 0 and split_looks(run.stdout).1 == script_model.report(entries)
+  })
+}
+
+// Returns an output's looks, and all of its other lines.
+fn split_looks(output: Str) -> (List<Text>, Text) {
+  var looks = List<Text>(), rest = "", is_in_look = false
+  for line in output.lines() {
+    if line.contains("  county ") and (line.ends_with(" pending") or line.ends_with(" is down")) {
+      looks.push("")
+      is_in_look = true
+    }
+
+    if is_in_look { looks[looks.size - 1].add("{line}\n") } else { rest.add("{line}\n") }
+    if line.is_empty() { is_in_look = false }
+  }
+
+  (looks, rest)
+}
+
+test "looks don't change the run, and those in one minute show a voter once at most" (
+  entries: Entries,
+  trouble: Trouble,
+) with scenarios {
+  set_time_limit(120s)
+
+  // Both runs last for the same days.
+  script = script_model.script(entries) + "2028-02-28 00:00|1|look\n2028-02-29 00:00|1|look\n"
+  with_tool(() => {
+    options = "--trace {trouble.options()}"
+    (looks, rest) = split_looks(play(script + script_model.all_looks(), options).stdout)
+    expect rest == split_looks(play(script, options).stdout).1
+    expect rest.ends_with(script_model.report(entries))
+
+    // The model's voters have different birth dates. A look that's repeated counts once.
+    var shown = Set<(Text, Text)>()
+    for look in Set.of(looks) {
+      for line in look.lines() {
+        born = line.cut('(').1?.cut(')').0 else continue
+        expect shown.add((look.cut_text("  ").0, born))
+      }
+    }
+  })
 }
