@@ -45,7 +45,9 @@ fn Network.arrive_after(edit self, start: Int, arrival: Arrival) -> Int {
   minute
 }
 
-// Call this for every minute in turn.
+pub fn Network.has_arrivals(self, now: Int) -> Bool { @schedule.has(now) }
+
+// Call this for every minute that has arrivals, in turn.
 pub fn Network.take_arrivals(edit self, now: Int) -> List<Arrival> {
   @schedule.swap_remove(now) else []
 }

@@ -150,7 +150,16 @@ fn Run.clock(self) -> Minute {
 fn Run.play_day(edit self) {
   visits = @scatter(@plan.forms_per_day, opening_time, closing_time)
   crashes = @scatter(@plan.crashes_per_day, 0, minutes_per_day)
+  var idle_until = @now
   for minute in 0..minutes_per_day {
+    if @now < idle_until
+        and crashes[minute] == 0
+        and not @is_line_due()
+        and not @network.has_arrivals(@now) {
+      @now += 1
+      continue
+    }
+
     looks = @start_lines()
     for _ in 0..visits[minute] {
       visit = @visitors.next(@clock())
@@ -164,13 +173,36 @@ fn Run.play_day(edit self) {
 
     @play_minute()
     for line in looks { Console.print(@look(line)) }
+
+    // A script can span a century of idle minutes. Other runs count even an empty sync as a step.
+    if @plan.script is not none { idle_until = @next_work() }
   }
+}
+
+// The next minute in which an office has more to do than an empty sync, if nothing reaches it
+// first.
+fn Run.next_work(self) -> Int {
+  var next = Int.max_value()
+  for county, site in @sites {
+    if site.cut_until is some(until) { next = min(next, until) }
+    if site.health is :down(until) {
+      next = min(next, until)
+    } else if site.health is :failing or not @cluster.offices[county].is_reconciled() {
+      next = min(next, (@now + Int(county)).round_up(sync_interval) - Int(county))
+    }
+  }
+
+  next
+}
+
+fn Run.is_line_due(self) -> Bool {
+  @upcoming.first() is some(line) and line.time.since(@plan.first_day) <= @now
 }
 
 // Starts what the script has for this minute, and returns the looks, which wait for its end.
 fn Run.start_lines(edit self) -> List<Line> {
   var looks = List<Line>()
-  while @upcoming.first() is some(line) and line.time.since(@plan.first_day) <= @now {
+  while @is_line_due() and @upcoming.pop_front() is some(line) {
     match line.event {
       :form(request) => @sites[line.county].desk.push_back(Visit {
         identity: :scripted(request.person.key),
@@ -182,8 +214,6 @@ fn Run.start_lines(edit self) -> List<Line> {
       :cut(until) => @cut_off(line.county, until.since(@plan.first_day))
       :look => looks.push(line)
     }
-
-    @upcoming.pop_front()
   }
 
   looks

@@ -4,6 +4,7 @@ import ./offices { Office }
 import ./places { Address, Precinct }
 import ./records { Person }
 import ./samples { ann, for_ann, march, move, precinct, register }
+import ./script_model { Entry }
 import ./visitors
 import ./voter_files { Standing }
 
@@ -328,4 +329,33 @@ test "a script's crash ends no random one early, and they count as one" {
   var run = each(crashed, failing)
   run.keep_down(County(1), until)
   expect run.sites[County(1)].health == :down(max(restart, until)) and run.crash_count == 1
+}
+
+type Entries = List<Entry> where it.size <= 12
+
+// Plays the run, and returns what it printed.
+fn Run.printed(edit self) -> List<Text> {
+  start = Console.print.calls.size
+  @play()
+  Console.print.calls[start..].map(call => copy call.args.t)
+}
+
+test "skipping a script's idle minutes changes nothing but the count of steps" (
+  entries: Entries,
+  seed: Int,
+  crashes_per_day: u8,
+  drop: networks.Percent,
+  max_delay: Delay,
+) {
+  set_time_limit(120s)
+  faults = Faults { drop, repeat: 10, max_delay }
+  plan = Plan { ..quiet, seed, crashes_per_day, faults, is_traced: true }
+  var skipping = Run.new(plan.with_script(scripts.parse(script_model.script(entries), 3)))
+
+  // This one still has the script's lines to come, but plays every minute.
+  var plain = copy skipping
+  plain.plan.script = none
+  expect skipping.printed() == plain.printed()
+  expect skipping.cluster.offices == plain.cluster.offices
+  expect skipping.cluster.sent_count == plain.cluster.sent_count
 }

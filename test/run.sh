@@ -31,3 +31,24 @@ code=0
 "$PROGRAM" --counties 0 2> err || code=$?
 test "$code" = 2
 grep -q 'must be 1 to 1000' err
+
+# A script over the whole century, in the most counties, with a crash and a cut that last decades.
+cat > century <<END
+2000-01-01 00:00|1|register|Ann Lee|1990-08-06|2|12 Elm St
+2001-01-01 00:00|500|down|2099-12-31 23:59
+2001-01-01 00:00|1000|cut|2099-12-31 23:59
+2050-01-01 00:00|500|retire|Ann Lee|1990-08-06
+2099-12-31 23:59|1000|move|Ann Lee|1990-08-06|9999|5 Oak Ave
+END
+"$PROGRAM" --play century --counties 1000 > out
+grep -q '^  line 5: move cancelled, as the record has been retired$' out
+
+# 20,000 forms for 5,000 voters, whose report doesn't depend on the faults.
+seq 0 19999 | awk '{
+  printf "2027-03-%02d 09:%02d|%d|%s|Voter %d|1990-08-%02d|%d|%d Elm St\n", $1 % 7 + 1, $1 % 60,
+    $1 % 3 + 1, $1 % 11 < 5 ? "register" : "move", $1 % 5000, $1 % 25 + 1, $1 % 9999 + 1, $1
+}' > many
+"$PROGRAM" --play many --drop 0 --repeat 0 --delay 0 --crashes 0 > out
+test "$(grep '^  line ' out | cut -d: -f1 | sort -u | wc -l)" = 20000
+echo '2027-03-02 00:00|2|cut|2027-03-05 00:00' >> many
+"$PROGRAM" --play many --seed 9 --drop 60 --repeat 40 --delay 600 --crashes 9 | cmp - out
