@@ -69,9 +69,9 @@ None.
 - Any Unicode space around a field is ignored, but a tab is a control character. COUNTY and PRECINCT
   are plain digits, and the word after COUNTY is in lower case. A bad line gets one reason.
 - A script with nothing to play is fine, and its report is just the counts.
-- In each minute of a script, outages begin first, then the offices work in county order, and then
-  come the looks. So the script's order numbers one office's forms and orders the looks, but of two
-  counties' forms in one minute the lower county's still comes first.
+- In each minute of a script, outages begin first, then cuts end, then the offices work in county
+  order, and last come the looks. So the script's order numbers one office's forms and orders the
+  looks, but of two counties' forms in one minute the lower county's still comes first.
 - An outage that begins in the minute when another of its kind ends continues it, with no restart or
   reconnection between them. A cut begins and ends on time even if the office is down.
 - A random crash that's still waiting for the office's next step happens when a `down` begins, and

@@ -47,7 +47,6 @@ type Health = running | failing | down(until: Int)
 
 type Site {
   health: Health = :running,
-  cut_until: Int? = none,  // Until then, the office's messages are lost, in both directions.
   // Clerks go on filling in paper forms while the office is down.
   desk: Deque<Visit> = Deque(),
 }
@@ -67,6 +66,7 @@ pub type Run {
   visitors: Visitors,
   upcoming: Deque<Line>,  // The script's lines whose time hasn't come.
   sites: Map<County, Site>,
+  cuts: Map<County, Int> = Map(),  // When each office that's cut off will be reconnected.
   rng: Rng,
   now: Int = 0,  // Minutes since the first day began.
 }
@@ -160,7 +160,6 @@ fn Run.play_day(edit self) {
       continue
     }
 
-    looks = @start_lines()
     for _ in 0..visits[minute] {
       visit = @visitors.next(@clock())
       @sites[visit.county].desk.push_back(visit)
@@ -171,8 +170,7 @@ fn Run.play_day(edit self) {
       if site.health is :running { site.health = :failing }
     }
 
-    @play_minute()
-    for line in looks { Console.print(@look(line)) }
+    if @is_line_due() { @play_scripted_minute() } else { @play_minute() }
 
     // A script can span a century of idle minutes. Other runs count even an empty sync as a step.
     if @plan.script is not none { idle_until = @next_work() }
@@ -182,9 +180,8 @@ fn Run.play_day(edit self) {
 // The next minute in which an office has more to do than an empty sync, if nothing reaches it
 // first.
 fn Run.next_work(self) -> Int {
-  var next = Int.max_value()
+  var next = @cuts.values().min() else Int.max_value()
   for county, site in @sites {
-    if site.cut_until is some(until) { next = min(next, until) }
     if site.health is :down(until) {
       next = min(next, until)
     } else if site.health is :failing or not @cluster.offices[county].is_reconciled() {
@@ -199,8 +196,8 @@ fn Run.is_line_due(self) -> Bool {
   @upcoming.first() is some(line) and line.time.since(@plan.first_day) <= @now
 }
 
-// Starts what the script has for this minute, and returns the looks, which wait for its end.
-fn Run.start_lines(edit self) -> List<Line> {
+// Outages cover the whole minute and looks show its end, wherever their lines are in the script.
+fn Run.play_scripted_minute(edit self) {
   var looks = List<Line>()
   while @is_line_due() and @upcoming.pop_front() is some(line) {
     match line.event {
@@ -216,7 +213,8 @@ fn Run.start_lines(edit self) -> List<Line> {
     }
   }
 
-  looks
+  @play_minute()
+  for line in looks { Console.print(@look(line)) }
 }
 
 fn Run.look(self, line: Line) -> Text {
@@ -260,10 +258,11 @@ fn Run.backlog(self) -> (Int, Int) {
 }
 
 fn Run.play_minute(edit self) {
+  if not @cuts.is_empty() { @end_cuts() }
   for number in 1..=@plan.counties { @tend_office(County(number)) }
   for arrival in @network.take_arrivals(@now) {
     county = @cluster.in_flight[arrival.id].to
-    if not @is_cut_off(county) { _ = @attempt(county, :deliver(arrival.id)) }
+    if not @cuts.has(county) { _ = @attempt(county, :deliver(arrival.id)) }
     if arrival.is_last { @cluster.discard(arrival.id) }
   }
 
@@ -271,11 +270,6 @@ fn Run.play_minute(edit self) {
 }
 
 fn Run.tend_office(edit self, county: County) {
-  if @sites[county].cut_until == @now {
-    @sites[county].cut_until = none
-    @log(county, "is reconnected")
-  }
-
   if @sites[county].health is :down(until) {
     if @now < until { return }
     @sites[county].health = :running
@@ -303,9 +297,8 @@ fn Run.attempt(edit self, county: County, work: Work) -> Bool {
 
   mail = @step(county, work)
   sent_count = if is_failing { @rng.between(0, mail.size) } else { mail.size }
-  is_cut_off = @is_cut_off(county)
   for at, id in mail {
-    if at >= sent_count or is_cut_off or not @network.send(id, @now) { @cluster.discard(id) }
+    if at >= sent_count or @cuts.has(county) or not @network.send(id, @now) { @cluster.discard(id) }
   }
 
   if is_failing { @crash(county) }
@@ -331,15 +324,20 @@ fn Run.go_down(edit self, county: County, until: Int) {
 }
 
 fn Run.cut_off(edit self, county: County, until: Int) {
-  if @sites[county].cut_until is some(reconnection) {
-    @sites[county].cut_until = max(reconnection, until)
+  if @cuts.get(county) is some(reconnection) {
+    @cuts[county] = max(reconnection, until)
   } else {
-    @sites[county].cut_until = until
+    @cuts[county] = until
     @log(county, "is cut off")
   }
 }
 
-fn Run.is_cut_off(self, county: County) -> Bool { @sites[county].cut_until is not none }
+fn Run.end_cuts(edit self) {
+  for county in @cuts.filter((_, until) => until <= @now).keys().sorted() {
+    @cuts.swap_remove(county)
+    @log(county, "is reconnected")
+  }
+}
 
 fn Run.log(self, county: County, event: Str) {
   if not @plan.is_traced { return }
