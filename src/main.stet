@@ -45,6 +45,9 @@ fn main() -> u8 {
   claim before reports.summary(_) { Run.play returned _ }
   claim before reports.voter_report(_) { Run.play returned _ }
 
+  // A script that can't be read or has a bad line is never played.
+  claim if io.read failed _ or scripts.parse failed _ { result == 2 and Run.play never called }
+
   options = cli.read<Options>("voter-rolls") catch e { return cli.report(e) }
   some(file) = options.play else return drive(Run.new(options.plan()))
   contents = io.read(file.path()) catch e { return io.report(2, "voter-rolls: {e}") }

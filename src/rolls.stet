@@ -1,8 +1,9 @@
 // Shows what an office has on its voters. Forms are named by their line numbers in the script.
+import ./clusters { Cluster }
 import ./forms { Decision, Form, FormId }
 import ./offices { Office }
-import ./places { Address }
-import ./records { Person }
+import ./places { Address, County }
+import ./records { Person, VoterKey }
 import ./voter_files { VoterFile }
 
 data Resident { person: Person, address: Address }
@@ -22,8 +23,33 @@ pub fn look(office: Office, line_numbers: Map<FormId, Int>) -> Text {
 
 // The voters who are active in the office's precincts, by precinct, name and birth date.
 fn roll(office: Office) -> List<Resident> {
+  claim every voter in result {
+    office.active_precinct(voter.person.key) == voter.address.precinct
+  }
+
+  claim every voter in result {
+    office.file(voter.person.key).standing == :resident(voter.address)
+      and office.file(voter.person.key).record?.person == voter.person
+  }
+
+  claim every key: VoterKey {
+    if office.active_precinct(key) is not none {
+      any voter in result { voter.person.key == key }
+    }
+  }
+
+  // Each comes once, in order.
+  claim every later in 0..result.size {
+    every earlier in 0..later {
+      place_in_roll(result[earlier]) < place_in_roll(result[later])
+    }
+  }
+
   var active = List<Resident>()
   for _, file in office.files {
+    invariant every voter in active { not _rest.has(voter.person.key) }
+    invariant has_distinct_voters(active)
+
     if file.keeper == office.county and file.standing is :resident(address) {
       record = file.record else panic("a resident has a record")
       active.push(Resident { person: record.person, address })
@@ -31,7 +57,28 @@ fn roll(office: Office) -> List<Resident> {
   }
 
   active.sort_by(voter => (voter.address.precinct.number, voter.person.key))
+  prove has_distinct_voters(active)
   active
+}
+
+spec fn has_distinct_voters(voters: [Resident]) -> Bool {
+  every later in 0..voters.size {
+    every earlier in 0..later { voters[earlier].person.key != voters[later].person.key }
+  }
+}
+
+spec fn place_in_roll(voter: Resident) -> (Int, VoterKey) {
+  (voter.address.precinct.number, voter.person.key)
+}
+
+// Looks at the same moment never show a voter in two precincts.
+pub proof fn looks_show_one_precinct(cluster: Cluster, a: County, b: County) {
+  require cluster.offices.has(a), cluster.offices.has(b)
+  claim every first in roll(cluster.offices[a]) {
+    every second in roll(cluster.offices[b]) {
+      if first.person.key == second.person.key { first.address.precinct == second.address.precinct }
+    }
+  }
 }
 
 // Everyone whom the office has a file on, each followed by a blank line.
@@ -40,6 +87,8 @@ pub fn all_voters(office: Office, line_numbers: Map<FormId, Int>) -> Text {
 }
 
 fn files_by_name(office: Office) -> List<Frozen<VoterFile>> {
+  claim is_permutation(result, office.files.values())
+
   office.files.values().sorted_by(file => file.key)
 }
 
@@ -55,7 +104,7 @@ fn voter_entry(file: VoterFile, line_numbers: Map<FormId, Int>) -> Text {
   var entry = "{person.label()}: {standing}\n"
   if file.record is some(record) {
     entry.add("  registered {record.registered}\n")
-    for address in addresses(history) { entry.add("  address {address.label()}\n") }
+    for address in addresses(file) { entry.add("  address {address.label()}\n") }
   }
 
   for decision in history {
@@ -66,8 +115,21 @@ fn voter_entry(file: VoterFile, line_numbers: Map<FormId, Int>) -> Text {
 }
 
 // A record has the same addresses, but in an order that depends on the network.
-fn addresses(history: [Decision]) -> List<Address> {
-  Set.of(history.filter_map(decision => decision.form.address())).keys()
+fn addresses(file: VoterFile) -> List<Address> {
+  claim if file.record is some(record) {
+    every address: Address { result.has(address) == record.addresses.has(address) }
+  }
+
+  claim every later in 0..result.size {
+    every earlier in 0..later { result[earlier] != result[later] }
+  }
+
+  given = file.history().filter_map(decision => decision.form.address())
+  prove every address in given {
+    any form in file.forms { form.address() == address }
+  }
+
+  Set.of(given).keys()
 }
 
 fn form_row(form: Form, state: Str, line_numbers: Map<FormId, Int>) -> Text {

@@ -148,6 +148,8 @@ fn Run.clock(self) -> Minute {
 }
 
 fn Run.play_day(edit self) {
+  claim if Run.step failed _ { fails }
+
   visits = @scatter(@plan.forms_per_day, opening_time, closing_time)
   crashes = @scatter(@plan.crashes_per_day, 0, minutes_per_day)
   var idle_until = @now
@@ -258,6 +260,8 @@ fn Run.backlog(self) -> (Int, Int) {
 }
 
 fn Run.play_minute(edit self) {
+  claim if Run.step failed _ { fails }
+
   if not @cuts.is_empty() { @end_cuts() }
   for number in 1..=@plan.counties { @tend_office(County(number)) }
   for arrival in @network.take_arrivals(@now) {
@@ -270,6 +274,8 @@ fn Run.play_minute(edit self) {
 }
 
 fn Run.tend_office(edit self, county: County) {
+  claim if Run.step failed _ { fails }
+
   if @sites[county].health is :down(until) {
     if @now < until { return }
     @sites[county].health = :running
@@ -288,6 +294,12 @@ fn Run.tend_office(edit self, county: County) {
 // Returns whether the office saved the step. A crash either comes before the save, and so loses the
 // step, or comes after it, and loses the messages that hadn't been sent yet.
 fn Run.attempt(edit self, county: County, work: Work) -> Bool {
+  claim if Run.step failed _ { fails }
+
+  // An office does nothing while it's down, and sends nothing while it's cut off.
+  claim if (old @sites).get(county)?.health is some(:down(_)) { Run.step never called }
+  claim if (old @cuts).has(county) { Network.send never called }
+
   if @sites[county].health is :down(_) { return false }
   is_failing = @sites[county].health is :failing
   if is_failing and @rng.chance(0.5) {
@@ -309,6 +321,15 @@ fn Run.crash(edit self, county: County) { @go_down(county, @now + @rng.between(1
 
 // A script's crash. It joins any that the office is in already, or was about to have.
 fn Run.keep_down(edit self, county: County, until: Int) {
+  // Neither crash ends early.
+  claim @sites.get(county)?.health is some(:down(restart))
+    and restart >= until
+    and if (old @sites).get(county)?.health is some(:down(earlier)) {
+      restart >= earlier
+    } else {
+      true
+    }
+
   if @sites[county].health is :failing { @crash(county) }
   if @sites[county].health is :down(restart) {
     @sites[county].health = :down(max(restart, until))
@@ -324,6 +345,8 @@ fn Run.go_down(edit self, county: County, until: Int) {
 }
 
 fn Run.cut_off(edit self, county: County, until: Int) {
+  claim @cuts.get(county) == max(until, (old @cuts).get(county) else until)
+
   if @cuts.get(county) is some(reconnection) {
     @cuts[county] = max(reconnection, until)
   } else {

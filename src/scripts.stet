@@ -24,6 +24,11 @@ fn Line.end(self) -> Minute {
 
 // The lines are in order of time, and those with one time are in the order that they were written.
 pub type Script { pub readonly lines: List<Line> }
+  claim every later in 0..@lines.size {
+    every earlier in 0..later {
+      (@lines[earlier].time, @lines[earlier].number) <= (@lines[later].time, @lines[later].number)
+    }
+  }
 
 // The first and last days of the script's run, unless it has nothing to play.
 pub fn Script.span(self) -> (Date, Date)? {
@@ -54,8 +59,28 @@ pub data BadScript { lines: List<BadLine> }
 
 // Fails with every bad line, if there are any.
 pub fn parse(contents: [u8], counties: CountyCount) -> Script fails BadScript {
+  // A script has each line once, apart from those that are skipped.
+  claim if succeeds {
+    every index, written in split_lines(contents) {
+      result.lines.count(line => line.number == index + 1)
+        == if is_skipped(written) { 0 } else { 1 }
+    }
+  }
+
+  claim if succeeds {
+    every line in result.lines { is_in_limits(line, counties) }
+  }
+
   var lines = List<Line>(), bad = List<BadLine>()
-  for index, written in (contents.strip_prefix("\u{feff}") else contents).split('\n').list() {
+  for index, written in split_lines(contents) {
+    invariant every line in lines { line.number <= index }
+    invariant if bad.is_empty() {
+      every done in 0..index {
+        lines.count(line => line.number == done + 1)
+          == if is_skipped(split_lines(contents)[done]) { 0 } else { 1 }
+      }
+    }
+
     if is_skipped(written) { continue }
     number = index + 1
     line = parse_line(number, written, counties) catch problem {
@@ -71,9 +96,28 @@ pub fn parse(contents: [u8], counties: CountyCount) -> Script fails BadScript {
   Script { lines }
 }
 
+spec fn is_in_limits(line: Line, counties: Int) -> Bool {
+  1 <= Int(line.county) <= counties and 2000 <= line.time.date.year <= 2099 and match line.event {
+    :form(request) => request.filled_in == line.time
+      and request.person.key.born <= line.time.date
+      and match request.action {
+        :register(address) | :move(address) => 1 <= address.precinct <= 9999
+        :retire => true
+      }
+    :down(until) | :cut(until) => line.time < until and until.date.year <= 2099
+    :look => true
+  }
+}
+
+fn split_lines(contents: [u8]) -> List<[u8]> {
+  (contents.strip_prefix("\u{feff}") else contents).split('\n').list()
+}
+
 fn is_skipped(written: [u8]) -> Bool { written.trim().first() is none | some('#') }
 
 fn parse_line(number: Int, written: [u8], counties: CountyCount) -> Line fails Problem {
+  claim if succeeds { result.number == number and is_in_limits(result, counties) }
+
   text = (written.strip_suffix("\r") else written).utf8() else fail Problem.not_utf8
   if text.chars.any(c => unicode.category(c) is :control) { fail Problem.control_character }
   fields = text.split('|').map(field => unicode.trim(field))
