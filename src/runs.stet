@@ -94,6 +94,10 @@ pub fn Run.play(edit self) fails Finding {
 
   // A run only passes if there's no work left.
   claim if succeeds {
+    every line in @upcoming { line.event is not :form(_) }
+  }
+
+  claim if succeeds {
     every _, site in @sites { site.desk.is_empty() }
   }
 
@@ -114,11 +118,21 @@ pub fn Run.play(edit self) fails Finding {
 
 fn Run.unfinished_work(self) -> Finding? {
   claim if result is none {
+    every line in @upcoming { line.event is not :form(_) }
+  }
+
+  claim if result is none {
     every _, site in @sites { site.desk.is_empty() }
   }
 
   claim if result is none {
     every _, office in @cluster.offices { office.is_reconciled() }
+  }
+
+  for line in @upcoming {
+    if line.event is :form(request) {
+      return Finding { key: request.person.key, violation: :never_entered }
+    }
   }
 
   for _, site in @sites {

@@ -199,6 +199,12 @@ test "a run fails if a form is still on the desk of an office that never comes b
   expect finding(() => run.play()) == Finding { key: ann().key, violation: :never_entered }
 }
 
+test "a run fails if it ends before one of its script's forms" {
+  script = scripts.parse("2027-03-01 09:00|1|look\n2027-03-02 00:00|1|retire|Ann Lee|1970-01-01", 3)
+  var run = Run.new(Plan { ..quiet.with_script(script), days: 1 })
+  expect finding(() => run.play()) == Finding { key: ann().key, violation: :never_entered }
+}
+
 test "a run fails if the syncs never end, even though the offices agree" {
   var run = Run.new(quiet)
   run.complete(1, register(1), 1)
