@@ -1,7 +1,11 @@
 # Notes
 
 ## Open questions
-None.
+- Should a move that has already gone through be withdrawn too? The ticket speaks of a pending move,
+  but says that a withdrawn one ends as cancelled. Whether it's still pending depends on the
+  network, and by rule 9 the report mustn't. So it's cancelled however late the withdrawal comes.
+- May the reason for a line of an unknown kind mention `withdraw`? It lists the other kinds alone,
+  because a script with no withdrawal has to print what it did before.
 
 ## Rules that must always hold
 1. Nobody is active in two precincts at once, at any step, even between syncs or while an outcome is
@@ -14,12 +18,14 @@ None.
 6. A voter doesn't drop off the rolls unless they're retired: once the offices have reconciled, they
    are active where their latest completed form says.
 7. Once the offices have reconciled, every voter's precinct, record and outcomes are those of their
-   forms in the order filled in, whatever the network did and whoever crashed.
+   forms in the order filled in, whatever the network did and whoever crashed. A move that was
+   withdrawn is cancelled.
 8. No form is lost or counted twice, and no office loses an address or makes a registration date
    later.
 9. A script's report has each of its forms exactly once, and is the same whatever the seed, faults,
    crashes and cuts.
 10. A look changes no office, and looks in one minute never show a voter in two precincts.
+11. A withdrawal changes the outcome of no other form, and nothing about any other voter.
 
 ## Other rules
 - Normalizing ignores case, accents, apostrophes and invisible characters, and treats other
@@ -35,12 +41,15 @@ None.
 - A voter's forms are ordered by that minute, then by the lower county, then by form number. Their
   outcomes, and where the voter stands, are what the forms in the file give when they're taken one
   by one in that order.
-- A move or a retirement with no registration before it is cancelled as not registered, and a move
-  of a retired voter is cancelled as retired. Every other form is completed.
-- An outcome can be revised, but only because an earlier form for that voter has come to light. The
-  form doesn't become pending again, and no office waits for forms that might still turn up.
+- A move that's withdrawn is cancelled as withdrawn. Otherwise a move or a retirement with no
+  registration before it is cancelled as not registered, and a move of a retired voter is cancelled
+  as retired. Every other form is completed.
+- An outcome can be revised, but only because an earlier form for that voter has come to light, or
+  the form is a move that's withdrawn. The form doesn't become pending again, and no office waits
+  for forms that might still turn up.
 - A revision has no message of its own. An office hears of it with its next copy of the file, so a
-  voter whose move is completed by a revision may be active nowhere until the next sync.
+  voter whom a revision sends to another county may be active nowhere until the next sync. That
+  includes one who goes back because their move was withdrawn after the old office had confirmed it.
 - Registering someone who is already on file merges the records, and moves the voter to the new
   address.
 - A record has the date and spelling of the first registration in that order, and the addresses of
@@ -48,7 +57,12 @@ None.
   no record.
 - Any office can retire any voter. A retired voter can register again, and then keeps their first
   registration date.
-- One office's forms for a voter reach the file in the order that it took them.
+- One office's forms for a voter reach the file in the order that it took them. A withdrawal goes
+  ahead of those that are waiting, so a move whose request hasn't got out takes nobody off a roll.
+- A withdrawal uses up no form number. A second one for the same move is ignored, even by the trace,
+  though its TIME counts toward the run's days.
+- A withdrawal sends messages, so as with any added form, the same seed's random faults may then
+  fall on other messages. That can show in looks and traces, but never in the report.
 - A clerk can always take a form, but a first registration stays pending until the voter's home
   office has answered. The birth date picks that office.
 - Nothing times out, and syncs don't back off. While an office is down, forms that it has to decide
@@ -62,6 +76,8 @@ None.
 - When an office learns that a form which it closed has another outcome or reason, the trace says
   that it `revises` the form. In one step, changes to the roll come first, and then `closes` and
   `revises` lines by form number. The summary counts final outcomes.
+- An office `closes` or `revises` a move in the step that it `withdraws` it, even if it's cut off.
+  The `withdraws` line never says when the withdrawal was filled in.
 - The driver's `--counties` goes from 1 to 1,000, and `--forms`, `--days`, `--crashes` and `--delay`
   from 0 to 65,535. Anything else is a bad option.
 - A script is UTF-8, and may begin with a byte order mark. A line in another encoding is bad, unless
