@@ -1,7 +1,7 @@
 // Checks the offices at the end of a run, against the forms that clerks really took. It works from
 // the rules in NOTES.md, and doesn't ask the code that decides forms what should have happened.
 import ./clusters
-import ./forms { Decision, Form, Outcome }
+import ./forms { Decision, Form, FormId, Outcome }
 import ./offices { Office }
 import ./places { County }
 import ./records { Record }
@@ -53,17 +53,27 @@ pub fn check_voter(all: Map<County, Office>, taken: [Form]) -> Violation? {
   check_record(agreed.record, in_order)
 }
 
+// A withdrawal may overtake the forms that are waiting.
 fn keeps_each_offices_order(forms: [Form]) -> Bool {
-  ids = forms.map(form => form.id)
+  ids = forms.filter_map(form => if form.action is :withdraw(_) { none } else { form.id })
   ids.group_by(id => id.county).all((_, own) => own.map(id => id.serial).is_sorted())
 }
 
 fn check_history(history: [Decision], in_order: [Form]) -> Violation? {
-  if history.map(decision => copy decision.form) != in_order { return :out_of_turn }
+  var listed = List<read Form>(), withdrawn = Set<FormId>()
+  for form in in_order {
+    if form.action is :withdraw(serial) {
+      withdrawn.add(FormId { ..form.id, serial })
+    } else {
+      listed.push(form)
+    }
+  }
+
+  if history.map(decision => decision.form) != listed { return :out_of_turn }
 
   var latest: Form? = none
   for decision in history {
-    due = due_outcome(decision.form, latest)
+    due = due_outcome(decision.form, latest, withdrawn)
     if (decision.outcome is :completed) != (due is :completed) { return :wrong_outcome }
     if decision.outcome != due { return :wrong_reason }
     if decision.outcome is :completed { latest = decision.form }
@@ -73,7 +83,8 @@ fn check_history(history: [Decision], in_order: [Form]) -> Violation? {
 }
 
 // `latest` is the last form that was completed, of those that come before this one.
-fn due_outcome(form: Form, latest: Form?) -> Outcome {
+fn due_outcome(form: Form, latest: Form?, withdrawn: Set<FormId>) -> Outcome {
+  if form.action is :move(_) and withdrawn.has(form.id) { return :cancelled(:withdrawn) }
   some(previous) = latest else {
     return if form.action is :register(_) { :completed } else { :cancelled(:not_registered) }
   }

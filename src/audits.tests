@@ -121,6 +121,9 @@ test "any outcome but the right one is found, and so is any other reason" {
     (after([(register(1), 2), (register(2), 1)]), :completed),
     (after([(move(2), 2), (register(1), 1)]), :completed),
     (after([(register(1), 1), (move(2), 3), (:retire, 2)]), :cancelled(:retired)),
+    (after([(register(1), 1), (move(2), 2), (:withdraw(1), 3)]), :cancelled(:withdrawn)),
+    (after([(move(2), 2), (:withdraw(0), 3)]), :cancelled(:withdrawn)),
+    (after([(register(1), 1), (move(2), 2), (move(3), 3), (:withdraw(1), 4)]), :completed),
   ]
 
   for (sample, right) in cases {
@@ -136,7 +139,7 @@ test "any outcome but the right one is found, and so is any other reason" {
 
       var forged = copy history
       forged[forged.size - 1].outcome = given
-      expect check_history(forged, history.map(decision => copy decision.form)) == expected
+      expect check_history(forged, sample.taken.sorted_by(form => form.filled_in)) == expected
     }
   }
 }
@@ -157,6 +160,12 @@ test "forms that took effect out of turn are found" {
 
   history.swap(1, 2)
   expect check_history(history, sample.taken) == :out_of_turn
+}
+
+test "a withdrawal that never reached the file is found" {
+  taken = after([(register(1), 1), (move(2), 2), (:withdraw(1), 3)]).taken
+  all = after([(register(1), 1), (move(2), 2)]).cluster.offices
+  expect check_voter(all, taken) == :wrong_history
 }
 
 test "a history with a form that nobody took is found" {

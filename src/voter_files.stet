@@ -2,7 +2,7 @@
 //
 // Every office gets a copy of the file, but one office at a time is its keeper. Only the keeper
 // decides forms, and only there can the voter be active.
-import ./forms { Decision, Form, FormId, Outcome, Refusal }
+import ./forms { Decision, Form, FormId, Outcome, Refusal, withdrawn_ids, withdraws }
 import ./places { Address, County, CountyCount }
 import ./records { Record, VoterKey }
 
@@ -16,8 +16,9 @@ pub type VoterFile {
   pub readonly keeper: County,
   pub readonly standing: Standing = :unregistered,
   pub readonly record: Record? = none,
-  // The voter's forms, in the order that they reached the file. They travel with it, so a later
-  // keeper recognizes one that arrives again. Outcomes can change, so `history` works them out.
+  // The voter's forms and withdrawals, in the order that they reached the file. They travel with
+  // it, so a later keeper recognizes one that arrives again. Outcomes can change, so `history`
+  // works them out.
   pub readonly forms: List<Form> = [],
 }
   claim if @record is some(record) { record.person.key == @key }
@@ -45,7 +46,11 @@ pub spec fn has_distinct_ids(forms: [Form]) -> Bool {
 
 // What comes of `form`, which is one of `forms`. Their order in the list makes no difference.
 pub spec fn due_outcome(forms: [Form], form: Form) -> Outcome {
-  if form.action is :register(_) { return :completed }
+  if form.action is :register(_) | :withdraw(_) { return :completed }
+  if form.action is :move(_) and any other in forms { withdraws(other, form.id) } {
+    return :cancelled(:withdrawn)
+  }
+
   if not any other in forms { other.action is :register(_) and other.is_before(form) } {
     return :cancelled(:not_registered)
   }
@@ -63,14 +68,17 @@ spec fn is_retired_before(forms: [Form], form: Form) -> Bool {
   }
 }
 
-// A history has each form once, in the order that they were filled in, with its due outcome.
+// A history has each form but the withdrawals once, in the order that they were filled in, with its
+// due outcome.
 pub spec fn is_due_history(forms: [Form], history: [Decision]) -> Bool {
-  history.size == forms.size
+  history.size == forms.count(form => not form.is_withdrawal())
     and (every form in forms {
-      any decision in history { decision.form == form }
+      form.is_withdrawal() or any decision in history { decision.form == form }
     })
     and (every decision in history {
-      forms.has(decision.form) and decision.outcome == due_outcome(forms, decision.form)
+      forms.has(decision.form)
+        and not decision.form.is_withdrawal()
+        and decision.outcome == due_outcome(forms, decision.form)
     })
     and every later in 0..history.size {
       every earlier in 0..later { history[earlier].form.is_before(history[later].form) }
@@ -80,16 +88,21 @@ pub spec fn is_due_history(forms: [Form], history: [Decision]) -> Bool {
 // The voter is where the latest of their completed forms says.
 pub spec fn is_due_standing(forms: [Form], standing: Standing) -> Bool {
   match standing {
-    :unregistered => every form in forms { due_outcome(forms, form) is not :completed }
+    :unregistered => every form in forms { not takes_effect(forms, form) }
     :resident(address) => any form in forms { stands(forms, form) and form.address() == address }
     :retired => any form in forms { stands(forms, form) and form.action is :retire }
   }
 }
 
-// `form` is completed, and no form after it is.
+// `form` is a completed registration, move or retirement.
+spec fn takes_effect(forms: [Form], form: Form) -> Bool {
+  not form.is_withdrawal() and due_outcome(forms, form) is :completed
+}
+
+// `form` takes effect, and no form after it does.
 pub spec fn stands(forms: [Form], form: Form) -> Bool {
-  due_outcome(forms, form) is :completed and every other in forms {
-    if form.is_before(other) { due_outcome(forms, other) is not :completed }
+  takes_effect(forms, form) and every other in forms {
+    if form.is_before(other) { not takes_effect(forms, other) }
   }
 }
 
@@ -129,16 +142,18 @@ pub fn VoterFile.custody(self) -> Custody { Custody { version: @forms.size, keep
 
 pub fn VoterFile.has(self, id: FormId) -> Bool { @forms.any(form => form.id == id) }
 
-// The forms in the order that they were filled in, each with its outcome as things stand.
+// The forms in the order that they were filled in, each with its outcome as things stand. A
+// withdrawal only shows in its move's outcome.
 pub fn VoterFile.history(self) -> List<Decision> {
   claim is_due_history(@forms, result)
 
   replay(@forms).0
 }
 
-fn refusal(standing: Standing, form: Form) -> Refusal? {
+fn refusal(standing: Standing, form: Form, withdrawn: Set<FormId>) -> Refusal? {
   match (form.action, standing) {
-    (:register(_), _) | (_, :resident(_)) | (:retire, :retired) => none
+    (:move(_), _) if withdrawn.has(form.id) => :withdrawn
+    (:register(_) | :withdraw(_), _) | (_, :resident(_)) | (:retire, :retired) => none
     (_, :unregistered) => :not_registered
     (:move(_), :retired) => :retired
   }
@@ -149,17 +164,20 @@ fn in_order(forms: [Form]) -> List<read Form> {
   claim is_in_order(forms, result)
 
   var ordered = List<read Form>()
-  for form in forms { ordered.push(form) }
+  for form in forms {
+    if not form.is_withdrawal() { ordered.push(form) }
+  }
+
   ordered.sort_with((a, b) => a.is_before(b))
   ordered
 }
 
 spec fn is_in_order(forms: [Form], ordered: [read Form]) -> Bool {
-  ordered.size == forms.size
+  ordered.size == forms.count(form => not form.is_withdrawal())
     and (every form in forms {
-      any other in ordered { other == form }
+      form.is_withdrawal() or any other in ordered { other == form }
     })
-    and (every form in ordered { forms.has(form) })
+    and (every form in ordered { forms.has(form) and not form.is_withdrawal() })
     and every later in 0..ordered.size {
       every earlier in 0..later { ordered[earlier].is_before(ordered[later]) }
     }
@@ -173,6 +191,7 @@ fn replay(forms: [Form]) -> (List<Decision>, Standing) {
   claim is_due_standing(forms, result.1)
 
   ordered = in_order(forms)
+  withdrawn = withdrawn_ids(forms)
   var history = List<Decision>(), standing = Standing.unregistered
 
   // Where the latest registration and the latest completed form are.
@@ -202,13 +221,13 @@ fn replay(forms: [Form]) -> (List<Decision>, Standing) {
 
     // The forms before this one are just those that are done, so the standing speaks for them all.
     prove every other in forms {
-      other.is_before(form) == any i in 0..at { ordered[i] == other }
+      other.is_withdrawal() or other.is_before(form) == any i in 0..at { ordered[i] == other }
     }
 
     prove if standing is :retired { is_retired_before(forms, form) }
     prove if standing is :resident(_) { not is_retired_before(forms, form) }
 
-    if refusal(standing, form) is some(reason) {
+    if refusal(standing, form, withdrawn) is some(reason) {
       history.push(Decision { form, outcome: :cancelled(reason) })
     } else {
       standing = if form.address() is some(address) { :resident(address) } else { :retired }
@@ -308,8 +327,8 @@ proof fn only_registering_brings_back(forms: [Form], form: Form, was: Standing, 
   claim if now is :resident(_) { was is :resident(_) or form.action is :register(_) }
 }
 
-// Adds a form, which may revise the outcomes of those that were filled in after it. If the voter
-// then lives in another county, that hands the file to that county.
+// Adds a form, which may revise the outcomes of those that were filled in after it, or of the move
+// that it withdraws. If the voter then lives in another county, that hands the file to that county.
 pub fn VoterFile.decide(edit self, form: Form) {
   require form.person.key == @key
   claim @key == old @key

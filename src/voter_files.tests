@@ -127,6 +127,40 @@ test "a registration from between two retirements leaves the voter retired" {
   expect file.standing == :retired
 }
 
+test "a withdrawn move leaves the voter where they were, whichever of the two arrives first" {
+  file = decided(
+    each<List<(Int, Action, Int)>>(
+      [(1, register(1), 1), (2, move(4), 2), (2, :withdraw(1), 3)],
+      [(1, register(1), 1), (2, :withdraw(2), 3), (2, move(4), 2)],
+    )
+  )
+
+  expect outcomes(file) == [:completed, :cancelled(:withdrawn)]
+  expect file.standing == :resident(address(1, 1)) and file.keeper == County(1)
+  expect addresses(file) == [address(1, 1), address(2, 4)]
+}
+
+test "a withdrawal doesn't undo a move that was filled in after the one that it names" {
+  file = decided([(1, register(1), 1), (2, move(2), 2), (3, move(3), 3), (2, :withdraw(1), 4)])
+  expect outcomes(file) == [:completed, :cancelled(:withdrawn), :completed]
+  expect file.standing == :resident(address(3, 3))
+}
+
+test "being withdrawn takes the place of any other reason, and brings nobody back" {
+  unregistered = decided([(2, move(2), 1), (2, :withdraw(0), 2)])
+  expect outcomes(unregistered) == [:cancelled(:withdrawn)] and unregistered.record is none
+
+  retired = decided([(1, register(1), 1), (1, :retire, 2), (2, move(2), 3), (2, :withdraw(2), 4)])
+  expect last_outcome(retired) == :cancelled(:withdrawn) and retired.standing == :retired
+}
+
+test "a withdrawal cancels nothing but a move of its own office" {
+  (county, serial) = each((1, 0), (2, 1), (1, 2))
+  file =
+    decided([(1, register(1), 1), (1, move(2), 2), (1, :retire, 3), (county, :withdraw(serial), 4)])
+  expect outcomes(file) == [:completed, :completed, :completed]
+}
+
 test "a form that arrives again changes nothing" {
   before = decided([(2, move(1), 1), (1, register(1), 2), (2, move(2), 3)])
   var after = copy before
