@@ -55,7 +55,7 @@ pub type Cluster {
     if @taken.get(id) is some(form) {
       form.id == id
         and @offices.get(id.county) is some(office)
-        and id.serial < office.forms_taken
+        and -office.withdrawals_taken <= id.serial < office.forms_taken
         and is_tracked(office, form)
     }
   }

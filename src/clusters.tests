@@ -3,7 +3,7 @@ import ./forms { Action }
 import ./samples { ann, for_ann, move, on, register }
 
 type Three = Int where 1 <= it <= 3
-type Kind = register | move | retire
+type Kind = register | move | retire | withdraw(back: Three)
 
 // `which` picks one of the messages in flight.
 type Event =
@@ -20,11 +20,13 @@ pub fn with_office(cluster: Cluster, office: Office) -> Cluster {
   changed
 }
 
-fn action_of(kind: Kind) -> Action {
+// A withdrawal names one of the office's last three numbers, whether or not that's a move.
+fn action_of(kind: Kind, office: Office) -> Action {
   match kind {
     :register => register(1)
     :move => move(2)
     :retire => :retire
+    :withdraw(back) => :withdraw(office.forms_taken - back)
   }
 }
 
@@ -53,7 +55,8 @@ test "whatever the network does, a voter is active once at most, and every form 
     match event {
       :enter(county, kind, day, minute, is_capitals) => {
         person = if is_capitals { samples.person("ANN LEE", "1970-01-01") } else { ann() }
-        request = Request { person, action: action_of(kind), filled_in: on(day, minute) }
+        action = action_of(kind, cluster.offices[County(county)])
+        request = Request { person, action, filled_in: on(day, minute) }
         taken.push(cluster.offices[County(county)].next_form(request))
         _ = cluster.enter(County(county), request)
       }

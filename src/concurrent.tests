@@ -48,7 +48,7 @@ type Desks = List<List<Request>>
 
 fn next_request(office: Office, desks: Desks) -> Request? {
   desk = desks[Int(office.county) - 1]
-  desk.get(office.forms_taken)
+  desk.get(office.forms_taken + office.withdrawals_taken)
 }
 
 fn is_finished(desks: Desks) -> Bool {
@@ -125,5 +125,11 @@ test "a retirement races a later move, and the voter ends up retired" {
 
 test "two moves race the voter's registration, and the later one stands" {
   run_offices([[for_ann(move(1), 2)], [for_ann(register(1), 1)], [for_ann(move(3), 3)]])
+  expect active() == [precinct(3, 3)]
+}
+
+test "a withdrawal races its own move and an earlier one, which stands" {
+  withdrawn = [for_ann(move(2), 3), for_ann(:withdraw(0), 4)]
+  run_offices([[for_ann(register(1), 1)], withdrawn, [for_ann(move(3), 2)]])
   expect active() == [precinct(3, 3)]
 }

@@ -23,7 +23,8 @@ pub fn Action.label(self) -> Str {
 // office's clock, and stays with the form however long that waits to be taken.
 pub data Request { person: Person, action: Action, filled_in: Minute }
 
-// The office that took the form, and the number that it gave it.
+// The office that took the form, and the number that it gave it. Withdrawals count down from -1, so
+// that they don't change the numbers of other forms.
 pub data FormId { county: County, serial: Int }
 
 pub data Form { id: FormId, person: Person, action: Action, filled_in: Minute }

@@ -4,6 +4,7 @@
 // which also deactivates a voter who is leaving, and confirms by sending the file. The new office
 // activates the voter when that arrives. So a form is only ever pending in the office that took it.
 // An earlier form that turns up later may revise its outcome, which then spreads with the file.
+// So may a withdrawal, which takes the same way to the keeper, as the move may be decided already.
 //
 // Whoever runs an office has to save all of it after each step, and only then send the messages
 // that the step returned. Any of those may be lost, delayed or repeated.
@@ -42,11 +43,13 @@ pub type Office {
   pub readonly county: County,
   pub readonly county_count: CountyCount,
   pub readonly files: Map<VoterKey, Frozen<VoterFile>> = Map(),
-  // The forms taken here that aren't known to be decided, oldest first.
+  // The forms taken here that aren't known to be decided: any withdrawals, and then the others,
+  // oldest first.
   pub readonly pending: Map<VoterKey, List<Form>> = Map(),
   // For each file that changed here, the offices that haven't sent a receipt for the change.
   pub readonly unsynced: Map<VoterKey, List<County>> = Map(),
   pub readonly forms_taken: Int = 0,
+  pub readonly withdrawals_taken: Int = 0,
 }
   claim every key, file in @files { file.key == key }
 
@@ -98,7 +101,8 @@ pub fn Office.next_form(self, request: Request) -> Form {
     and result.action == request.action
     and result.filled_in == request.filled_in
 
-  id = FormId { county: @county, serial: @forms_taken }
+  serial = if request.action is :withdraw(_) { -1 - @withdrawals_taken } else { @forms_taken }
+  id = FormId { county: @county, serial }
   Form { id, person: request.person, action: request.action, filled_in: request.filled_in }
 }
 
@@ -177,10 +181,10 @@ spec fn sends_file(mail: [Envelope], key: VoterKey, county: County) -> Bool {
   }
 }
 
-// `mail` asks the keeper about the oldest of the voter's pending forms.
+// `mail` asks the keeper about the first of the voter's pending forms.
 spec fn chases_form(office: Office, mail: [Envelope], key: VoterKey) -> Bool {
-  oldest = office.pending.get(key)?.first() else return true
-  mail.has(Envelope { from: office.county, to: office.custody(key).keeper, message: :ask(oldest) })
+  first = office.pending.get(key)?.first() else return true
+  mail.has(Envelope { from: office.county, to: office.custody(key).keeper, message: :ask(first) })
 }
 
 // `mail` has the office's copy of the voter's file for everyone who is owed it.
@@ -197,7 +201,10 @@ spec fn repeats_unanswered(office: Office, mail: [Envelope]) -> Bool {
 }
 
 spec fn is_same_office(a: Office, b: Office) -> Bool {
-  a.county == b.county and a.county_count == b.county_count and a.forms_taken == b.forms_taken
+  a.county == b.county
+    and a.county_count == b.county_count
+    and a.forms_taken == b.forms_taken
+    and a.withdrawals_taken == b.withdrawals_taken
 }
 
 spec fn changes_only(before: Office, after: Office, key: VoterKey) -> Bool {
@@ -235,8 +242,16 @@ pub fn Office.step(edit self, input: Input) -> List<Envelope> {
     if (old self).is_pending(form) { is_tracked(self, form) }
   }
 
-  // No form is made up, and each that's taken uses up a number.
-  claim @forms_taken == old @forms_taken + if input is :request(_) { 1 } else { 0 }
+  // No form is made up, and each that's taken uses up a number. Withdrawals have their own.
+  spec taken = if input is :request(_) { 1 } else { 0 }
+  spec withdrawals = if input is :request(request) and request.action is :withdraw(_) {
+    1
+  } else {
+    0
+  }
+
+  claim @forms_taken == old @forms_taken + taken - withdrawals
+  claim @withdrawals_taken == old @withdrawals_taken + withdrawals
   claim every form: Form {
     if @is_pending(form) { has_heard_of(old self, input, form) }
   }
@@ -298,8 +313,15 @@ pub fn Office.step(edit self, input: Input) -> List<Envelope> {
 fn Office.take_form(edit self, request: Request) -> List<Envelope> {
   key = request.person.key
   form = @next_form(request)
-  @forms_taken += 1
-  @pending.get_or_insert(key, []).push(form)
+  if form.is_withdrawal() {
+    // If it gets to the file before its move, the keeper won't deactivate the voter for nothing.
+    @withdrawals_taken += 1
+    @pending.get_or_insert(key, []).insert(0, form)
+  } else {
+    @forms_taken += 1
+    @pending.get_or_insert(key, []).push(form)
+  }
+
   @settle(key)
   @ask_keeper(key)
 }
@@ -398,14 +420,14 @@ fn Office.settle(edit self, key: VoterKey) {
   if undecided.is_empty() { @pending.swap_remove(key) } else { @pending[key] = undecided }
 }
 
-// Asks about the voter's oldest form alone, so that the network can't reorder an office's forms.
+// Asks about the voter's first form alone, so that the network can't reorder an office's forms.
 fn Office.ask_keeper(self, key: VoterKey) -> List<Envelope> {
   claim every envelope in result { envelope.message is :ask(form) and @is_pending(form) }
   claim chases_form(self, result, key)
 
   waiting = @pending.get(key) else return []
-  oldest = waiting.first() else panic("a voter with no pending forms has no entry")
-  [Envelope { from: @county, to: @custody(key).keeper, message: :ask(oldest) }]
+  first = waiting.first() else panic("a voter with no pending forms has no entry")
+  [Envelope { from: @county, to: @custody(key).keeper, message: :ask(first) }]
 }
 
 fn Office.send_file(self, key: VoterKey, recipients: [County]) -> List<Envelope> {

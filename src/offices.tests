@@ -154,6 +154,56 @@ test "a late retirement takes a voter off the roll, even while their file is in 
   expect state.first_outcome(2) == :cancelled(:retired)
 }
 
+test "a move that's withdrawn before its request gets through never deactivates the voter" {
+  var state = Offices {}
+  state.complete(1, register(1), 1)
+  _ = state.enter(2, move(2), 2)
+  var mail = state.enter(2, :withdraw(0), 3)
+  while not mail.is_empty() {
+    mail = state.deliver(mail)
+    expect state.active() == [precinct(1, 1)]
+  }
+
+  expect state.first_outcome(2) == :cancelled(:withdrawn) and not state.has_pending()
+}
+
+test "a move that's withdrawn while its confirmation is in the mail never activates the voter" {
+  var state = Offices {}
+  state.complete(1, register(1), 1)
+  ask = state.enter(2, move(2), 2)
+  confirmation = state.deliver(ask)
+  _ = state.enter(2, :withdraw(0), 3)
+  _ = state.deliver(confirmation)
+  expect state.active() == [] and not state.has_pending()
+
+  state.sync_all()
+  expect state.active() == [precinct(1, 1)] and state.first_outcome(2) == :cancelled(:withdrawn)
+}
+
+test "a completed move can be withdrawn, and its old messages don't bring it back" {
+  var state = Offices {}
+  state.complete(1, register(1), 1)
+  ask = state.enter(2, move(2), 2)
+  confirmation = state.deliver(ask)
+  state.deliver_all(confirmation)
+  state.complete(2, :withdraw(0), 3)
+  expect state.active() == []
+
+  state.sync_all()
+  state.deliver_all(ask + confirmation)
+  expect state.active() == [precinct(1, 1)] and state.first_outcome(2) == :cancelled(:withdrawn)
+}
+
+test "a withdrawal follows a file that has moved on, and uses up no form number" {
+  var state = Offices {}
+  state.complete(1, register(1), 1)
+  state.complete(2, move(2), 2)
+  state.complete(3, move(3), 3)
+  state.complete(2, :withdraw(0), 4)
+  expect state.active() == [precinct(3, 3)] and state.first_outcome(2) == :cancelled(:withdrawn)
+  expect state.at(2).next_form(for_ann(:retire, 5)).id.serial == 1
+}
+
 test "a sync makes up for a lost request or a lost confirmation" {
   var state = Offices {}
   state.complete(1, register(1), 1)
