@@ -8,7 +8,7 @@
 //
 // Whoever runs an office has to save all of it after each step, and only then send the messages
 // that the step returned. Any of those may be lost, delayed or repeated.
-import ./forms { Form, FormId, Request }
+import ./forms { Form, FormId, Request, withdrawn_ids }
 import ./places { County, CountyCount, Precinct }
 import ./records { VoterKey }
 import ./voter_files { Custody, VoterFile, home_county, is_older }
@@ -90,6 +90,14 @@ pub fn Office.is_pending(self, form: Form) -> Bool {
 
 pub fn Office.is_decided(self, form: Form) -> Bool {
   @files.get(form.person.key) is some(file) and file.has(form.id)
+}
+
+// The voter's moves that this office knows to be withdrawn, whether or not the keeper has heard.
+pub fn Office.withdrawn(self, key: VoterKey) -> Set<FormId> {
+  var ids = Set<FormId>()
+  if @pending.get(key) is some(waiting) { ids.add_all(withdrawn_ids(waiting)) }
+  if @files.get(key) is some(file) { ids.add_all(withdrawn_ids(file.forms)) }
+  ids
 }
 
 // Whether a sync would have nothing to do.

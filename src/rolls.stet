@@ -11,7 +11,7 @@ data Resident { person: Person, address: Address }
 // Counts the office's active voters and pending forms, and then has a line for each.
 pub fn look(office: Office, line_numbers: Map<FormId, Int>) -> Text {
   active = roll(office)
-  pending = office.pending.values().join([]).sorted_by(form => line_numbers[form.id])
+  pending = open_forms(office).sorted_by(form => line_numbers[form.id])
   var text = "has {active.size.with_commas()} active and {pending.size.with_commas()} pending\n"
   for voter in active {
     text.add("  {voter.person.label()} at {voter.address.label()}\n")
@@ -19,6 +19,17 @@ pub fn look(office: Office, line_numbers: Map<FormId, Int>) -> Text {
 
   for form in pending { text.add(form_row(form, "pending", line_numbers)) }
   text
+}
+
+// The forms whose outcomes the office is waiting for. It knows how a withdrawn move will end.
+fn open_forms(office: Office) -> List<Form> {
+  var open = List<Form>()
+  for key, waiting in office.pending {
+    withdrawn = office.withdrawn(key)
+    open += waiting.filter(form => not form.is_withdrawal() and not withdrawn.has(form.id))
+  }
+
+  open
 }
 
 // The voters who are active in the office's precincts, by precinct, name and birth date.

@@ -43,3 +43,14 @@ test "a step's changes to the roll come first, and then its forms by number" {
     "closes form 2: completed",
   ]
 }
+
+test "a withdrawal closes its move at once, and a file that hasn't heard of it says no more" {
+  var home = Office.new(County(1), 2), away = Office.new(County(2), 2)
+  refusals = home.step(:mail(away.step(:request(for_ann(move(1), 2)))[0]))
+  expect traced(edit away, :request(for_ann(:withdraw(0), 3)))
+    == ["closes form 0: cancelled, as it was withdrawn"]
+
+  expect traced(edit away, :mail(refusals[0])) == []
+  replies = home.step(:mail(away.step(:sync)[0]))
+  expect traced(edit away, :mail(replies[0])) == [] and away.pending.is_empty()
+}
