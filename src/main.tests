@@ -748,6 +748,44 @@ test "a cut loses what's sent or would arrive from TIME's minute until UNTIL's" 
   with_tool(() => expect play("{forms}\n{cut}", "--counties 2 {calm}").stdout.contains(counts))
 }
 
+test "an office that's cut off takes a withdrawal at once" with scenarios {
+  script = """
+    2027-03-01 09:00|1|register|Ann Lee|1990-08-06|2|12 Elm St
+    2027-03-02 08:00|2|cut|2027-03-03 08:00
+    2027-03-02 10:00|2|move|Ann Lee|1990-08-06|1|5 Oak Ave
+    2027-03-02 10:30|2|look
+    2027-03-02 11:00|2|withdraw|3
+    2027-03-02 11:00|2|look
+    2027-03-02 11:00|1|look
+    """
+
+  output = """
+    2027-03-02 10:30  county 2 has 0 active and 1 pending
+      line 3: move pending
+
+    2027-03-02 11:00  county 2 has 0 active and 0 pending
+
+    2027-03-02 11:00  county 1 has 1 active and 0 pending
+      Ann Lee (1990-08-06) at 12 Elm St, precinct 1-2
+
+    Ann Lee (1990-08-06): active at 12 Elm St, precinct 1-2
+      registered 2027-03-01
+      address 12 Elm St, precinct 1-2
+      address 5 Oak Ave, precinct 2-1
+      line 1: registration completed
+      line 3: move cancelled, as it was withdrawn
+
+    Registrations  1 completed, 0 cancelled
+    Moves          0 completed, 1 cancelled
+    Retirements    0 completed, 0 cancelled
+    Voters         1 active, 0 retired
+    Duplicates     0 merged
+
+    """
+
+  expect_played(script, "--counties 2 {calm}", output)
+}
+
 type Entries = List<Entry> where it.size <= 20
 type Delay = u16 where it <= 3000
 data Trouble { seed: Int, crashes: u8, drop: Percent, repeat: Percent, delay: Delay }

@@ -4,7 +4,7 @@ import random { Rng }
 import time { Date }
 import ./audits { Violation }
 import ./clusters { Cluster, MailId }
-import ./forms { Form, FormId }
+import ./forms { Form, FormId, Request }
 import ./minutes { Minute, minutes_per_day }
 import ./networks { Faults, Network }
 import ./places { County, CountyCount }
@@ -45,10 +45,13 @@ pub data Finding { key: VoterKey, violation: Violation }
 // A failing office crashes partway through its next step.
 type Health = running | failing | down(until: Int)
 
+// A withdrawal can't give its move's form number yet, as the move may be on the desk too.
+type Paper = form(Visit) | withdrawal(move_line: Int, filled_in: Minute)
+
 type Site {
   health: Health = :running,
   // Clerks go on filling in paper forms while the office is down.
-  desk: Deque<Visit> = Deque(),
+  desk: Deque<Paper> = Deque(),
 }
 
 type Work = enter(Visit) | deliver(MailId) | sync
@@ -65,6 +68,8 @@ pub type Run {
   pub readonly crash_count: Int = 0,
   visitors: Visitors,
   upcoming: Deque<Line>,  // The script's lines whose time hasn't come.
+  first_withdrawals: Map<Int, Int>,  // The script's, by the line of the move that they name.
+  moves_to_withdraw: Map<Int, Form> = Map(),  // Those moves, once they've been taken.
   sites: Map<County, Site>,
   cuts: Map<County, Int> = Map(),  // When each office that's cut off will be reconnected.
   rng: Rng,
@@ -79,6 +84,7 @@ pub fn Run.new(plan: Plan) -> Run {
     network: Network.new(random.stream(plan.seed, 0), plan.faults),
     visitors: Visitors.new(random.stream(plan.seed, 1), plan.counties),
     upcoming: Deque.of(plan.script?.lines else []),
+    first_withdrawals: plan.script?.first_withdrawals() else Map(),
     sites: Map.of(places.counties(plan.counties), county => (county, Site {})),
     rng: random.stream(plan.seed, 2),
   }
@@ -94,7 +100,7 @@ pub fn Run.play(edit self) fails Finding {
 
   // A run only passes if there's no work left.
   claim if succeeds {
-    every line in @upcoming { line.event is not :form(_) }
+    every line in @upcoming { line.event is not :form(_) | :withdraw(_) }
   }
 
   claim if succeeds {
@@ -118,7 +124,7 @@ pub fn Run.play(edit self) fails Finding {
 
 fn Run.unfinished_work(self) -> Finding? {
   claim if result is none {
-    every line in @upcoming { line.event is not :form(_) }
+    every line in @upcoming { line.event is not :form(_) | :withdraw(_) }
   }
 
   claim if result is none {
@@ -129,16 +135,21 @@ fn Run.unfinished_work(self) -> Finding? {
     every _, office in @cluster.offices { office.is_reconciled() }
   }
 
-  for line in @upcoming {
-    if line.event is :form(request) {
-      return Finding { key: request.person.key, violation: :never_entered }
+  // The desks come first, so that a withdrawal is only reached if its move has been taken.
+  for _, site in @sites {
+    if site.desk.first() is some(paper) {
+      return Finding { key: @visit(paper).request.person.key, violation: :never_entered }
     }
   }
 
-  for _, site in @sites {
-    if site.desk.first() is some(visit) {
-      return Finding { key: visit.request.person.key, violation: :never_entered }
+  for line in @upcoming {
+    person = match line.event {
+      :form(request) => request.person
+      :withdraw(move_line) => @moves_to_withdraw[move_line].person
+      :down(_) | :cut(_) | :look => continue
     }
+
+    return Finding { key: person.key, violation: :never_entered }
   }
 
   for _, office in @cluster.offices {
@@ -178,7 +189,7 @@ fn Run.play_day(edit self) {
 
     for _ in 0..visits[minute] {
       visit = @visitors.next(@clock())
-      @sites[visit.county].desk.push_back(visit)
+      @sites[visit.county].desk.push_back(:form(visit))
     }
 
     for _ in 0..crashes[minute] {
@@ -217,12 +228,15 @@ fn Run.play_scripted_minute(edit self) {
   var looks = List<Line>()
   while @is_line_due() and @upcoming.pop_front() is some(line) {
     match line.event {
-      :form(request) => @sites[line.county].desk.push_back(Visit {
+      :form(request) => @sites[line.county].desk.push_back(:form(Visit {
         identity: :scripted(request.person.key),
         county: line.county,
         request,
         line: line.number,
-      })
+      }))
+      :withdraw(move_line) => if @first_withdrawals[move_line] == line.number {
+        @sites[line.county].desk.push_back(:withdrawal(move_line, line.time))
+      }
       :down(until) => @keep_down(line.county, until.since(@plan.first_day))
       :cut(until) => @cut_off(line.county, until.since(@plan.first_day))
       :look => looks.push(line)
@@ -296,13 +310,25 @@ fn Run.tend_office(edit self, county: County) {
     @log(county, "restarts")
   }
 
-  while @sites[county].desk.first() is some(visit) {
-    if not @attempt(county, :enter(visit)) { return }
+  while @sites[county].desk.first() is some(paper) {
+    if not @attempt(county, :enter(@visit(paper))) { return }
     _ = @sites[county].desk.pop_front()
   }
 
   // The offices take turns.
   if (@now + Int(county)) % sync_interval == 0 { _ = @attempt(county, :sync) }
+}
+
+// What the clerk enters for the paper that's at the front of a desk.
+fn Run.visit(self, paper: Paper) -> Visit {
+  match paper {
+    :form(visit) => visit
+    :withdrawal(move_line, filled_in) => {
+      move = @moves_to_withdraw[move_line]
+      request = Request { person: move.person, action: :withdraw(move.id.serial), filled_in }
+      Visit { identity: :scripted(move.person.key), county: move.id.county, request }
+    }
+  }
 }
 
 // Returns whether the office saved the step. A crash either comes before the save, and so loses the
@@ -404,7 +430,11 @@ fn Run.step(edit self, county: County, work: Work) -> List<MailId> {
     :enter(visit) => {
       form = @cluster.offices[county].next_form(visit.request)
       @taken.get_or_insert(visit.identity, []).push(form)
-      if visit.line is some(number) { @line_numbers[form.id] = number }
+      if visit.line is some(number) {
+        @line_numbers[form.id] = number
+        if @first_withdrawals.has(number) { @moves_to_withdraw[number] = form }
+      }
+
       @log(county, traces.taking(form, @clock()))
       @cluster.enter(county, visit.request)
     }

@@ -70,7 +70,7 @@ fn restored_from_backup() -> Run {
 // Ann is about to register again in county 2, before that sync.
 pub fn briefly_active_twice() -> Run {
   var run = restored_from_backup()
-  run.sites[County(2)].desk.push_back(visit(2, register(1), 4))
+  run.sites[County(2)].desk.push_back(:form(visit(2, register(1), 4)))
   run
 }
 
@@ -195,13 +195,29 @@ test "a run that can't reconcile ends, and the audit finds the pending form" {
 test "a run fails if a form is still on the desk of an office that never comes back" {
   var run = Run.new(quiet)
   run.sites[County(2)].health = :down(Int.max_value())
-  run.sites[County(2)].desk.push_back(visit(2, register(1), 1))
+  run.sites[County(2)].desk.push_back(:form(visit(2, register(1), 1)))
   expect finding(() => run.play()) == Finding { key: ann().key, violation: :never_entered }
 }
 
 test "a run fails if it ends before one of its script's forms" {
   script = scripts.parse("2027-03-01 09:00|1|look\n2027-03-02 00:00|1|retire|Ann Lee|1970-01-01", 3)
   var run = Run.new(Plan { ..quiet.with_script(script), days: 1 })
+  expect finding(() => run.play()) == Finding { key: ann().key, violation: :never_entered }
+}
+
+test "a run fails if a withdrawal is left in the script or on a desk" {
+  text = """
+    2027-03-01 09:00|1|move|Ann Lee|1970-01-01|1|1 Elm St
+    2027-03-02 09:00|1|withdraw|1
+    """
+
+  var run = Run.new(Plan { ..quiet.with_script(scripts.parse(text, 3)), days: 0 })
+  run.play_day()
+  if each(true, false) {
+    run.sites[County(1)].health = :down(Int.max_value())
+    run.play_day()
+  }
+
   expect finding(() => run.play()) == Finding { key: ann().key, violation: :never_entered }
 }
 
@@ -273,7 +289,7 @@ test "a crash keeps all of a step or none of it, and the form is entered once ei
   var was_saved = Set<Bool>()
   for seed in 0..20 {
     var run = Run.new(Plan { ..quiet, seed })
-    run.sites[County(2)].desk.push_back(visit(2, register(1), 1))
+    run.sites[County(2)].desk.push_back(:form(visit(2, register(1), 1)))
     run.sites[County(2)].health = :failing
     var expected = copy run.cluster.offices[County(2)]
     run.play_minute()
@@ -294,7 +310,7 @@ test "a crash keeps all of a step or none of it, and the form is entered once ei
 test "an office that's down loses its mail, and enters its paper forms at the restart" {
   var run = Run.new(quiet)
   run.sites[County(1)].health = :down(2 * minutes_per_day)
-  run.sites[County(1)].desk.push_back(visit(1, register(1), 1))
+  run.sites[County(1)].desk.push_back(:form(visit(1, register(1), 1)))
   run.complete(2, register(1), 1)
   expect run.cluster.in_flight.is_empty()
   while run.now < 2 * minutes_per_day { run.play_minute() }

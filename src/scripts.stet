@@ -10,7 +10,12 @@ const first_year = 2000
 const last_year = 2099
 const last_precinct = 9999
 
-pub type Event = form(Request) | down(until: Minute) | cut(until: Minute) | look
+pub type Event =
+  | form(Request)
+  | withdraw(move_line: Int)
+  | down(until: Minute)
+  | cut(until: Minute)
+  | look
 
 pub data Line { number: Int, time: Minute, county: County, event: Event }
 
@@ -18,7 +23,7 @@ pub data Line { number: Int, time: Minute, county: County, event: Event }
 fn Line.end(self) -> Minute {
   match @event {
     :down(until) | :cut(until) => until
-    :form(_) | :look => @time
+    :form(_) | :withdraw(_) | :look => @time
   }
 }
 
@@ -35,6 +40,18 @@ pub fn Script.span(self) -> (Date, Date)? {
   ((try @lines.first()).time.date, (try @lines.map(line => line.end()).max()).date)
 }
 
+// Maps the line number of each move that's withdrawn to that of its first withdrawal.
+pub fn Script.first_withdrawals(self) -> Map<Int, Int> {
+  var first = Map<Int, Int>()
+  for line in @lines {
+    if line.event is :withdraw(move_line) and not first.has(move_line) {
+      first[move_line] = line.number
+    }
+  }
+
+  first
+}
+
 pub table Problem   | explanation: Str {
   not_utf8          | "it isn't UTF-8"
   control_character | "it has a control character, such as a tab"
@@ -43,6 +60,7 @@ pub table Problem   | explanation: Str {
   address_fields    | "expected NAME|BORN|PRECINCT|STREET after register or move"
   retire_fields     | "expected NAME|BORN after retire"
   outage_fields     | "expected UNTIL after down or cut"
+  withdraw_fields   | "expected LINE after withdraw"
   look_fields       | "expected nothing after look"
   bad_time          | "TIME must be a real time like 2027-03-01 09:41, from 2000 through 2099"
   bad_county        | "COUNTY must be a number from 1 to --counties"
@@ -52,6 +70,9 @@ pub table Problem   | explanation: Str {
   bad_precinct      | "PRECINCT must be a number from 1 to 9999"
   bad_until         | "UNTIL must be a real time like 2027-03-01 09:41, from 2000 through 2099"
   until_too_early   | "UNTIL isn't after TIME"
+  not_a_move        | "LINE must be the number of a good move line"
+  other_county      | "the move on LINE has another COUNTY"
+  move_too_late     | "the move on LINE isn't before TIME"
 }
 
 pub data BadLine { number: Int, problem: Problem }
@@ -91,9 +112,32 @@ pub fn parse(contents: [u8], counties: CountyCount) -> Script fails BadScript {
     lines.push(line)
   }
 
-  if not bad.is_empty() { fail BadScript { lines: bad } }
+  bad += bad_withdrawals(lines)
+  if not bad.is_empty() { fail BadScript { lines: bad.sorted_by(line => line.number) } }
   lines.sort_by(line => (line.time, line.number))
   Script { lines }
+}
+
+// `lines` are all those that could be read, in the order that they were written.
+fn bad_withdrawals(lines: [Line]) -> List<BadLine> {
+  var bad = List<BadLine>()
+  for line in lines {
+    :withdraw(move_line) = line.event else continue
+    if withdrawal_problem(line, move_line, lines) is some(problem) {
+      bad.push(BadLine { number: line.number, problem })
+    }
+  }
+
+  bad
+}
+
+fn withdrawal_problem(withdrawal: Line, move_line: Int, lines: [Line]) -> Problem? {
+  named = lines.get(lines.partition_point(line => line.number < move_line)) else return :not_a_move
+  is_move = named.event is :form(request) and request.action is :move(_)
+  if named.number != move_line or not is_move { return :not_a_move }
+  if named.county != withdrawal.county { return :other_county }
+  if named.time >= withdrawal.time { return :move_too_late }
+  none
 }
 
 spec fn is_in_limits(line: Line, counties: Int) -> Bool {
@@ -106,7 +150,7 @@ spec fn is_in_limits(line: Line, counties: Int) -> Bool {
         :withdraw(_) => false
       }
     :down(until) | :cut(until) => line.time < until and until.date.year <= 2099
-    :look => true
+    :withdraw(_) | :look => true
   }
 }
 
@@ -142,6 +186,10 @@ fn parse_event(kind: Str, details: [Str], time: Minute) -> Event fails Problem {
     "retire" => {
       [name, born] = details else fail Problem.retire_fields
       :form(parse_request(name, born, :retire, time))
+    }
+    "withdraw" => {
+      [move_line] = details else fail Problem.withdraw_fields
+      :withdraw(parse_number(move_line, Int.max_value()) else fail Problem.not_a_move)
     }
     "down" => :down(parse_until(details, time))
     "cut" => :cut(parse_until(details, time))

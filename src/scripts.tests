@@ -70,6 +70,46 @@ test problem {
   "2027-03-01 09:00|1|move|Ann|1970-01-01|1|x\u{85}" => :control_character
 }
 
+// The problem with a line that comes above a move, a registration, a bad move and a withdrawal.
+fn problem_above_others(line: Str) -> Problem? {
+  text = """
+    {line}
+    2027-03-01 09:00|1|move|Ann|1970-01-01|1|x
+    2027-03-01 09:00|1|register|Ann|1970-01-01|1|x
+    2027-03-01 09:00|1|move|Ann|1970-01-01|0|x
+    # A comment
+    2027-03-01 09:00|1|move|Ann|1970-01-01|1|x
+    2027-03-01 09:01|1|withdraw|6
+    """
+
+  bad_lines(text).first_where(bad => bad.number == 1)?.problem
+}
+
+test problem_above_others {
+  "2027-03-01 09:01|1|withdraw|2"                    => none
+  "2027-03-01 09:01|1|withdraw| 006 "                => none
+  "2027-03-01 09:01|1|withdraw"                      => :withdraw_fields
+  "2027-03-01 09:01|1|withdraw|2|6"                  => :withdraw_fields
+  "2027-03-01 09:01|1|withdraw|+2"                   => :not_a_move
+  "2027-03-01 09:01|1|withdraw|0"                    => :not_a_move
+  "2027-03-01 09:01|1|withdraw|1"                    => :not_a_move
+  "2027-03-01 09:01|1|withdraw|3"                    => :not_a_move
+  "2027-03-01 09:01|1|withdraw|4"                    => :not_a_move
+  "2027-03-01 09:01|1|withdraw|5"                    => :not_a_move
+  "2027-03-01 09:02|1|withdraw|7"                    => :not_a_move
+  "2027-03-01 09:01|1|withdraw|8"                    => :not_a_move
+  "2027-03-01 09:01|1|withdraw|18446744073709551618" => :not_a_move
+  "2027-03-01 09:01|2|withdraw|2"                    => :other_county
+  "2027-03-01 09:00|1|withdraw|2"                    => :move_too_late
+  "2027-02-28 09:01|1|withdraw|2"                    => :move_too_late
+}
+
+test "a bad move and its withdrawal are both named, in the script's order" {
+  text = "2027-03-01 09:01|1|withdraw|2\n2027-03-01 09:00|1|move|Ann|1970-01-01|0|x"
+  expect bad_lines(text)
+    == [BadLine { number: 1, problem: :not_a_move }, BadLine { number: 2, problem: :bad_precinct }]
+}
+
 test "a run lasts through the day of the latest UNTIL, even one at midnight on an early line" {
   kind = each("down", "cut")
   text = "2027-03-03 09:00|1|look\n2027-03-02 23:59|1|{kind}|2027-03-09 00:00"
