@@ -1047,3 +1047,24 @@ test "looks don't change the run, and those in one minute show a voter once at m
     }
   })
 }
+
+test "no look lists a withdrawal, or a move that has been withdrawn" (
+  entries: Entries,
+  trouble: Trouble,
+) with scenarios {
+  set_time_limit(120s)
+  script = script_model.script(entries) + script_model.all_looks()
+  with_tool(() => {
+    run = play(script, trouble.options())
+    expect run.exit_code == 0
+    for look in split_looks(run.stdout).0 {
+      rows = look.lines().filter_map(line => line.strip_prefix("  line "))
+      expect look.contains(" and {rows.size} pending") or look.contains(" is down")
+      for row in rows {
+        line = row.cut(':').0.to_int() else panic("a row begins with its line number")
+        expect line <= entries.size
+        expect not script_model.is_withdrawn(entries, line, look.cut_text("  ").0)
+      }
+    }
+  })
+}

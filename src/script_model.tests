@@ -32,8 +32,16 @@ table Kind | noun: Str      | row: Str {
 
 type CountyNumber = Int where 1 <= it <= 3
 type PrecinctNumber = Int where 1 <= it <= 2
+type Whens = List<When> where it.size <= 2
 
-data Paper { kind: Kind, voter: Voter, is_usual: Bool, precinct: PrecinctNumber, is_lower: Bool }
+data Paper {
+  kind: Kind,
+  voter: Voter,
+  is_usual: Bool,
+  precinct: PrecinctNumber,
+  is_lower: Bool,
+  regrets: Whens,
+}
 
 type Step = form(Paper) | down(Until) | cut(Until) | look
 
@@ -47,8 +55,28 @@ fn Paper.street(self) -> Str {
   if @is_lower { "elm st" } else { "Elm St" }
 }
 
+// A move is withdrawn at each of its regrets that comes after it.
+fn Entry.withdrawals(self) -> List<When> {
+  :form(paper) = @step else return []
+  paper.regrets.filter(when => paper.kind == :move and when.label > @when.label)
+}
+
+// Each entry is a line, and the withdrawals follow them all.
 pub fn script(entries: [Entry]) -> Text {
-  entries.map(entry => "{entry.when.label}|{entry.county}|{fields(entry.step)}\n").join("")
+  var text =
+    entries.map(entry => "{entry.when.label}|{entry.county}|{fields(entry.step)}\n").join("")
+  for index, entry in entries {
+    for when in entry.withdrawals() {
+      text.add("{when.label}|{entry.county}|withdraw|{index + 1}\n")
+    }
+  }
+
+  text
+}
+
+// Whether the form on this line has been withdrawn by the end of that minute.
+pub fn is_withdrawn(entries: [Entry], line: Int, time: Str) -> Bool {
+  entries[line - 1].withdrawals().any(when => when.label <= time)
 }
 
 fn fields(step: Step) -> Text {
@@ -87,7 +115,9 @@ pub fn report(entries: [Entry]) -> Text {
       address = "{form.paper.street()}, precinct {form.county}-{form.paper.precinct}"
       if kind != :retire { addresses.push_unique(address) }
       rows.add("  line {form.number}: {kind.noun} ")
-      if kind != :register and standing == "not registered" {
+      if not entries[form.number - 1].withdrawals().is_empty() {
+        rows.add("cancelled, as it was withdrawn\n")
+      } else if kind != :register and standing == "not registered" {
         rows.add("cancelled, as the voter isn't registered\n")
       } else if kind == :move and standing == "retired" {
         rows.add("cancelled, as the record has been retired\n")

@@ -52,3 +52,12 @@ seq 0 19999 | awk '{
 test "$(grep '^  line ' out | cut -d: -f1 | sort -u | wc -l)" = 20000
 echo '2027-03-02 00:00|2|cut|2027-03-05 00:00' >> many
 "$PROGRAM" --play many --seed 9 --drop 60 --repeat 40 --delay 600 --crashes 9 | cmp - out
+
+# Withdrawing every one of those moves cancels them all, and no registration.
+awk -F'|' '$3 == "move" { printf "2027-03-%02d 10:00|%d|withdraw|%d\n", substr($1, 9, 2) + NR % 2, $2, NR }' \
+  many > withdrawals
+cat many withdrawals > regretted
+"$PROGRAM" --play regretted --seed 9 --drop 60 --repeat 40 --delay 600 --crashes 9 > withdrawn
+test "$(grep -c ': move cancelled, as it was withdrawn$' withdrawn)" = "$(wc -l < withdrawals)"
+grep ': registration ' out > registrations
+grep ': registration ' withdrawn | cmp - registrations
