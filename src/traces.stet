@@ -7,14 +7,22 @@ import ./records { VoterKey }
 import ./voter_files { VoterFile }
 
 // What one office knew of one voter.
-pub type View { key: VoterKey, active: Precinct?, file: Frozen<VoterFile>?, withdrawn: Set<FormId> }
+pub type View {
+  key: VoterKey,
+  active: Precinct?,
+  file: Frozen<VoterFile>?,
+  withdrawn: Set<FormId>,
+  withdrawals_taken: Int,
+}
 
 pub fn View.of(office: Office, key: VoterKey) -> View {
   View {
     key,
     active: office.active_precinct(key),
     file: office.files.get(key),
-    withdrawn: office.withdrawn(key),
+    // Only the office's own withdrawals matter here, and most offices have none to look for.
+    withdrawn: if office.withdrawals_taken > 0 { office.withdrawn(key) } else { Set() },
+    withdrawals_taken: office.withdrawals_taken,
   }
 }
 
@@ -35,15 +43,16 @@ fn View.outcomes(self, county: County) -> Map<Int, Outcome> {
 // Lists the changes to the office's roll, and then its own forms' new outcomes, by form number.
 pub fn View.changes(self, office: Office) -> List<Text> {
   var events = List<Text>()
-  now = View.of(office, @key)
-  if now.active != @active {
+  active = office.active_precinct(@key)
+  if active != @active {
     if @active is some(left) { events.push("deactivates {@key.label()} in {left.label()}") }
-    if now.active is some(joined) { events.push("activates {@key.label()} in {joined.label()}") }
+    if active is some(joined) { events.push("activates {@key.label()} in {joined.label()}") }
   }
 
-  if now.file?.custody() == @file?.custody() and now.withdrawn == @withdrawn { return events }
+  is_same_file = office.files.get(@key)?.custody() == @file?.custody()
+  if is_same_file and office.withdrawals_taken == @withdrawals_taken { return events }
   known = @outcomes(office.county)
-  outcomes = now.outcomes(office.county)
+  outcomes = View.of(office, @key).outcomes(office.county)
   for serial in outcomes.keys().sorted() {
     earlier = known.get(serial)
     if earlier == outcomes[serial] { continue }
