@@ -3,7 +3,7 @@
 // The caller plays the network. It can deliver any message at any time and as often as it likes, or
 // never, but it can't forge one.
 import maps
-import ./forms { Form, FormId, Request }
+import ./forms { Form, FormId, Request, withdraws }
 import ./offices { Envelope, Input, Office, is_tracked, owes_file }
 import ./places { County, CountyCount }
 import ./records { VoterKey }
@@ -138,7 +138,8 @@ pub proof fn nothing_is_pending_twice(cluster: Cluster, form: Form) {
   }
 }
 
-// Two offices only differ on a form's outcome if one has an earlier form that the other lacks.
+// Two offices only differ on a form's outcome if one has an earlier form that the other lacks, or a
+// withdrawal of that form.
 pub proof fn outcomes_differ_by_an_earlier_form(
   cluster: Cluster,
   key: VoterKey,
@@ -151,7 +152,12 @@ pub proof fn outcomes_differ_by_an_earlier_form(
   spec second = cluster.offices[b].file(key).forms
   claim every form: Form {
     due_outcome(first, form) == due_outcome(second, form) or any other: Form {
-      other.is_before(form) and first.has(other) != second.has(other)
+      first.has(other) != second.has(other)
+        and if other.is_withdrawal() {
+          form.action is :move(_) and withdraws(other, form.id)
+        } else {
+          other.is_before(form)
+        }
     }
   }
 }

@@ -8,7 +8,7 @@
 //
 // Whoever runs an office has to save all of it after each step, and only then send the messages
 // that the step returned. Any of those may be lost, delayed or repeated.
-import ./forms { Form, FormId, Request, withdrawn_ids }
+import ./forms { Form, FormId, Request, withdrawn_ids, withdraws }
 import ./places { County, CountyCount, Precinct }
 import ./records { VoterKey }
 import ./voter_files { Custody, VoterFile, home_county, is_older }
@@ -53,6 +53,9 @@ pub type Office {
 }
   claim every key, file in @files { file.key == key }
 
+  // This keeps the numbers of withdrawals apart from those of other forms.
+  claim @forms_taken >= 0 and @withdrawals_taken >= 0
+
   // A form is only ever pending in the office that took it.
   claim every key, waiting in @pending {
     every form in waiting { form.id.county == @county and form.person.key == key }
@@ -94,6 +97,8 @@ pub fn Office.is_decided(self, form: Form) -> Bool {
 
 // The voter's moves that this office knows to be withdrawn, whether or not the keeper has heard.
 pub fn Office.withdrawn(self, key: VoterKey) -> Set<FormId> {
+  claim every id: FormId { result.has(id) == has_withdrawal(self, key, id) }
+
   var ids = Set<FormId>()
   if @pending.get(key) is some(waiting) { ids.add_all(withdrawn_ids(waiting)) }
   if @files.get(key) is some(file) { ids.add_all(withdrawn_ids(file.forms)) }
@@ -149,6 +154,13 @@ pub spec fn is_truthful(office: Office, envelope: Envelope) -> Bool {
 
 pub spec fn is_tracked(office: Office, form: Form) -> Bool {
   office.is_pending(form) or office.is_decided(form)
+}
+
+// The office has a withdrawal of this form of the voter's, either pending or in its copy of the
+// file.
+pub spec fn has_withdrawal(office: Office, key: VoterKey, id: FormId) -> Bool {
+  (office.pending.get(key) is some(waiting) and any form in waiting { withdraws(form, id) })
+    or any form in office.file(key).forms { withdraws(form, id) }
 }
 
 spec fn is_peer(office: Office, county: County) -> Bool {

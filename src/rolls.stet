@@ -1,7 +1,7 @@
 // Shows what an office has on its voters. Forms are named by their line numbers in the script.
 import ./clusters { Cluster }
 import ./forms { Decision, Form, FormId }
-import ./offices { Office }
+import ./offices { Office, has_withdrawal }
 import ./places { Address, County }
 import ./records { Person, VoterKey }
 import ./voter_files { VoterFile }
@@ -23,13 +23,25 @@ pub fn look(office: Office, line_numbers: Map<FormId, Int>) -> Text {
 
 // The forms whose outcomes the office is waiting for. It knows how a withdrawn move will end.
 fn open_forms(office: Office) -> List<Form> {
+  claim every form: Form { result.has(form) == is_open(office, form) }
+
   var open = List<Form>()
   for key, waiting in office.pending {
+    invariant every form: Form {
+      open.has(form) == (is_open(office, form) and not _rest.has(form.person.key))
+    }
+
     withdrawn = office.withdrawn(key)
     open += waiting.filter(form => not form.is_withdrawal() and not withdrawn.has(form.id))
   }
 
   open
+}
+
+spec fn is_open(office: Office, form: Form) -> Bool {
+  office.is_pending(form)
+    and not form.is_withdrawal()
+    and not has_withdrawal(office, form.person.key, form.id)
 }
 
 // The voters who are active in the office's precincts, by precinct, name and birth date.

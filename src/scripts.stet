@@ -92,6 +92,8 @@ pub fn parse(contents: [u8], counties: CountyCount) -> Script fails BadScript {
     every line in result.lines { is_in_limits(line, counties) }
   }
 
+  claim if succeeds { withdraws_only_own_moves(result.lines) }
+
   var lines = List<Line>(), bad = List<BadLine>()
   for index, written in split_lines(contents) {
     invariant every line in lines { line.number <= index }
@@ -120,6 +122,8 @@ pub fn parse(contents: [u8], counties: CountyCount) -> Script fails BadScript {
 
 // `lines` are all those that could be read, in the order that they were written.
 fn bad_withdrawals(lines: [Line]) -> List<BadLine> {
+  claim if result.is_empty() { withdraws_only_own_moves(lines) }
+
   var bad = List<BadLine>()
   for line in lines {
     :withdraw(move_line) = line.event else continue
@@ -138,6 +142,21 @@ fn withdrawal_problem(withdrawal: Line, move_line: Int, lines: [Line]) -> Proble
   if named.county != withdrawal.county { return :other_county }
   if named.time >= withdrawal.time { return :move_too_late }
   none
+}
+
+// Each withdrawal names a move with the same county and an earlier time.
+spec fn withdraws_only_own_moves(lines: [Line]) -> Bool {
+  every line in lines {
+    if line.event is :withdraw(move_line) {
+      any named in lines {
+        named.number == move_line
+          and named.county == line.county
+          and named.time < line.time
+          and named.event is :form(request)
+          and request.action is :move(_)
+      }
+    }
+  }
 }
 
 spec fn is_in_limits(line: Line, counties: Int) -> Bool {

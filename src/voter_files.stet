@@ -164,7 +164,20 @@ fn in_order(forms: [Form]) -> List<read Form> {
   claim is_in_order(forms, result)
 
   var ordered = List<read Form>()
-  for form in forms {
+  for at, form in forms {
+    invariant ordered.size == forms[..at].count(done => not done.is_withdrawal())
+    invariant every i in 0..at {
+      forms[i].is_withdrawal() or any other in ordered { other == forms[i] }
+    }
+
+    invariant every other in ordered {
+      not other.is_withdrawal() and any i in 0..at { forms[i] == other }
+    }
+
+    invariant every later in 0..ordered.size {
+      every earlier in 0..later { ordered[earlier].id != ordered[later].id }
+    }
+
     if not form.is_withdrawal() { ordered.push(form) }
   }
 
@@ -319,6 +332,56 @@ pub proof fn cancelled_forms_move_nobody(before: VoterFile, form: Form, after: V
   }
 
   prove every other: Form { stands(after.forms, other) == stands(before.forms, other) }
+}
+
+// A withdrawal cancels the move that it names, in place of any other outcome, and changes no other.
+pub proof fn withdrawal_cancels_just_its_move(
+  before: VoterFile,
+  withdrawal: Form,
+  after: VoterFile,
+) {
+  require withdrawal.is_withdrawal(), after.forms == before.forms + [withdrawal]
+  claim every form: Form {
+    due_outcome(after.forms, form)
+      == if form.action is :move(_) and withdraws(withdrawal, form.id) {
+        :cancelled(:withdrawn)
+      } else {
+        due_outcome(before.forms, form)
+      }
+  }
+}
+
+// A withdrawal neither takes a voter off the rolls nor puts them on, and leaves their record alone.
+pub proof fn withdrawal_costs_the_voter_nothing(
+  before: VoterFile,
+  withdrawal: Form,
+  after: VoterFile,
+) {
+  require withdrawal.is_withdrawal(), after.forms == before.forms + [withdrawal]
+  claim (after.standing is :resident(_)) == (before.standing is :resident(_))
+  claim (after.standing is :retired) == (before.standing is :retired)
+  claim is_due_record(before.forms, after.record)
+
+  withdrawal_cancels_just_its_move(before, withdrawal, after)
+}
+
+// Withdrawing a move again changes no outcome, and leaves the voter where they were.
+pub proof fn withdrawing_twice_is_once(
+  before: VoterFile,
+  first: Form,
+  again: Form,
+  after: VoterFile,
+) {
+  require first.is_withdrawal(), before.forms.has(first)
+  require again.action == first.action, again.id.county == first.id.county
+  require after.forms == before.forms + [again]
+  claim every form: Form {
+    due_outcome(after.forms, form) == due_outcome(before.forms, form)
+  }
+
+  claim after.standing == before.standing
+
+  withdrawal_cancels_just_its_move(before, again, after)
 }
 
 proof fn only_registering_brings_back(forms: [Form], form: Form, was: Standing, now: Standing) {
