@@ -216,6 +216,7 @@ fn replay(forms: [Form]) -> (List<Decision>, Standing) {
       history[i].form == ordered[i] and history[i].outcome == due_outcome(forms, ordered[i])
     }
 
+    // Nothing since those two is a registration, or is completed.
     invariant every i in registration + 1..at { ordered[i].action is not :register(_) }
     invariant every i in latest + 1..at { history[i].outcome is not :completed }
     invariant if standing is :unregistered {
@@ -237,6 +238,7 @@ fn replay(forms: [Form]) -> (List<Decision>, Standing) {
       other.is_withdrawal() or other.is_before(form) == any i in 0..at { ordered[i] == other }
     }
 
+    // So it also says whether the voter has been retired.
     prove if standing is :retired { is_retired_before(forms, form) }
     prove if standing is :resident(_) { not is_retired_before(forms, form) }
 
