@@ -71,3 +71,53 @@ These are as README.md or NOTES.md describes them, but could hurt a user. Each w
   figure a century with 10,000 would take half an hour. A mistyped UNTIL is enough.
 - **A mistyped `withdraw`, such as `withdrawn`, gets a reason that lists every kind of line but
   `withdraw`.** NOTES.md asks about this too.
+
+## 2027-01-07, second review, at ecf4b24
+No new bug was found. The code hasn't changed since the review above, so its three are still open.
+
+### What was tried
+- 6,000 runs without `--play`, with random options. Each trace's outcomes and rolls, and the
+  summary's counts of forms, voters and crashes, matched a model that was written for this review.
+- The ticket's rule that old runs print what they did. Those 6,000 runs, 5,000 scripts with no
+  withdrawal and 5,000 with a bad line gave the same output as a build of c2a1c38.
+- One change at a time to those 5,000 scripts, once they had withdrawals. Repeating a withdrawal or
+  adding looks within the run's days changed no trace. With no faults, withdrawals changed no line
+  about another voter.
+- Output, 200,000 errors and a script, each through a pipe that stalled for 100 s. Nothing was lost.
+  Also a named pipe, a closed output, three signals, UTF-16, and 70 pairs of spellings.
+- Sizes: 655,000 made-up forms take 37 s and 750 MB, and 20,000 scripted voters in 254 counties 19 s
+  and 830 MB. `--drop 100 --days 365` takes 16 s. 49,000 cuts, 1,000 withdrawals for one voter, and
+  a name with 600,000 accents each take about a second or less.
+
+### More on bug 3
+A bare carriage return after just one comment is enough, in a file whose other lines end as usual.
+The next line is lost with exit code 0, and a withdrawal's LINE is counted without it. A script that
+begins with a comment and ends its lines in U+0085 or U+2028 is dropped whole too.
+
+### For the owner to decide
+These are as README.md or NOTES.md describes them, but could hurt a user. Each was tried.
+- **Two people can be merged, which takes one off the rolls.** Nguyễn Văn Hùng registered in county
+  1, and Nguyễn Văn Hưng, another name, in county 2. Both were born on 1960-01-01. The report has
+  only Hùng, active at Hưng's address. Should it show the spellings that it merged?
+- **One person can be two voters.** Each of these pairs was active in two precincts with no warning:
+  O'Brien and O Brien, Müller and Mueller, Đorđe and Djordje, Məmmədov and Mammadov, Marcel·lí and
+  Marcelli, J.R. Lee and JR Lee, Ann Lee and "Lee, Ann", Ann Lee and Ann M. Lee, 山田 太郎 and
+  山田太郎. Retiring "Ann O Brien" left Ann O'Brien active. Should near matches be listed?
+- **A prompt withdrawal can leave a voter on no roll, with nothing pending.** County 2 took a move
+  at 10:00, was cut off at 10:01 for a week, and withdrew it at 10:05. Six days later both counties'
+  looks said `0 active and 0 pending`. Unlike in bug 2, the request had got out. The ticket hides
+  the withdrawal from looks, so nothing tells a clerk that she's missing.
+- **A move that's entered twice survives its withdrawal.** With a registration, a move and its
+  withdrawal pasted twice into one script, both withdrawals named the first move. The second was
+  completed, and the voter ended up at the withdrawn address.
+- **A county that has nothing to do with a voter can hold up their registration.** With county 3
+  down for March, Ann Lee (1990-08-06) registered in county 1 on the 1st, and was still pending on
+  the 31st. Her birth date makes county 3 her home office.
+- **In one minute, the lower county comes first, whatever the script's order.** A registration in
+  county 2, followed by a move in county 1 with the same TIME, had the move cancelled as not
+  registered. README.md says only that lines with one TIME keep the script's order.
+- **A look on an earlier day can change a later look,** because it starts the run sooner and so
+  moves the random crashes. It did for 22 of 100 seeds in one case. The report doesn't depend on
+  crashes. Is that within "a look changes no office"?
+- **Any past year will do for BORN.** Voters born in 0990, and on the day that they registered, were
+  both made active.
