@@ -504,6 +504,79 @@ test "voters go by their normalized names' code points, and not by how they're t
   })
 }
 
+test "a name with Þ and its plain spelling are one voter" with scenarios {
+  script = """
+    2027-03-01 09:00|1|register|Þóra Guðmundsdóttir|1990-08-06|2|12 Elm St
+    2027-03-02 09:00|2|register|Thora Gudmundsdottir|1990-08-06|1|5 Oak Ave
+    """
+
+  output = """
+    Þóra Guðmundsdóttir (1990-08-06): active at 5 Oak Ave, precinct 2-1
+      registered 2027-03-01
+      address 12 Elm St, precinct 1-2
+      address 5 Oak Ave, precinct 2-1
+      line 1: registration completed
+      line 2: registration completed
+
+    Registrations  2 completed, 0 cancelled
+    Moves          0 completed, 0 cancelled
+    Retirements    0 completed, 0 cancelled
+    Voters         1 active, 0 retired
+    Duplicates     1 merged
+
+    """
+
+  expect_played(script, "", output)
+}
+
+test "Þ matches and sorts as th, anywhere in a name" with scenarios {
+  script = """
+    2027-03-01 09:00|1|register|Una Berg|1990-08-06|1|1 Mill Rd
+    2027-03-01 09:05|1|register|ÞÓR BERG|1990-08-06|1|2 Mill Rd
+    2027-03-01 09:10|1|register|Tor Berg|1990-08-06|1|3 Mill Rd
+    2027-03-01 09:15|1|register|Hafthor Berg|1990-08-06|1|4 Mill Rd
+    2027-03-01 09:20|1|retire|Hafþór Berg|1990-08-06
+    2027-03-01 09:30|1|look
+    """
+
+  output = """
+    2027-03-01 09:30  county 1 has 3 active and 0 pending
+      ÞÓR BERG (1990-08-06) at 2 Mill Rd, precinct 1-1
+      Tor Berg (1990-08-06) at 3 Mill Rd, precinct 1-1
+      Una Berg (1990-08-06) at 1 Mill Rd, precinct 1-1
+
+    Hafthor Berg (1990-08-06): retired
+      registered 2027-03-01
+      address 4 Mill Rd, precinct 1-1
+      line 4: registration completed
+      line 5: retirement completed
+
+    ÞÓR BERG (1990-08-06): active at 2 Mill Rd, precinct 1-1
+      registered 2027-03-01
+      address 2 Mill Rd, precinct 1-1
+      line 2: registration completed
+
+    Tor Berg (1990-08-06): active at 3 Mill Rd, precinct 1-1
+      registered 2027-03-01
+      address 3 Mill Rd, precinct 1-1
+      line 3: registration completed
+
+    Una Berg (1990-08-06): active at 1 Mill Rd, precinct 1-1
+      registered 2027-03-01
+      address 1 Mill Rd, precinct 1-1
+      line 1: registration completed
+
+    Registrations  4 completed, 0 cancelled
+    Moves          0 completed, 0 cancelled
+    Retirements    1 completed, 0 cancelled
+    Voters         3 active, 1 retired
+    Duplicates     0 merged
+
+    """
+
+  expect_played(script, "--counties 2 {calm}", output)
+}
+
 test "a retirement that waits out a long crash cancels a later move" with scenarios {
   script = """
     2027-03-01 09:00|1|register|Priya Nguyen|1990-08-06|1|12 Elm St
