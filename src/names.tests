@@ -94,6 +94,18 @@ test "every accent is ignored, whether it's on a letter or typed by itself" {
   expect kept == "\u{345}\u{3099}\u{309a}\u{309b}\u{309c}".char_list()
 }
 
+test "every letter of Latin-1 and Latin Extended-A matches one or more plain letters" {
+  letters = characters("Letter").filter(c => c is 'À'..='ſ')
+  plain = ascii_set_where(c => c is 'a'..='z')
+  unmatched = letters.filter(c => {
+    typed = normalize("{c}")
+    typed.is_empty() or not typed.bytes.all(byte => plain.has(byte))
+  })
+
+  expect letters.size == 190
+  expect unmatched == []
+}
+
 test "every control or formatting character is ignored, unless it's white space" {
   invisible = characters(each("Control", "Format", "Default_Ignorable_Code_Point"))
   expect invisible.filter(c => not c.is_space() and not is_ignored_in_name(c)) == []
