@@ -31,8 +31,9 @@
 - Normalizing ignores case, accents, apostrophes and invisible characters, and treats other
   punctuation and symbols as a space. Any other character counts, even a private-use one. So do word
   breaks and word order: "Ann Aly" isn't "Anna Ly".
-- A letter such as ø, ħ, ð or æ matches the plain letters that are typed for it. The vowel points of
-  Arabic and Hebrew are ignored, but Hindi's vowel signs and Japanese's voicing marks count.
+- A letter such as ø, ħ, ð or æ matches the plain letters that are typed for it, and sorts as they
+  do. For þ those are "th". The vowel points of Arabic and Hebrew are ignored, but Hindi's vowel
+  signs and Japanese's voicing marks count.
 - A name with no letter or digit is refused, and so is one that has none left once it's normalized.
   A combining mark or a symbol such as ™ isn't a letter.
 - One name and birth date is one registrant, even if two people share them.

@@ -41,8 +41,9 @@ fn simplify(name: Str) -> Text {
     spaced.push(' ')
   }
 
-  // This folds the letters that don't decompose, such as "ø", and drops optional vowel points.
-  text_search.fold(spaced).words().list().join(" ")
+  // This folds the letters that don't decompose, such as "ø", and drops optional vowel points. It
+  // doesn't know "þ".
+  text_search.fold(spaced).replace("þ", "th").words().list().join(" ")
 }
 
 // Unicode counts some of these as letters, but a clerk may type any of them as "'".

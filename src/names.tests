@@ -49,6 +49,12 @@ test "different names stay different" {
   expect normalize("राम") != normalize("रमा")
 }
 
+test "matching is exact, as README.md warns" {
+  expect normalize("Müller") != normalize("Mueller")
+  expect normalize("O'Brien") != normalize("O Brien")
+  expect normalize("Hùng") == normalize("Hưng")
+}
+
 test "names that differ in a rare character stay different" {
   // Registries give private-use codes to the Chinese characters that Unicode lacks.
   expect normalize("王\u{e000}") != normalize("王\u{e001}")
