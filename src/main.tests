@@ -1061,6 +1061,118 @@ test "a move and its withdrawal can both wait on the desk, and a cut keeps the v
   with_tool(() => expect play(script, "--counties 2 --trace {calm}").stdout.contains(trace))
 }
 
+test "a move that's withdrawn on the desk keeps the voter on her roll" with scenarios {
+  script = """
+    2027-03-01 09:00|1|register|Ann Lee|1990-08-06|2|12 Elm St
+    2027-03-02 08:00|2|down|2027-03-02 12:00
+    2027-03-02 10:00|2|move|Ann Lee|1990-08-06|1|5 Oak Ave
+    2027-03-02 10:05|2|withdraw|3
+    2027-03-02 12:01|1|look
+    2027-03-02 12:30|1|look
+    2027-03-02 12:30|2|look
+    """
+
+  output = """
+    2027-03-02 12:01  county 1 has 1 active and 0 pending
+      Ann Lee (1990-08-06) at 12 Elm St, precinct 1-2
+
+    2027-03-02 12:30  county 1 has 1 active and 0 pending
+      Ann Lee (1990-08-06) at 12 Elm St, precinct 1-2
+
+    2027-03-02 12:30  county 2 has 0 active and 0 pending
+
+    Ann Lee (1990-08-06): active at 12 Elm St, precinct 1-2
+      registered 2027-03-01
+      address 12 Elm St, precinct 1-2
+      address 5 Oak Ave, precinct 2-1
+      line 1: registration completed
+      line 3: move cancelled, as it was withdrawn
+
+    Registrations  1 completed, 0 cancelled
+    Moves          0 completed, 1 cancelled
+    Retirements    0 completed, 0 cancelled
+    Voters         1 active, 0 retired
+    Duplicates     0 merged
+
+    """
+
+  expect_played(script, "--counties 2 {calm}", output)
+}
+
+test "a form that's ahead of a withdrawal on the desk doesn't let its move out" with scenarios {
+  script = """
+    2027-03-01 09:00|1|register|Ann Lee|1990-08-06|2|12 Elm St
+    2027-03-01 09:05|1|register|Bo Ng|1990-08-06|2|14 Elm St
+    2027-03-02 08:00|2|cut|2027-03-02 11:00
+    2027-03-02 09:00|2|move|Ann Lee|1990-08-06|1|5 Oak Ave
+    2027-03-02 10:00|2|down|2027-03-02 12:00
+    2027-03-02 10:10|2|move|Ann Lee|1990-08-06|3|9 River Way
+    2027-03-02 10:15|2|move|Bo Ng|1990-08-06|1|7 Oak Ave
+    2027-03-02 10:20|2|withdraw|4
+    2027-03-02 10:21|2|withdraw|6
+    2027-03-02 12:01|1|look
+    2027-03-02 12:02|2|look
+    2027-03-02 12:05|2|cut|2027-03-09 08:00
+    2027-03-08 12:00|1|look
+    """
+
+  output = """
+    2027-03-02 12:01  county 1 has 1 active and 0 pending
+      Ann Lee (1990-08-06) at 12 Elm St, precinct 1-2
+
+    2027-03-02 12:02  county 2 has 1 active and 0 pending
+      Bo Ng (1990-08-06) at 7 Oak Ave, precinct 2-1
+
+    2027-03-08 12:00  county 1 has 1 active and 0 pending
+      Ann Lee (1990-08-06) at 12 Elm St, precinct 1-2
+
+    Ann Lee (1990-08-06): active at 12 Elm St, precinct 1-2
+      registered 2027-03-01
+      address 12 Elm St, precinct 1-2
+      address 5 Oak Ave, precinct 2-1
+      address 9 River Way, precinct 2-3
+      line 1: registration completed
+      line 4: move cancelled, as it was withdrawn
+      line 6: move cancelled, as it was withdrawn
+
+    Bo Ng (1990-08-06): active at 7 Oak Ave, precinct 2-1
+      registered 2027-03-01
+      address 14 Elm St, precinct 1-2
+      address 7 Oak Ave, precinct 2-1
+      line 2: registration completed
+      line 7: move completed
+
+    Registrations  2 completed, 0 cancelled
+    Moves          1 completed, 2 cancelled
+    Retirements    0 completed, 0 cancelled
+    Voters         2 active, 0 retired
+    Duplicates     0 merged
+
+    """
+
+  expect_played(script, "--counties 2 {calm}", output)
+}
+
+test "a move that's withdrawn during a random crash is only taken, withdrawn and closed"
+    with scenarios {
+  script = """
+    2027-03-01 09:00|1|register|Ann Lee|1990-08-06|2|12 Elm St
+    2027-03-01 10:00|2|move|Ann Lee|1990-08-06|1|5 Oak Ave
+    2027-03-01 10:05|2|withdraw|2
+    """
+
+  trace = """
+    2027-03-01 16:42  county 2 restarts
+    2027-03-01 16:42  county 2 takes form 0: move of "Ann Lee" (1990-08-06) in precinct 2-1, filled in 2027-03-01 10:00
+    2027-03-01 16:42  county 2 withdraws form 0
+    2027-03-01 16:42  county 2 closes form 0: cancelled, as it was withdrawn
+    Ann Lee (1990-08-06): active at 12 Elm St, precinct 1-2
+    """
+
+  options = "--seed 6 --counties 2 --drop 0 --repeat 0 --delay 0 --trace"
+  with_tool(() => expect play(script, options).stdout.contains(trace))
+}
+
 type Entries = List<Entry> where it.size <= 20
 type Delay = u16 where it <= 3000
 data Trouble { seed: Int, crashes: u8, drop: Percent, repeat: Percent, delay: Delay }
