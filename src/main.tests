@@ -1253,3 +1253,97 @@ test "no look lists a withdrawal, or a move that has been withdrawn" (
     }
   })
 }
+
+// Ann and Bo are on the roll of county 1, their home office. County 2 takes moves for them while
+// it's out of touch from 8:00 to 12:00, and any withdrawals come by 12:00.
+table Mover | person: Str {
+  ann       | "Ann Lee|1990-08-05"
+  bo        | "Bo Ng|1990-08-08"
+}
+
+type Hour = Int where 8 <= it <= 11
+type Wait = Int where 1 <= it <= 4
+data Move { voter: Mover, hour: Hour, withdrawn_after: Wait? }
+type Moves = List<Move> where it.size <= 8
+
+fn at_hour(hour: Int) -> Text { "2027-03-02 {hour.zero_pad(2)}:00" }
+
+// Each move's precinct is its line number.
+fn morning_script(moves: [Move]) -> Text {
+  var script = ""
+  for index, move in moves {
+    script.add("{at_hour(move.hour)}|2|move|{move.voter.person}|{index + 1}|x\n")
+  }
+
+  for index, move in moves {
+    wait = move.withdrawn_after else continue
+    script.add("{at_hour(min(move.hour + wait, 12))}|2|withdraw|{index + 1}\n")
+  }
+
+  for voter in Mover.all {
+    script.add("2027-03-01 09:00|1|register|{voter.person}|1|x\n")
+  }
+
+  script
+}
+
+type Outage = down | cut | both
+
+test "nobody leaves a roll for moves that are withdrawn before their office is back in touch" (
+  moves: Moves,
+  outages: [Outage; 4],
+  trouble: Trouble,
+) with scenarios {
+  set_time_limit(120s)
+
+  // All of Ann's are withdrawn, and Bo's may go through.
+  var script = morning_script(moves.map(move => {
+    if move.voter is :ann {
+      Move { ..move, withdrawn_after: move.withdrawn_after else 1 }
+    } else {
+      move
+    }
+  }))
+
+  for index, outage in outages {
+    for kind in ["down", "cut"] {
+      if outage is :both or outage.name == kind {
+        script.add("{at_hour(8 + index)}|2|{kind}|{at_hour(9 + index)}\n")
+      }
+    }
+  }
+
+  with_tool(() => {
+    run = play(script, "--trace {trouble.options()}")
+    expect run.exit_code == 0 and run.stdout.contains("county 1 activates ann lee")
+    expect not run.stdout.contains("deactivates ann lee")
+  })
+}
+
+test "a move takes one round trip after a restart, whatever else is withdrawn on the desk" (
+  moves: Moves,
+) with scenarios {
+  set_time_limit(120s)
+  script = morning_script(moves) + "{at_hour(8)}|2|down|{at_hour(12)}\n2027-03-02 12:02|2|look"
+  in_order = moves.sorted_by(move => move.hour)
+  with_tool(() => {
+    look = split_looks(play(script, "--counties 3 {calm}").stdout).0[0]
+    for voter in Mover.all {
+      first = in_order.first_where(move => move.voter == voter) else continue
+      expect look.contains(voter.person.cut('|').0) == (first.withdrawn_after is none)
+    }
+  })
+}
+
+test "a form waits just one round trip for a withdrawn move that's ahead of it on the desk"
+    with scenarios {
+  script = """
+    2027-03-02 08:00|2|down|2027-03-02 12:00
+    2027-03-02 10:00|2|move|Ann Lee|1990-08-06|1|5 Oak Ave
+    2027-03-02 10:05|2|withdraw|2
+    2027-03-02 10:10|2|register|Ann Lee|1990-08-06|1|5 Oak Ave
+    """
+
+  activation = "2027-03-02 12:04  county 2 activates ann lee"
+  with_tool(() => expect play(script, "--counties 2 --trace {calm}").stdout.contains(activation))
+}
