@@ -308,7 +308,7 @@ spec fn is_safe_mail(
   envelope: Envelope,
 ) -> Bool {
   match envelope.message {
-    :ask(_) => true
+    :ask(_) | :ask_both(_) => true
     :file(file) => is_safe(all, latest(newest, count, file.key), file.key, file.value)
     :receipt(key, version) =>
       all.get(envelope.from) is some(sender) and version <= sender.file(key).forms.size
@@ -327,8 +327,12 @@ spec fn new_version(
 }
 
 spec fn is_real_ask(taken: SpecMap<FormId, Form>, envelope: Envelope) -> Bool {
-  :ask(form) = envelope.message else return true
-  taken.get(form.id) == form
+  match envelope.message {
+    :ask(form) => taken.get(form.id) == form
+    :ask_both(pair) =>
+      taken.get(pair.move.id) == pair.move and taken.get(pair.withdrawal.id) == pair.withdrawal
+    :file(_) | :receipt(_, _) => true
+  }
 }
 
 // The forms that have been taken, once `office` goes on to handle `input`.

@@ -3,7 +3,7 @@ import ./forms { Action }
 import ./samples { ann, for_ann, move, on, register }
 
 type Three = Int where 1 <= it <= 3
-type Kind = register | move | retire | withdraw(back: Three)
+type Kind = register | move | retire | withdraw(back: Three, brings_move: Bool)
 
 // `which` picks one of the messages in flight.
 type Event =
@@ -26,7 +26,7 @@ fn action_of(kind: Kind, office: Office) -> Action {
     :register => register(1)
     :move => move(2)
     :retire => :retire
-    :withdraw(back) => :withdraw(office.forms_taken - back)
+    :withdraw(back, _) => :withdraw(office.forms_taken - back)
   }
 }
 
@@ -56,7 +56,8 @@ test "whatever the network does, a voter is active once at most, and every form 
       :enter(county, kind, day, minute, is_capitals) => {
         person = if is_capitals { samples.person("ANN LEE", "1970-01-01") } else { ann() }
         action = action_of(kind, cluster.offices[County(county)])
-        request = Request { person, action, filled_in: on(day, minute) }
+        brings_move = kind is :withdraw(_, true)
+        request = Request { person, action, filled_in: on(day, minute), brings_move }
         taken.push(cluster.offices[County(county)].next_form(request))
         _ = cluster.enter(County(county), request)
       }

@@ -13,14 +13,19 @@ import ./places { County, CountyCount, Precinct }
 import ./records { VoterKey }
 import ./voter_files { Custody, VoterFile, home_county, is_older }
 
+pub data WithdrawnMove { move: Form, withdrawal: Form }
+  where move.person.key == withdrawal.person.key
+
 pub type Message =
   | ask(Form)                              // Please decide this form.
+  | ask_both(WithdrawnMove)                // Please decide the withdrawal, and then its move.
   | file(Frozen<VoterFile>)                // This is the latest version that the sender has.
   | receipt(key: VoterKey, version: Size)  // The sender has this version, or a later one.
 
 pub fn Message.voter(self) -> VoterKey {
   match self {
     :ask(form) => form.person.key
+    :ask_both(pair) => pair.move.person.key
     :file(file) => file.key
     :receipt(key, _) => key
   }
@@ -146,6 +151,7 @@ pub spec fn may_follow(county: County, before: VoterFile, after: VoterFile) -> B
 pub spec fn is_truthful(office: Office, envelope: Envelope) -> Bool {
   match envelope.message {
     :ask(form) => office.is_pending(form)
+    :ask_both(pair) => office.is_pending(pair.move) and office.is_pending(pair.withdrawal)
     :file(file) => identical(file.value, office.file(file.key))
     :receipt(key, version) =>
       envelope.from == office.county and version <= office.file(key).forms.size
@@ -185,11 +191,16 @@ spec fn is_receipt_for(input: Input, county: County, file: VoterFile) -> Bool {
   envelope.from == county and key == file.key and version >= file.forms.size
 }
 
+pub spec fn asks_about(message: Message, form: Form) -> Bool {
+  message == :ask(form)
+    or (message is :ask_both(pair) and (form == pair.move or form == pair.withdrawal))
+}
+
 // The form was pending in the office, or else `input` brought it.
 pub spec fn has_heard_of(office: Office, input: Input, form: Form) -> Bool {
   office.is_pending(form) or match input {
     :request(request) => form == office.next_form(request)
-    :mail(envelope) => envelope.message == :ask(form)
+    :mail(envelope) => asks_about(envelope.message, form)
     :sync => false
   }
 }
@@ -317,6 +328,10 @@ pub fn Office.step(edit self, input: Input) -> List<Envelope> {
     :request(request) => @take_form(request)
     :mail(envelope) => match envelope.message {
       :ask(form) => @answer(envelope.from, form)
+      :ask_both(pair) => {
+        @decide_if_keeper(pair.withdrawal)
+        @answer(envelope.from, pair.move)
+      }
       :file(file) => {
         receipt = Message.receipt(file.key, file.custody().version)
         [Envelope { from: @county, to: envelope.from, message: receipt }] + @learn(file)
@@ -343,6 +358,7 @@ fn Office.take_form(edit self, request: Request) -> List<Envelope> {
   }
 
   @settle(key)
+  if request.brings_move and @ask_with_move(form) is some(envelope) { return [envelope] }
   @ask_keeper(key)
 }
 
@@ -448,6 +464,16 @@ fn Office.ask_keeper(self, key: VoterKey) -> List<Envelope> {
   waiting = @pending.get(key) else return []
   first = waiting.first() else panic("a voter with no pending forms has no entry")
   [Envelope { from: @county, to: @custody(key).keeper, message: :ask(first) }]
+}
+
+// Asks about a withdrawal and its move in one message, so that the move can't arrive alone, and the
+// forms behind it wait for just one reply. Returns none unless the move is the next of those forms.
+fn Office.ask_with_move(self, withdrawal: Form) -> Envelope? {
+  key = withdrawal.person.key
+  move = try (try @pending.get(key)).first_where(form => not form.is_withdrawal())
+  if withdrawal.action != :withdraw(move.id.serial) { return none }
+  message = Message.ask_both(WithdrawnMove { move, withdrawal })
+  Envelope { from: @county, to: @custody(key).keeper, message }
 }
 
 fn Office.send_file(self, key: VoterKey, recipients: [County]) -> List<Envelope> {

@@ -167,6 +167,31 @@ test "a move that's withdrawn before its request gets through never deactivates 
   expect state.first_outcome(2) == :cancelled(:withdrawn) and not state.has_pending()
 }
 
+fn Offices.withdraw_held_move(edit self, county: Int, serial: Int, day: Int) -> List<Envelope> {
+  @all[county - 1].step(:request(Request { ..for_ann(:withdraw(serial), day), brings_move: true }))
+}
+
+test "a move that goes with its withdrawal is decided in one round trip, and moves nobody" {
+  var state = Offices {}
+  state.complete(1, register(1), 1)
+  _ = state.enter(2, move(2), 2)
+  ask = state.withdraw_held_move(2, 0, 3)
+  reply = state.deliver(ask + ask)
+  expect state.active() == [precinct(1, 1)]
+
+  _ = state.deliver(reply)
+  expect state.first_outcome(2) == :cancelled(:withdrawn) and not state.has_pending()
+}
+
+test "a move doesn't overtake an earlier form by going with its withdrawal" {
+  var state = Offices {}
+  _ = state.enter(2, register(1), 1)
+  _ = state.enter(2, move(2), 2)
+  ask = state.withdraw_held_move(2, 1, 3)
+  state.deliver_all(ask)
+  expect state.at(2).files[ann().key].forms.map(form => form.id.serial) == [-1, 0, 1]
+}
+
 test "a move that's withdrawn while its confirmation is in the mail never activates the voter" {
   var state = Offices {}
   state.complete(1, register(1), 1)
