@@ -1,9 +1,6 @@
 # Notes
 
 ## Open questions
-- Should a move that has already gone through be withdrawn too? The ticket speaks of a pending move,
-  but says that a withdrawn one ends as cancelled. Whether it's still pending depends on the
-  network, and by rule 9 the report mustn't. So it's cancelled however late the withdrawal comes.
 - May the reason for a line of an unknown kind mention `withdraw`? It lists the other kinds alone,
   because a script with no withdrawal has to print what it did before.
 
@@ -26,6 +23,8 @@
    crashes and cuts.
 10. A look changes no office, and looks in one minute never show a voter in two precincts.
 11. A withdrawal changes the outcome of no other form, and nothing about any other voter.
+12. If a move's request hasn't left its office when it's withdrawn, no other office takes the voter
+    off its roll for that move.
 
 ## Other rules
 - Normalizing ignores case, accents, apostrophes and invisible characters, and treats other
@@ -59,11 +58,15 @@
 - Any office can retire any voter. A retired voter can register again, and then keeps their first
   registration date.
 - One office's forms for a voter reach the file in the order that it took them. A withdrawal goes
-  ahead of those that are waiting, so a move whose request hasn't got out takes nobody off a roll.
+  ahead of those that are waiting.
+- While a move's withdrawal is on the desk, the office doesn't ask for the move, even if it has
+  asked before. The two then go out together, in the minute that the withdrawal is taken. An office
+  that has the voter on its own roll may still complete such a move, and revise it in that minute.
 - A withdrawal uses up no form number. A second one for the same move is ignored, even by the trace,
   though its TIME counts toward the run's days.
-- A withdrawal sends messages, so as with any added form, the same seed's random faults may then
-  fall on other messages. That can show in looks and traces, but never in the report.
+- A withdrawal sends messages, and an added look can change the run's days. So as with any added
+  form, the same seed's random faults may then fall elsewhere. That can show in looks and traces,
+  but never in the report.
 - A clerk can always take a form, but a first registration stays pending until the voter's home
   office has answered. The birth date picks that office.
 - Nothing times out, and syncs don't back off. While an office is down, forms that it has to decide

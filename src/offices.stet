@@ -7,7 +7,8 @@
 // So may a withdrawal, which takes the same way to the keeper, as the move may be decided already.
 //
 // Whoever runs an office has to save all of it after each step, and only then send the messages
-// that the step returned. Any of those may be lost, delayed or repeated.
+// that the step returned. Any of those may be lost, delayed or repeated. An ask about a move whose
+// withdrawal is waiting to be entered has to be held back, for the withdrawal to bring along.
 import ./forms { Form, FormId, Request, withdrawn_ids, withdraws }
 import ./places { County, CountyCount, Precinct }
 import ./records { VoterKey }

@@ -70,6 +70,8 @@ pub type Run {
   upcoming: Deque<Line>,  // The script's lines whose time hasn't come.
   first_withdrawals: Map<Int, Int>,  // The script's, by the line of the move that they name.
   moves_to_withdraw: Map<Int, Form> = Map(),  // Those moves, once they've been taken.
+  withdrawals_on_desks: Set<Int> = Set(),  // By the line of the move that they name.
+  held_moves: Set<Int> = Set(),  // The lines of the moves whose requests were held back for those.
   sites: Map<County, Site>,
   cuts: Map<County, Int> = Map(),  // When each office that's cut off will be reconnected.
   rng: Rng,
@@ -236,6 +238,7 @@ fn Run.play_scripted_minute(edit self) {
       }))
       :withdraw(move_line) => if @first_withdrawals[move_line] == line.number {
         @sites[line.county].desk.push_back(:withdrawal(move_line, line.time))
+        @withdrawals_on_desks.add(move_line)
       }
       :down(until) => @keep_down(line.county, until.since(@plan.first_day))
       :cut(until) => @cut_off(line.county, until.since(@plan.first_day))
@@ -312,7 +315,9 @@ fn Run.tend_office(edit self, county: County) {
 
   while @sites[county].desk.first() is some(paper) {
     if not @attempt(county, :enter(@visit(paper))) { return }
-    _ = @sites[county].desk.pop_front()
+    if @sites[county].desk.pop_front() is some(:withdrawal(move_line, _)) {
+      @withdrawals_on_desks.swap_remove(move_line)
+    }
   }
 
   // The offices take turns.
@@ -325,7 +330,13 @@ fn Run.visit(self, paper: Paper) -> Visit {
     :form(visit) => visit
     :withdrawal(move_line, filled_in) => {
       move = @moves_to_withdraw[move_line]
-      request = Request { person: move.person, action: :withdraw(move.id.serial), filled_in }
+      request = Request {
+        person: move.person,
+        action: :withdraw(move.id.serial),
+        filled_in,
+        brings_move: @held_moves.has(move_line),
+      }
+
       Visit { identity: :scripted(move.person.key), county: move.id.county, request }
     }
   }
@@ -350,10 +361,23 @@ fn Run.attempt(edit self, county: County, work: Work) -> Bool {
   mail = @step(county, work)
   sent_count = if is_failing { @rng.between(0, mail.size) } else { mail.size }
   for at, id in mail {
-    if at >= sent_count or @cuts.has(county) or not @network.send(id, @now) { @cluster.discard(id) }
+    if at >= sent_count or @cuts.has(county) or @hold_back(id) or not @network.send(id, @now) {
+      @cluster.discard(id)
+    }
   }
 
   if is_failing { @crash(county) }
+  true
+}
+
+// Returns true if the message asks for a move whose withdrawal is still on the desk. The keeper
+// would deactivate the voter for nothing, so the move goes out with its withdrawal instead.
+fn Run.hold_back(edit self, id: MailId) -> Bool {
+  if @withdrawals_on_desks.is_empty() { return false }
+  :ask(form) = @cluster.in_flight[id].message else return false
+  line = @line_numbers.get(form.id) else return false  // A withdrawal has none.
+  if not @withdrawals_on_desks.has(line) { return false }
+  @held_moves.add(line)
   true
 }
 
