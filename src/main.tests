@@ -431,6 +431,70 @@ test "a bad script isn't played, and each bad line is named" with scenarios {
   with_tool(() => expect play(script, "--trace") == CommandResult { exit_code: 2, stderr })
 }
 
+test "a script's lines may end in a bare carriage return, even after a comment" with scenarios {
+  script = "# March\r"
+    + "2027-03-01 09:00|1|register|Ann Lee|1990-08-06|2|12 Elm St\r"
+    + "2027-03-02 09:00|2|register|Bo Ng|1984-01-15|1|7 Oak Ave\r"
+
+  output = """
+    Ann Lee (1990-08-06): active at 12 Elm St, precinct 1-2
+      registered 2027-03-01
+      address 12 Elm St, precinct 1-2
+      line 2: registration completed
+
+    Bo Ng (1984-01-15): active at 7 Oak Ave, precinct 2-1
+      registered 2027-03-02
+      address 7 Oak Ave, precinct 2-1
+      line 3: registration completed
+
+    Registrations  2 completed, 0 cancelled
+    Moves          0 completed, 0 cancelled
+    Retirements    0 completed, 0 cancelled
+    Voters         2 active, 0 retired
+    Duplicates     0 merged
+
+    """
+
+  expect_played(script, "", output)
+}
+
+test "a script may mix its line ends, and LINE counts them all" with scenarios {
+  script = "# March\r"
+    + "2027-03-01 09:00|1|register|Ann Lee|1990-08-06|2|12 Elm St\n\r\n"
+    + "2027-03-02 10:00|2|move|Ann Lee|1990-08-06|1|5 Oak Ave\r\r\n"
+    + "2027-03-03 10:00|3|move|Ann Lee|1990-08-06|3|9 River Way\r\n"
+    + "#\tThe lease fell through.\r"
+    + "2027-03-03 11:00|3|withdraw|6"
+
+  output = """
+    Ann Lee (1990-08-06): active at 5 Oak Ave, precinct 2-1
+      registered 2027-03-01
+      address 12 Elm St, precinct 1-2
+      address 5 Oak Ave, precinct 2-1
+      address 9 River Way, precinct 3-3
+      line 2: registration completed
+      line 4: move completed
+      line 6: move cancelled, as it was withdrawn
+
+    Registrations  1 completed, 0 cancelled
+    Moves          1 completed, 1 cancelled
+    Retirements    0 completed, 0 cancelled
+    Voters         1 active, 0 retired
+    Duplicates     0 merged
+
+    """
+
+  expect_played(script, "", output)
+}
+
+test "a comment that hides a form behind a line separator is refused" with scenarios {
+  script = "2027-03-01 08:00|1|look\r"
+    + "# March\u{2028}2027-03-01 09:00|1|register|Ann Lee|1990-08-06|2|12 Elm St\n"
+
+  stderr = "line 2: it has a vertical tab, a form feed, U+0085, U+2028 or U+2029\n"
+  with_tool(() => expect play(script) == CommandResult { exit_code: 2, stderr })
+}
+
 test "a script that can't be read is refused" with scenarios {
   stderr = "voter-rolls: \"missing.txt\": no such file or folder\n"
   with_tool(
