@@ -88,6 +88,11 @@ pub fn parse(contents: [u8], counties: CountyCount) -> Script fails BadScript {
     }
   }
 
+  // No line, even one that's skipped, has another hidden in it.
+  claim if succeeds {
+    every written in split_lines(contents) { is_one_line(written) }
+  }
+
   claim if succeeds {
     every line in result.lines { is_in_limits(line, counties) }
   }
@@ -157,6 +162,17 @@ spec fn withdraws_only_own_moves(lines: [Line]) -> Bool {
       }
     }
   }
+}
+
+// It has none of the characters at which Unicode breaks a line.
+spec fn is_one_line(written: [u8]) -> Bool {
+  not written.has('\n')
+    and not written.has('\r')
+    and not written.contains("\u{b}")
+    and not written.contains("\u{c}")
+    and not written.contains("\u{85}")
+    and not written.contains("\u{2028}")
+    and not written.contains("\u{2029}")
 }
 
 spec fn is_in_limits(line: Line, counties: Int) -> Bool {

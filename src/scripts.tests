@@ -24,6 +24,56 @@ test "forms go by time and then as written, and skipped lines still count" {
 
 test "a script may have nothing to play" { expect parse(each("", "\n", "# Soon"), 4).lines == [] }
 
+table Content | text: Str {
+  form        | "2027-03-01 09:00|1|move|Ann|1970-01-01|1|x"
+  empty       | ""
+  blank       | " \t"
+  comment     | " #\tÅ…"
+  old_comment | "#"  // The test adds Windows-1252's "…", which is the byte 0x85.
+}
+
+table Ending | text: Str {
+  lf         | "\n"
+  cr         | "\r"
+  cr_lf      | "\r\n"
+}
+
+table OtherBreak      | text: Str {
+  vertical_tab        | "\u{b}"
+  form_feed           | "\u{c}"
+  next_line           | "\u{85}"
+  line_separator      | "\u{2028}"
+  paragraph_separator | "\u{2029}"
+}
+
+test "every line is read under its own number, however the lines end" (
+  lines: List<(Content, Ending)>,
+) {
+  var contents = List<u8>(), number = 0, forms = List<Int>()
+  for (content, ending) in lines {
+    // A line feed right after a carriage return is part of the same ending.
+    if (content, ending) is not (:empty, :lf) or not contents.ends_with("\r") { number += 1 }
+    if content is :form { forms.push(number) }
+    contents.extend(content.bytes())
+    contents.extend(ending.text)
+  }
+
+  expect parse(contents, 4).lines.map(line => line.number) == forms
+}
+
+fn Content.bytes(self) -> List<u8> {
+  ellipsis: List<u8> = if self is :old_comment { [0x85] } else { [] }
+  concat([@text, ellipsis])
+}
+
+test "any line with another kind of line break is bad, wherever that is in it" {
+  written = each(Content.all).bytes()
+  at = each(0..=written.size)
+  ending = each(Ending.all).text
+  contents = concat(["#", ending, written[..at], each(OtherBreak.all).text, written[at..], ending])
+  expect bad_lines(contents).map(line => line.number) == [2]
+}
+
 test "every bad line is named, even one that isn't UTF-8" {
   latin_1: List<u8> = [0xe9]
   contents = concat(["x\n2027-03-01 09:00|1|retire|Ann|1970-01-01\n#", latin_1, "\n", latin_1])
