@@ -25,6 +25,7 @@
 11. A withdrawal changes the outcome of no other form, and nothing about any other voter.
 12. If a move's request hasn't left its office when it's withdrawn, no other office takes the voter
     off its roll for that move.
+13. No line of a script is lost: each is played, or is blank or a comment, or the script is refused.
 
 ## Other rules
 - Normalizing ignores case, accents, apostrophes and invisible characters, and treats other
@@ -86,6 +87,9 @@
   from 0 to 65,535. Anything else is a bad option.
 - A script is UTF-8, and may begin with a byte order mark. A line in another encoding is bad, unless
   it's a comment. A comment may be indented, and a line of just spaces and tabs is blank.
+- U+0085, U+2028 and U+2029 are looked for as their UTF-8 bytes, even in a comment in another
+  encoding. So the lone byte 0x85, which is Windows-1252's "…", is fine there. A line that has one
+  of the five forbidden breaks and is bad anyway, as for a control character, gets that reason.
 - Any Unicode space around a field is ignored, but a tab is a control character. COUNTY and PRECINCT
   are plain digits, and the word after COUNTY is in lower case. A bad line gets one reason.
 - A script with nothing to play is fine, and its report is just the counts.

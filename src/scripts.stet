@@ -55,6 +55,7 @@ pub fn Script.first_withdrawals(self) -> Map<Int, Int> {
 pub table Problem   | explanation: Str {
   not_utf8          | "it isn't UTF-8"
   control_character | "it has a control character, such as a tab"
+  other_line_break  | "it has a vertical tab, a form feed, U+0085, U+2028 or U+2029"
   empty_field       | "it has an empty field"
   unknown_kind      | "expected TIME|COUNTY| and then register, move, retire, down, cut or look"
   address_fields    | "expected NAME|BORN|PRECINCT|STREET after register or move"
@@ -107,6 +108,10 @@ pub fn parse(contents: [u8], counties: CountyCount) -> Script fails BadScript {
         lines.count(line => line.number == done + 1)
           == if is_skipped(split_lines(contents)[done]) { 0 } else { 1 }
       }
+    }
+
+    invariant if bad.is_empty() {
+      every done in 0..index { is_one_line(split_lines(contents)[done]) }
     }
 
     if is_skipped(written) { continue }
@@ -189,16 +194,38 @@ spec fn is_in_limits(line: Line, counties: Int) -> Bool {
   }
 }
 
+// A line ends at LF, CR or CR LF.
 fn split_lines(contents: [u8]) -> List<[u8]> {
-  (contents.strip_prefix("\u{feff}") else contents).split('\n').list()
+  claim every line in result { not line.has('\n') and not line.has('\r') }
+
+  var lines = List<[u8]>()
+  for part in (contents.strip_prefix("\u{feff}") else contents).split('\n') {
+    for line in (part.strip_suffix("\r") else part).split('\r') { lines.push(line) }
+  }
+
+  lines
 }
 
-fn is_skipped(written: [u8]) -> Bool { written.trim().first() is none | some('#') }
+// Some editors end a line at these, so what follows one could be meant as a line of its own.
+fn has_other_break(written: [u8]) -> Bool {
+  claim result or written.has('\n') or written.has('\r') or is_one_line(written)
+
+  ["\u{b}", "\u{c}", "\u{85}", "\u{2028}", "\u{2029}"].any(other => written.contains(other))
+}
+
+fn is_blank_or_comment(written: [u8]) -> Bool { written.trim().first() is none | some('#') }
+
+fn is_skipped(written: [u8]) -> Bool {
+  is_blank_or_comment(written) and not has_other_break(written)
+}
 
 fn parse_line(number: Int, written: [u8], counties: CountyCount) -> Line fails Problem {
   claim if succeeds { result.number == number and is_in_limits(result, counties) }
+  claim if succeeds { not has_other_break(written) }
 
-  text = (written.strip_suffix("\r") else written).utf8() else fail Problem.not_utf8
+  // It would have been skipped if it had no such break.
+  if is_blank_or_comment(written) { fail Problem.other_line_break }
+  text = written.utf8() else fail Problem.not_utf8
   if text.chars.any(c => unicode.category(c) is :control) { fail Problem.control_character }
   fields = text.split('|').map(field => unicode.trim(field))
   if fields.any(field => field.is_empty()) { fail Problem.empty_field }
@@ -206,7 +233,9 @@ fn parse_line(number: Int, written: [u8], counties: CountyCount) -> Line fails P
   [when, office, kind, ..] = fields else fail Problem.unknown_kind
   time = parse_time(when) else fail Problem.bad_time
   county = parse_number(office, counties) else fail Problem.bad_county
-  Line { number, time, county: County(county), event: parse_event(kind, fields[3..], time) }
+  event = parse_event(kind, fields[3..], time)
+  if has_other_break(written) { fail Problem.other_line_break }
+  Line { number, time, county: County(county), event }
 }
 
 fn parse_event(kind: Str, details: [Str], time: Minute) -> Event fails Problem {

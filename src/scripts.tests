@@ -82,42 +82,46 @@ test "every bad line is named, even one that isn't UTF-8" {
 }
 
 test problem {
-  "2000-01-01 00:00|1|move|A|2000-01-01|1|#"         => none
-  "2099-12-31 23:59|4|move|7|0001-01-01|9999|x"      => none
-  "2027-03-01 09:00|1|retire|A\u{200d}n|1970-01-01"  => none
-  "1999-12-31 23:59|1|retire|Ann|1970-01-01"         => :bad_time
-  "2100-01-01 00:00|1|retire|Ann|1970-01-01"         => :bad_time
-  "2027-02-29 09:00|1|retire|Ann|1970-01-01"         => :bad_time
-  "2027-03-01 09:00|0|retire|Ann|1970-01-01"         => :bad_county
-  "2027-03-01 09:00|5|retire|Ann|1970-01-01"         => :bad_county
-  "2027-03-01 09:00|+1|retire|Ann|1970-01-01"        => :bad_county
-  "2027-03-01 09:00|1"                               => :unknown_kind
-  "2027-03-01 09:00|1|look"                          => none
-  "2027-03-01 09:00|1|look|Ann"                      => :look_fields
-  "2027-03-01 09:00|1|down|2027-03-01 09:01"         => none
-  "2027-03-01 09:00|1|down|2027-03-01 09:00"         => :until_too_early
-  "2027-03-01 09:00|1|down|2027-02-28 23:00"         => :until_too_early
-  "2027-03-01 09:00|1|down|2100-01-01 00:00"         => :bad_until
-  "2027-03-01 09:00|1|down"                          => :outage_fields
-  "2027-03-01 09:00|1|cut|2099-12-31 23:59"          => none
-  "2027-03-01 09:00|1|cut|2027-03-01 09:00"          => :until_too_early
-  "2027-03-01 09:00|1|cut|2027-03-02 09:00|x"        => :outage_fields
-  "2027-03-01 09:00|1|Retire|Ann|1970-01-01"         => :unknown_kind
-  "2027-03-01 09:00|1|retire|Ann"                    => :retire_fields
-  "2027-03-01 09:00|1|retire|Ann|1970-01-01|1|x"     => :retire_fields
-  "2027-03-01 09:00|1|move|Ann|1970-01-01|1"         => :address_fields
+  "2000-01-01 00:00|1|move|A|2000-01-01|1|#"     => none
+  "2099-12-31 23:59|4|move|7|0001-01-01|9999|x"  => none
+  "2027-03-01 09:00|1|retire|A\u{200d}n|1970-01-01" => none
+  "1999-12-31 23:59|1|retire|Ann|1970-01-01"     => :bad_time
+  "2100-01-01 00:00|1|retire|Ann|1970-01-01"     => :bad_time
+  "2027-02-29 09:00|1|retire|Ann|1970-01-01"     => :bad_time
+  "2027-03-01 09:00|0|retire|Ann|1970-01-01"     => :bad_county
+  "2027-03-01 09:00|5|retire|Ann|1970-01-01"     => :bad_county
+  "2027-03-01 09:00|+1|retire|Ann|1970-01-01"    => :bad_county
+  "2027-03-01 09:00|1"                           => :unknown_kind
+  "2027-03-01 09:00|1|look"                      => none
+  "2027-03-01 09:00|1|look|Ann"                  => :look_fields
+  "2027-03-01 09:00|1|down|2027-03-01 09:01"     => none
+  "2027-03-01 09:00|1|down|2027-03-01 09:00"     => :until_too_early
+  "2027-03-01 09:00|1|down|2027-02-28 23:00"     => :until_too_early
+  "2027-03-01 09:00|1|down|2100-01-01 00:00"     => :bad_until
+  "2027-03-01 09:00|1|down"                      => :outage_fields
+  "2027-03-01 09:00|1|cut|2099-12-31 23:59"      => none
+  "2027-03-01 09:00|1|cut|2027-03-01 09:00"      => :until_too_early
+  "2027-03-01 09:00|1|cut|2027-03-02 09:00|x"    => :outage_fields
+  "2027-03-01 09:00|1|Retire|Ann|1970-01-01"     => :unknown_kind
+  "2027-03-01 09:00|1|retire|Ann"                => :retire_fields
+  "2027-03-01 09:00|1|retire|Ann|1970-01-01|1|x" => :retire_fields
+  "2027-03-01 09:00|1|move|Ann|1970-01-01|1"     => :address_fields
   "2027-03-01 09:00|1|register|Ann|1970-01-01|1|x|y" => :address_fields
-  "2027-03-01 09:00|1|retire|Ann|1970-01-01|"        => :empty_field
-  "2027-03-01 09:00|1|move|Ann|1970-01-01|1|  "      => :empty_field
-  "2027-03-01 09:00|1|retire|™|1970-01-01"           => :bad_name
-  "2027-03-01 09:00|1|retire|Ann|1970-02-30"         => :bad_birth_date
-  "2027-03-01 23:59|1|retire|Ann|2027-03-02"         => :not_yet_born
-  "2027-03-01 09:00|1|move|Ann|1970-01-01|0|x"       => :bad_precinct
-  "2027-03-01 09:00|1|move|Ann|1970-01-01|10000|x"   => :bad_precinct
-  "2027-03-01 09:00|1|retire|\tAnn|1970-01-01"       => :control_character
-  "2027-03-01 09:00|1|retire|A\rnn|1970-01-01"       => :control_character
+  "2027-03-01 09:00|1|retire|Ann|1970-01-01|"    => :empty_field
+  "2027-03-01 09:00|1|move|Ann|1970-01-01|1|  "  => :empty_field
+  "2027-03-01 09:00|1|retire|™|1970-01-01"       => :bad_name
+  "2027-03-01 09:00|1|retire|Ann|1970-02-30"     => :bad_birth_date
+  "2027-03-01 23:59|1|retire|Ann|2027-03-02"     => :not_yet_born
+  "2027-03-01 09:00|1|move|Ann|1970-01-01|0|x"   => :bad_precinct
+  "2027-03-01 09:00|1|move|Ann|1970-01-01|10000|x" => :bad_precinct
+  "2027-03-01 09:00|1|retire|\tAnn|1970-01-01"   => :control_character
+  "2027-03-01 09:00|1|retire|A\rnn|1970-01-01"   => :retire_fields
   "2027-03-01 09:00|1|move|Ann|1970-01-01|1|x\u{7f}" => :control_character
   "2027-03-01 09:00|1|move|Ann|1970-01-01|1|x\u{85}" => :control_character
+  "2027-03-01 09:00|1|look\u{2029}"              => :other_line_break
+  "#\u{85}"                                      => :other_line_break
+  "\u{c}"                                        => :other_line_break
+  "#\u{0}\u{1e}"                                 => none
 }
 
 // The problem with a line that comes above a move, a registration, a bad move and a withdrawal.
