@@ -319,10 +319,19 @@ pub fn Office.step(edit self, input: Input) -> List<Envelope> {
     if (old self).keeps(form.person.key) { @is_decided(form) }
   }
 
+  // Only if a withdrawal sends the file elsewhere can the move that came with it be left undecided.
+  claim if input is :mail(envelope) and envelope.message is :ask_both(pair) {
+    if (old self).keeps(pair.move.person.key) {
+      @is_decided(pair.withdrawal) and (@is_decided(pair.move) or not @keeps(pair.move.person.key))
+    }
+  }
+
   // A lost message is made up for: each sync asks again, and each ask gets the file in reply.
   claim if input is :sync { repeats_unanswered(self, result) }
-  claim if input is :mail(envelope) and envelope.message is :ask(form) {
-    if @files.has(form.person.key) { sends_file(result, form.person.key, envelope.from) }
+  claim if input is :mail(envelope) and envelope.message is :ask(_) | :ask_both(_) {
+    if @files.has(envelope.message.voter()) {
+      sends_file(result, envelope.message.voter(), envelope.from)
+    }
   }
 
   match input {
@@ -359,7 +368,7 @@ fn Office.take_form(edit self, request: Request) -> List<Envelope> {
   }
 
   @settle(key)
-  if request.brings_move and @ask_with_move(form) is some(envelope) { return [envelope] }
+  if request.brings_move and @ask_with_move(key) is some(envelope) { return [envelope] }
   @ask_keeper(key)
 }
 
@@ -467,11 +476,14 @@ fn Office.ask_keeper(self, key: VoterKey) -> List<Envelope> {
   [Envelope { from: @county, to: @custody(key).keeper, message: :ask(first) }]
 }
 
-// Asks about a withdrawal and its move in one message, so that the move can't arrive alone, and the
-// forms behind it wait for just one reply. Returns none unless the move is the next of those forms.
-fn Office.ask_with_move(self, withdrawal: Form) -> Envelope? {
-  key = withdrawal.person.key
-  move = try (try @pending.get(key)).first_where(form => not form.is_withdrawal())
+// Asks about the voter's latest withdrawal and its move in one message, so that the move can't
+// arrive alone, and later forms wait for just one reply. Returns none if it isn't the move's turn.
+fn Office.ask_with_move(self, key: VoterKey) -> Envelope? {
+  claim if result is some(envelope) { is_truthful(self, envelope) }
+
+  waiting = try @pending.get(key)
+  withdrawal = try waiting.first()
+  move = try waiting.first_where(form => not form.is_withdrawal())
   if withdrawal.action != :withdraw(move.id.serial) { return none }
   message = Message.ask_both(WithdrawnMove { move, withdrawal })
   Envelope { from: @county, to: @custody(key).keeper, message }
