@@ -495,6 +495,14 @@ test "a comment that hides a form behind a line separator is refused" with scena
   with_tool(() => expect play(script) == CommandResult { exit_code: 2, stderr })
 }
 
+test "a mistyped withdraw gets a reason that lists it" with scenarios {
+  stderr =
+    "line 1: expected TIME|COUNTY| and then register, move, retire, withdraw, down, cut or look\n"
+  with_tool(
+    () => expect play("2027-03-01 09:00|1|withdrw|3\n") == CommandResult { exit_code: 2, stderr }
+  )
+}
+
 test "a script that can't be read is refused" with scenarios {
   stderr = "voter-rolls: \"missing.txt\": no such file or folder\n"
   with_tool(
