@@ -10,6 +10,9 @@ const first_year = 2000
 const last_year = 2099
 const last_precinct = 9999
 
+// The word after COUNTY.
+type Kind = register | move | retire | withdraw | down | cut | look
+
 pub type Event =
   | form(Request)
   | withdraw(move_line: Int)
@@ -238,27 +241,27 @@ fn parse_line(number: Int, written: [u8], counties: CountyCount) -> Line fails P
   Line { number, time, county: County(county), event }
 }
 
-fn parse_event(kind: Str, details: [Str], time: Minute) -> Event fails Problem {
+fn parse_event(word: Str, details: [Str], time: Minute) -> Event fails Problem {
+  kind = Kind.from_name(word) else fail Problem.unknown_kind
   match kind {
-    "register" | "move" => {
+    :register | :move => {
       [name, born, precinct, street] = details else fail Problem.address_fields
       number = parse_number(precinct, last_precinct) else fail Problem.bad_precinct
       address = LocalAddress { precinct: number, street }
-      action: Action = if kind == "register" { :register(address) } else { :move(address) }
+      action: Action = if kind is :register { :register(address) } else { :move(address) }
       :form(parse_request(name, born, action, time))
     }
-    "retire" => {
+    :retire => {
       [name, born] = details else fail Problem.retire_fields
       :form(parse_request(name, born, :retire, time))
     }
-    "withdraw" => {
+    :withdraw => {
       [move_line] = details else fail Problem.withdraw_fields
       :withdraw(parse_number(move_line, Int.max_value()) else fail Problem.not_a_move)
     }
-    "down" => :down(parse_until(details, time))
-    "cut" => :cut(parse_until(details, time))
-    "look" => if details.is_empty() { :look } else { fail Problem.look_fields }
-    else => fail Problem.unknown_kind
+    :down => :down(parse_until(details, time))
+    :cut => :cut(parse_until(details, time))
+    :look => if details.is_empty() { :look } else { fail Problem.look_fields }
   }
 }
 

@@ -124,6 +124,11 @@ test problem {
   "#\u{0}\u{1e}"                                 => none
 }
 
+test "the reason for an unknown kind of line lists just the kinds that there are" {
+  listed = Problem.unknown_kind.explanation.cut_text(" and then ").1?.replace(" or ", ", ")
+  expect listed == Kind.all.map(kind => kind.name).join(", ")
+}
+
 // The problem with a line that comes above a move, a registration, a bad move and a withdrawal.
 fn problem_above_others(line: Str) -> Problem? {
   text = """
