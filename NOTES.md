@@ -1,8 +1,7 @@
 # Notes
 
 ## Open questions
-- May the reason for a line of an unknown kind mention `withdraw`? It lists the other kinds alone,
-  because a script with no withdrawal has to print what it did before.
+None.
 
 ## Rules that must always hold
 1. Nobody is active in two precincts at once, at any step, even between syncs or while an outcome is

@@ -60,7 +60,7 @@ pub table Problem   | explanation: Str {
   control_character | "it has a control character, such as a tab"
   other_line_break  | "it has a vertical tab, a form feed, U+0085, U+2028 or U+2029"
   empty_field       | "it has an empty field"
-  unknown_kind      | "expected TIME|COUNTY| and then register, move, retire, down, cut or look"
+  unknown_kind      | "expected TIME|COUNTY| and then register, move, retire, withdraw, down, cut or look"
   address_fields    | "expected NAME|BORN|PRECINCT|STREET after register or move"
   retire_fields     | "expected NAME|BORN after retire"
   outage_fields     | "expected UNTIL after down or cut"
