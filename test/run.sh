@@ -61,3 +61,15 @@ cat many withdrawals > regretted
 test "$(grep -c ': move cancelled, as it was withdrawn$' withdrawn)" = "$(wc -l < withdrawals)"
 grep ': registration ' out > registrations
 grep ': registration ' withdrawn | cmp - registrations
+
+# 20,000 moves are withdrawn on one desk, in a script with bare carriage returns, and nobody leaves
+# the roll.
+seq 1 20000 | awk '{
+  printf "2027-03-01 09:00|1|register|Voter %d|1990-08-06|1|x\r", $1
+  printf "2027-03-02 10:00|2|move|Voter %d|1990-08-06|1|x\r", $1
+  printf "2027-03-02 11:00|2|withdraw|%d\r", 3 * $1 - 1
+}' > desk
+echo '2027-03-02 08:00|2|down|2027-03-02 12:00' >> desk
+"$PROGRAM" --play desk --counties 2 --trace > out
+test "$(grep -c ' deactivates ' out)" = 0
+grep -q '^Moves  *0 completed, 20,000 cancelled$' out
