@@ -240,6 +240,8 @@ fn replay(forms: [Form]) -> (List<Decision>, Standing) {
 
     // So it also says whether the voter has been retired.
     prove if standing is :retired { is_retired_before(forms, form) }
+
+    // A resident has registered since any retirement.
     prove if standing is :resident(_) { not is_retired_before(forms, form) }
 
     if refusal(standing, form, withdrawn) is some(reason) {
