@@ -1,13 +1,13 @@
 // These tests run the real main on a simulated machine.
-import server/scenarios { CommandResult, run_command, write_file }
+import server/scenarios { CommandResult, run_command }
 import ./runs
-import ./script_model { Entry }
-
-fn with_tool(scene: fn()) { scenarios.run(main, autostart: false, scene) }
-
-fn expect_output(options: Str, stdout: Str) {
-  with_tool(() => expect run_command(options) == CommandResult { stdout })
+import ./script_model { Entries }
+import ./end_to_end/commands {
+  Trouble, calm, expect_output, expect_played, options_for, play, split_looks,
 }
+
+// Runs the scene on a simulated machine that has the real main.
+pub fn with_tool(scene: fn()) { scenarios.run(main, autostart: false, scene) }
 
 test "a run prints its summary" with scenarios {
   summary = """
@@ -314,15 +314,6 @@ test "of two forms from one minute, the lower county's comes first" with scenari
   expect_output("--seed 5132 --days 1 --forms 2 --counties 2 --crashes 0 --drop 100 --trace", trace)
 }
 
-fn play(script: Str, options: Str = "") -> CommandResult {
-  write_file("script.txt", script)
-  run_command("--play script.txt {options}")
-}
-
-fn expect_played(script: Str, options: Str, stdout: Str) {
-  with_tool(() => expect play(script, options) == CommandResult { stdout })
-}
-
 test "a script's report has one entry for a voter who was typed three ways" with scenarios {
   script = """
     # One voter, typed three ways in three counties. The lines are out of order.
@@ -521,8 +512,6 @@ test "--days and --forms can't go with --play, even at their defaults" with scen
   })
 }
 
-const calm = "--drop 0 --repeat 0 --delay 0 --crashes 0"
-
 test "looks show the end of their minute, and a moving voter is on one roll at most"
     with scenarios {
   script = """
@@ -684,7 +673,7 @@ test "a retirement that waits out a long crash cancels a later move" with scenar
 
     """
 
-  expect_played(script, "--counties 3 --drop 0 --repeat 0 --delay 0 --crashes 0", output)
+  expect_played(script, "--counties 3 {calm}", output)
 }
 
 test "a look lists voters by precinct and forms by line, in a script from Windows" with scenarios {
@@ -748,11 +737,7 @@ test "a look lists voters by precinct and forms by line, in a script from Window
 
     """
 
-  expect_played(
-    script.replace("\n", "\r\n"),
-    "--counties 2 --drop 0 --repeat 0 --delay 0 --crashes 0",
-    output,
-  )
+  expect_played(script.replace("\n", "\r\n"), "--counties 2 {calm}", output)
 }
 
 test "a crash that begins as another ends continues it" with scenarios {
@@ -812,7 +797,7 @@ test "an office that's cut off goes on working, and keeps a voter who has moved 
 
     """
 
-  expect_played(script, "--counties 2 --drop 0 --repeat 0 --delay 0 --crashes 0", output)
+  expect_played(script, "--counties 2 {calm}", output)
 }
 
 test "a trace shows crashes that overlap as one, and a cut" with scenarios {
@@ -1111,7 +1096,7 @@ test "a completed move is revised by its withdrawal, and the voter goes back at 
   with_tool(() => expect play(script, "--counties 2 --trace {calm}").stdout.contains(trace))
 }
 
-test "a move and its withdrawal can both wait on the desk, and a cut keeps the voter on her roll"
+test "a move and its withdrawal can both wait on the desk, and the move is closed during a cut"
     with scenarios {
   script = """
     2027-03-01 09:00|1|register|Ann Lee|1990-08-06|2|12 Elm St
@@ -1245,39 +1230,15 @@ test "a move that's withdrawn during a random crash is only taken, withdrawn and
   with_tool(() => expect play(script, options).stdout.contains(trace))
 }
 
-type Entries = List<Entry> where it.size <= 20
-type Delay = u16 where it <= 3000
-data Trouble { seed: Int, crashes: u8, drop: Percent, repeat: Percent, delay: Delay }
-
-fn Trouble.options(self) -> Text {
-  "--counties 3 --seed={@seed} --crashes {@crashes} --drop {@drop} --repeat {@repeat} --delay {@delay}"
-}
-
 test "a report is the model's, whatever the faults, crashes and cuts" (
   entries: Entries,
   trouble: Trouble,
 ) with scenarios {
   set_time_limit(120s)
   with_tool(() => {
-    run = play(script_model.script(entries), trouble.options())
+    run = play(script_model.script(entries), options_for(trouble))
     expect run.exit_code == 0 and split_looks(run.stdout).1 == script_model.report(entries)
   })
-}
-
-// Returns an output's looks, and all of its other lines.
-fn split_looks(output: Str) -> (List<Text>, Text) {
-  var looks = List<Text>(), rest = "", is_in_look = false
-  for line in output.lines() {
-    if line.contains("  county ") and (line.ends_with(" pending") or line.ends_with(" is down")) {
-      looks.push("")
-      is_in_look = true
-    }
-
-    if is_in_look { looks[looks.size - 1].add("{line}\n") } else { rest.add("{line}\n") }
-    if line.is_empty() { is_in_look = false }
-  }
-
-  (looks, rest)
 }
 
 test "looks don't change the run, and those in one minute show a voter once at most" (
@@ -1289,7 +1250,7 @@ test "looks don't change the run, and those in one minute show a voter once at m
   // Both runs last for the same days.
   script = script_model.script(entries) + "2028-02-28 00:00|1|look\n2028-02-29 00:00|1|look\n"
   with_tool(() => {
-    options = "--trace {trouble.options()}"
+    options = "--trace {options_for(trouble)}"
     (looks, rest) = split_looks(play(script + script_model.all_looks(), options).stdout)
     expect rest == split_looks(play(script, options).stdout).1
     expect rest.ends_with(script_model.report(entries))
@@ -1312,7 +1273,7 @@ test "no look lists a withdrawal, or a move that has been withdrawn" (
   set_time_limit(120s)
   script = script_model.script(entries) + script_model.all_looks()
   with_tool(() => {
-    run = play(script, trouble.options())
+    run = play(script, options_for(trouble))
     expect run.exit_code == 0
     for look in split_looks(run.stdout).0 {
       rows = look.lines().filter_map(line => line.strip_prefix("  line "))
@@ -1386,7 +1347,7 @@ test "nobody leaves a roll for moves that are withdrawn before their office is b
   }
 
   with_tool(() => {
-    run = play(script, "--trace {trouble.options()}")
+    run = play(script, "--trace {options_for(trouble)}")
     expect run.exit_code == 0 and run.stdout.contains("county 1 activates ann lee")
     expect not run.stdout.contains("deactivates ann lee")
   })

@@ -46,6 +46,7 @@ data Paper {
 type Step = form(Paper) | down(Until) | cut(Until) | look
 
 pub data Entry { when: When, county: CountyNumber, step: Step }
+pub type Entries = List<Entry> where it.size <= 20
 
 fn Paper.name(self) -> Str {
   if @is_usual { @voter.usual } else { @voter.other }
