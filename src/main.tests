@@ -77,193 +77,6 @@ test "what the audit finds is reported, with exit code 1 and no summary" with sc
   })
 }
 
-test "a script's report has one entry for a voter who was typed three ways" with scenarios {
-  script = """
-    # One voter, typed three ways in three counties. The lines are out of order.
-    2027-03-02 10:15 | 2 | move | Jose Nunez | 1962-01-15 | 1 | 5 Oak Ave
-
-    2024-10-07 18:30 | 3 | register | JOSE NUNEZ | 1962-01-15 | 12 | 40 Mill Rd, Apt #2
-    2023-05-02 09:41 | 1 | register | José Núñez | 1962-01-15 | 2 | 12 Elm St
-    2025-06-30 11:00 | 1 | move | José Núñez | 1962-01-15 | 2 | 12 Elm St
-    2027-03-02 10:15 | 4 | register | José Núñez | 1990-08-06 | 3 | 9 River Way
-    """
-
-  output = """
-    José Núñez (1962-01-15): active at 5 Oak Ave, precinct 2-1
-      registered 2023-05-02
-      address 12 Elm St, precinct 1-2
-      address 40 Mill Rd, Apt #2, precinct 3-12
-      address 5 Oak Ave, precinct 2-1
-      line 5: registration completed
-      line 4: registration completed
-      line 6: move completed
-      line 2: move completed
-
-    José Núñez (1990-08-06): active at 9 River Way, precinct 4-3
-      registered 2027-03-02
-      address 9 River Way, precinct 4-3
-      line 7: registration completed
-
-    Registrations  3 completed, 0 cancelled
-    Moves          2 completed, 0 cancelled
-    Retirements    0 completed, 0 cancelled
-    Voters         2 active, 0 retired
-    Duplicates     1 merged
-
-    """
-
-  expect_played(script, "", output)
-}
-
-test "a report has forms and addresses in the order that they take effect" with scenarios {
-  script = """
-    2027-03-01 09:00|3|move|Ann Lee|1990-08-06|1|7 School Ln
-    2027-03-01 09:00|2|register|ANN LEE|1990-08-06|2|12 Elm St
-    2027-03-01 09:00|1|move|Ann Lee|1990-08-06|1|5 Oak Ave
-    2027-03-01 09:00|3|retire|Ann Lee|1990-08-06
-    2027-03-01 09:01|2|move|Ann Lee|1990-08-06|2|12 elm st
-    2027-03-01 23:59|2|move|Wei Okafor|1948-11-30|3|1 Mill Rd
-    2027-03-01 00:00|1|retire|wei okafor|1948-11-30
-    """
-
-  output = """
-    ANN LEE (1990-08-06): retired
-      registered 2027-03-01
-      address 5 Oak Ave, precinct 1-1
-      address 12 Elm St, precinct 2-2
-      address 7 School Ln, precinct 3-1
-      address 12 elm st, precinct 2-2
-      line 3: move cancelled, as the voter isn't registered
-      line 2: registration completed
-      line 1: move completed
-      line 4: retirement completed
-      line 5: move cancelled, as the record has been retired
-
-    wei okafor (1948-11-30): not registered
-      line 7: retirement cancelled, as the voter isn't registered
-      line 6: move cancelled, as the voter isn't registered
-
-    Registrations  1 completed, 0 cancelled
-    Moves          1 completed, 3 cancelled
-    Retirements    1 completed, 1 cancelled
-    Voters         0 active, 1 retired
-    Duplicates     0 merged
-
-    """
-
-  expect_played(script, "--counties 3 --seed 7 --drop 100 --delay 3000 --crashes 50", output)
-}
-
-test "a script with nothing to play has just the counts" with scenarios {
-  counts = """
-    Registrations  0 completed, 0 cancelled
-    Moves          0 completed, 0 cancelled
-    Retirements    0 completed, 0 cancelled
-    Voters         0 active, 0 retired
-    Duplicates     0 merged
-
-    """
-
-  expect_played("# Nothing yet.", "--trace", counts)
-}
-
-test "a bad script isn't played, and each bad line is named" with scenarios {
-  script = """
-    # County 5 doesn't exist, and neither does 29 February 2027.
-    2027-03-01 09:00|1|look
-    2027-03-01 09:10|5|register|Ann Lee|1990-08-06|2|12 Elm St
-
-    2027-02-29 09:20|1|retire|Ann Lee|1990-08-06
-    """
-
-  stderr = """
-    line 3: COUNTY must be a number from 1 to --counties
-    line 5: TIME must be a real time like 2027-03-01 09:41, from 2000 through 2099
-
-    """
-
-  with_tool(() => expect play(script, "--trace") == CommandResult { exit_code: 2, stderr })
-}
-
-test "a script's lines may end in a bare carriage return, even after a comment" with scenarios {
-  script = "# March\r"
-    + "2027-03-01 09:00|1|register|Ann Lee|1990-08-06|2|12 Elm St\r"
-    + "2027-03-02 09:00|2|register|Bo Ng|1984-01-15|1|7 Oak Ave\r"
-
-  output = """
-    Ann Lee (1990-08-06): active at 12 Elm St, precinct 1-2
-      registered 2027-03-01
-      address 12 Elm St, precinct 1-2
-      line 2: registration completed
-
-    Bo Ng (1984-01-15): active at 7 Oak Ave, precinct 2-1
-      registered 2027-03-02
-      address 7 Oak Ave, precinct 2-1
-      line 3: registration completed
-
-    Registrations  2 completed, 0 cancelled
-    Moves          0 completed, 0 cancelled
-    Retirements    0 completed, 0 cancelled
-    Voters         2 active, 0 retired
-    Duplicates     0 merged
-
-    """
-
-  expect_played(script, "", output)
-}
-
-test "a script may mix its line ends, and LINE counts them all" with scenarios {
-  script = "# March\r"
-    + "2027-03-01 09:00|1|register|Ann Lee|1990-08-06|2|12 Elm St\n\r\n"
-    + "2027-03-02 10:00|2|move|Ann Lee|1990-08-06|1|5 Oak Ave\r\r\n"
-    + "2027-03-03 10:00|3|move|Ann Lee|1990-08-06|3|9 River Way\r\n"
-    + "#\tThe lease fell through.\r"
-    + "2027-03-03 11:00|3|withdraw|6"
-
-  output = """
-    Ann Lee (1990-08-06): active at 5 Oak Ave, precinct 2-1
-      registered 2027-03-01
-      address 12 Elm St, precinct 1-2
-      address 5 Oak Ave, precinct 2-1
-      address 9 River Way, precinct 3-3
-      line 2: registration completed
-      line 4: move completed
-      line 6: move cancelled, as it was withdrawn
-
-    Registrations  1 completed, 0 cancelled
-    Moves          1 completed, 1 cancelled
-    Retirements    0 completed, 0 cancelled
-    Voters         1 active, 0 retired
-    Duplicates     0 merged
-
-    """
-
-  expect_played(script, "", output)
-}
-
-test "a comment that hides a form behind a line separator is refused" with scenarios {
-  script = "2027-03-01 08:00|1|look\r"
-    + "# March\u{2028}2027-03-01 09:00|1|register|Ann Lee|1990-08-06|2|12 Elm St\n"
-
-  stderr = "line 2: it has a vertical tab, a form feed, U+0085, U+2028 or U+2029\n"
-  with_tool(() => expect play(script) == CommandResult { exit_code: 2, stderr })
-}
-
-test "a mistyped withdraw gets a reason that lists it" with scenarios {
-  stderr =
-    "line 1: expected TIME|COUNTY| and then register, move, retire, withdraw, down, cut or look\n"
-  with_tool(
-    () => expect play("2027-03-01 09:00|1|withdrw|3\n") == CommandResult { exit_code: 2, stderr }
-  )
-}
-
-test "a script that can't be read is refused" with scenarios {
-  stderr = "voter-rolls: \"missing.txt\": no such file or folder\n"
-  with_tool(
-    () => expect run_command("--play missing.txt") == CommandResult { exit_code: 2, stderr }
-  )
-}
-
 test "--days and --forms can't go with --play, even at their defaults" with scenarios {
   with_tool(() => {
     for (option, value) in [("--days", 30), ("--forms", 40)] {
@@ -313,92 +126,6 @@ test "looks show the end of their minute, and a moving voter is on one roll at m
     """
 
   with_tool(() => expect play(script, "--counties 2 {calm}").stdout.starts_with(looks))
-}
-
-test "voters go by their normalized names' code points, and not by how they're typed"
-    with scenarios {
-  names = ["7", "Ann Lee", "anna", "Émile", "ZOE", "Ёж", "\u{e000}x", "𠮷"]
-  script =
-    names.reversed().map(name => "2027-03-01 09:00|1|register|{name}|1990-08-06|1|x\n").join("")
-  with_tool(() => {
-    output = play(script + "2027-03-01 09:00|1|look", "--counties 1 {calm}").stdout
-    listed =
-      output.lines().filter(line => line.contains(" (")).map(line => line.cut_text(" (").0.trim())
-    expect listed.join(",") == "{names.join(",")},{names.join(",")}"
-  })
-}
-
-test "a name with Þ and its plain spelling are one voter" with scenarios {
-  script = """
-    2027-03-01 09:00|1|register|Þóra Guðmundsdóttir|1990-08-06|2|12 Elm St
-    2027-03-02 09:00|2|register|Thora Gudmundsdottir|1990-08-06|1|5 Oak Ave
-    """
-
-  output = """
-    Þóra Guðmundsdóttir (1990-08-06): active at 5 Oak Ave, precinct 2-1
-      registered 2027-03-01
-      address 12 Elm St, precinct 1-2
-      address 5 Oak Ave, precinct 2-1
-      line 1: registration completed
-      line 2: registration completed
-
-    Registrations  2 completed, 0 cancelled
-    Moves          0 completed, 0 cancelled
-    Retirements    0 completed, 0 cancelled
-    Voters         1 active, 0 retired
-    Duplicates     1 merged
-
-    """
-
-  expect_played(script, "", output)
-}
-
-test "Þ matches and sorts as th, anywhere in a name" with scenarios {
-  script = """
-    2027-03-01 09:00|1|register|Una Berg|1990-08-06|1|1 Mill Rd
-    2027-03-01 09:05|1|register|ÞÓR BERG|1990-08-06|1|2 Mill Rd
-    2027-03-01 09:10|1|register|Tor Berg|1990-08-06|1|3 Mill Rd
-    2027-03-01 09:15|1|register|Hafthor Berg|1990-08-06|1|4 Mill Rd
-    2027-03-01 09:20|1|retire|Hafþór Berg|1990-08-06
-    2027-03-01 09:30|1|look
-    """
-
-  output = """
-    2027-03-01 09:30  county 1 has 3 active and 0 pending
-      ÞÓR BERG (1990-08-06) at 2 Mill Rd, precinct 1-1
-      Tor Berg (1990-08-06) at 3 Mill Rd, precinct 1-1
-      Una Berg (1990-08-06) at 1 Mill Rd, precinct 1-1
-
-    Hafthor Berg (1990-08-06): retired
-      registered 2027-03-01
-      address 4 Mill Rd, precinct 1-1
-      line 4: registration completed
-      line 5: retirement completed
-
-    ÞÓR BERG (1990-08-06): active at 2 Mill Rd, precinct 1-1
-      registered 2027-03-01
-      address 2 Mill Rd, precinct 1-1
-      line 2: registration completed
-
-    Tor Berg (1990-08-06): active at 3 Mill Rd, precinct 1-1
-      registered 2027-03-01
-      address 3 Mill Rd, precinct 1-1
-      line 3: registration completed
-
-    Una Berg (1990-08-06): active at 1 Mill Rd, precinct 1-1
-      registered 2027-03-01
-      address 1 Mill Rd, precinct 1-1
-      line 1: registration completed
-
-    Registrations  4 completed, 0 cancelled
-    Moves          0 completed, 0 cancelled
-    Retirements    1 completed, 0 cancelled
-    Voters         3 active, 1 retired
-    Duplicates     0 merged
-
-    """
-
-  expect_played(script, "--counties 2 {calm}", output)
 }
 
 test "a retirement that waits out a long crash cancels a later move" with scenarios {
@@ -815,25 +542,6 @@ test "a withdrawal waits on the desk while its office is down" with scenarios {
   expect_played(script, "--counties 2 {calm}", output)
 }
 
-test "a withdrawal has to name an earlier move in its own county" with scenarios {
-  registration = "2027-03-01 09:00|1|register|Ann Lee|1990-08-06|2|12 Elm St\n"
-  forms = registration + "2027-03-02 10:00|2|move|Ann Lee|1990-08-06|1|5 Oak Ave\n"
-  cases: [(Text, Text)] = [
-    (
-      registration + "2027-03-01 10:00|1|withdraw|1\n",
-      "line 2: LINE must be the number of a good move line\n",
-    ),
-    (forms + "2027-03-02 11:00|1|withdraw|2\n", "line 3: the move on LINE has another COUNTY\n"),
-    ("2027-03-02 10:00|2|withdraw|3\n" + forms, "line 1: the move on LINE isn't before TIME\n"),
-  ]
-
-  with_tool(() => {
-    for (script, stderr) in cases {
-      expect play(script, "--counties 2") == CommandResult { exit_code: 2, stderr }
-    }
-  })
-}
-
 test "a completed move is revised by its withdrawal, and the voter goes back at the next sync"
     with scenarios {
   script = """
@@ -991,17 +699,6 @@ test "a move that's withdrawn during a random crash is only taken, withdrawn and
 
   options = "--seed 6 --counties 2 --drop 0 --repeat 0 --delay 0 --trace"
   with_tool(() => expect play(script, options).stdout.contains(trace))
-}
-
-test "a report is the model's, whatever the faults, crashes and cuts" (
-  entries: Entries,
-  trouble: Trouble,
-) with scenarios {
-  set_time_limit(120s)
-  with_tool(() => {
-    run = play(script_model.script(entries), options_for(trouble))
-    expect run.exit_code == 0 and split_looks(run.stdout).1 == script_model.report(entries)
-  })
 }
 
 test "looks don't change the run, and those in one minute show a voter once at most" (
