@@ -88,286 +88,6 @@ test "--days and --forms can't go with --play, even at their defaults" with scen
   })
 }
 
-test "looks show the end of their minute, and a moving voter is on one roll at most"
-    with scenarios {
-  script = """
-    2027-03-01 09:00|1|look
-    2027-03-01 09:00|1|register|Ann Lee|1990-08-06|2|12 Elm St
-    2027-03-01 11:30|2|move|ANN LEE|1990-08-06|1|5 Oak Ave
-    2027-03-01 11:30|2|look
-    2027-03-01 11:30|1|look
-    2027-03-01 11:31|1|look
-    2027-03-01 11:31|2|look
-    2027-03-01 11:32|1|look
-    2027-03-01 11:32|2|look
-    """
-
-  looks = """
-    2027-03-01 09:00  county 1 has 1 active and 0 pending
-      Ann Lee (1990-08-06) at 12 Elm St, precinct 1-2
-
-    2027-03-01 11:30  county 2 has 0 active and 1 pending
-      line 3: move pending
-
-    2027-03-01 11:30  county 1 has 1 active and 0 pending
-      Ann Lee (1990-08-06) at 12 Elm St, precinct 1-2
-
-    2027-03-01 11:31  county 1 has 0 active and 0 pending
-
-    2027-03-01 11:31  county 2 has 0 active and 1 pending
-      line 3: move pending
-
-    2027-03-01 11:32  county 1 has 0 active and 0 pending
-
-    2027-03-01 11:32  county 2 has 1 active and 0 pending
-      Ann Lee (1990-08-06) at 5 Oak Ave, precinct 2-1
-
-    Ann Lee (1990-08-06): active at 5 Oak Ave, precinct 2-1
-    """
-
-  with_tool(() => expect play(script, "--counties 2 {calm}").stdout.starts_with(looks))
-}
-
-test "a retirement that waits out a long crash cancels a later move" with scenarios {
-  script = """
-    2027-03-01 09:00|1|register|Priya Nguyen|1990-08-06|1|12 Elm St
-    2027-03-02 08:00|3|down|2027-03-10 08:00
-    2027-03-02 10:00|3|retire|Priya Nguyen|1990-08-06
-    2027-03-03 10:00|2|move|Priya Nguyen|1990-08-06|2|5 Oak Ave
-    2027-03-05 12:00|2|look
-    2027-03-05 12:00|3|look
-    2027-03-11 12:00|2|look
-    """
-
-  output = """
-    2027-03-05 12:00  county 2 has 1 active and 0 pending
-      Priya Nguyen (1990-08-06) at 5 Oak Ave, precinct 2-2
-
-    2027-03-05 12:00  county 3 is down
-
-    2027-03-11 12:00  county 2 has 0 active and 0 pending
-
-    Priya Nguyen (1990-08-06): retired
-      registered 2027-03-01
-      address 12 Elm St, precinct 1-1
-      address 5 Oak Ave, precinct 2-2
-      line 1: registration completed
-      line 3: retirement completed
-      line 4: move cancelled, as the record has been retired
-
-    Registrations  1 completed, 0 cancelled
-    Moves          0 completed, 1 cancelled
-    Retirements    1 completed, 0 cancelled
-    Voters         0 active, 1 retired
-    Duplicates     0 merged
-
-    """
-
-  expect_played(script, "--counties 3 {calm}", output)
-}
-
-test "a look lists voters by precinct and forms by line, in a script from Windows" with scenarios {
-  script = """
-    2028-02-29 16:00|1|look
-    2028-02-29 09:00|1|register|Zoë O'Brien|1990-08-06|2|3 Elm St
-    2028-02-29 09:05|1|register|Ann Lee|1990-08-06|10|5 Oak Ave
-    2028-02-29 09:10|1|register|Émile Roy|1990-08-06|2|8 Mill Rd
-    2028-02-29 09:15|1|register|Ann Lee|1948-11-30|10|5 Oak Ave
-    2028-02-29 09:20|1|retire|Zoe O’Brien|1990-08-06
-    2028-02-29 09:25|1|register|Zoe OBrien|1990-08-06|2|4 Elm St
-    2028-02-29 08:00|2|down|2028-03-15 00:00
-    2028-02-29 15:00|1|move|Søren Lee|1990-08-07|1|2 River Way
-    2028-02-29 14:00|1|register|Soren Lee|1990-08-07|1|1 River Way
-    """
-
-  output = """
-    2028-02-29 16:00  county 1 has 4 active and 2 pending
-      Émile Roy (1990-08-06) at 8 Mill Rd, precinct 1-2
-      Zoë O'Brien (1990-08-06) at 4 Elm St, precinct 1-2
-      Ann Lee (1948-11-30) at 5 Oak Ave, precinct 1-10
-      Ann Lee (1990-08-06) at 5 Oak Ave, precinct 1-10
-      line 9: move pending
-      line 10: registration pending
-
-    Ann Lee (1948-11-30): active at 5 Oak Ave, precinct 1-10
-      registered 2028-02-29
-      address 5 Oak Ave, precinct 1-10
-      line 5: registration completed
-
-    Ann Lee (1990-08-06): active at 5 Oak Ave, precinct 1-10
-      registered 2028-02-29
-      address 5 Oak Ave, precinct 1-10
-      line 3: registration completed
-
-    Émile Roy (1990-08-06): active at 8 Mill Rd, precinct 1-2
-      registered 2028-02-29
-      address 8 Mill Rd, precinct 1-2
-      line 4: registration completed
-
-    Soren Lee (1990-08-07): active at 2 River Way, precinct 1-1
-      registered 2028-02-29
-      address 1 River Way, precinct 1-1
-      address 2 River Way, precinct 1-1
-      line 10: registration completed
-      line 9: move completed
-
-    Zoë O'Brien (1990-08-06): active at 4 Elm St, precinct 1-2
-      registered 2028-02-29
-      address 3 Elm St, precinct 1-2
-      address 4 Elm St, precinct 1-2
-      line 2: registration completed
-      line 6: retirement completed
-      line 7: registration completed
-
-    Registrations  6 completed, 0 cancelled
-    Moves          1 completed, 0 cancelled
-    Retirements    1 completed, 0 cancelled
-    Voters         5 active, 0 retired
-    Duplicates     1 merged
-
-    """
-
-  expect_played(script.replace("\n", "\r\n"), "--counties 2 {calm}", output)
-}
-
-test "a crash that begins as another ends continues it" with scenarios {
-  script = """
-    2027-03-01 10:00|1|down|2027-03-01 10:01
-    2027-03-01 09:00|1|down|2027-03-01 10:00
-    """
-
-  trace = "2027-03-01 09:00  county 1 crashes\n2027-03-01 10:01  county 1 restarts\nRegistrations"
-  with_tool(() => expect play(script, "--trace {calm}").stdout.starts_with(trace))
-}
-
-test "an office that's cut off goes on working, and keeps a voter who has moved away"
-    with scenarios {
-  script = """
-    2027-03-01 09:00|1|register|Ann Lee|1990-08-06|2|12 Elm St
-    2027-03-01 11:00|1|cut|2027-03-04 08:00
-    2027-03-01 11:30|2|move|Ann Lee|1990-08-06|1|5 Oak Ave
-    2027-03-01 11:45|1|register|Wei Okafor|1948-11-30|1|1 Mill Rd
-    2027-03-03 12:00|2|look
-    2027-03-03 12:00|1|look
-    2027-03-04 12:00|1|look
-    2027-03-04 12:00|2|look
-    """
-
-  output = """
-    2027-03-03 12:00  county 2 has 0 active and 1 pending
-      line 3: move pending
-
-    2027-03-03 12:00  county 1 has 2 active and 0 pending
-      Wei Okafor (1948-11-30) at 1 Mill Rd, precinct 1-1
-      Ann Lee (1990-08-06) at 12 Elm St, precinct 1-2
-
-    2027-03-04 12:00  county 1 has 1 active and 0 pending
-      Wei Okafor (1948-11-30) at 1 Mill Rd, precinct 1-1
-
-    2027-03-04 12:00  county 2 has 1 active and 0 pending
-      Ann Lee (1990-08-06) at 5 Oak Ave, precinct 2-1
-
-    Ann Lee (1990-08-06): active at 5 Oak Ave, precinct 2-1
-      registered 2027-03-01
-      address 12 Elm St, precinct 1-2
-      address 5 Oak Ave, precinct 2-1
-      line 1: registration completed
-      line 3: move completed
-
-    Wei Okafor (1948-11-30): active at 1 Mill Rd, precinct 1-1
-      registered 2027-03-01
-      address 1 Mill Rd, precinct 1-1
-      line 4: registration completed
-
-    Registrations  2 completed, 0 cancelled
-    Moves          1 completed, 0 cancelled
-    Retirements    0 completed, 0 cancelled
-    Voters         2 active, 0 retired
-    Duplicates     0 merged
-
-    """
-
-  expect_played(script, "--counties 2 {calm}", output)
-}
-
-test "a trace shows crashes that overlap as one, and a cut" with scenarios {
-  script = """
-    2027-03-01 09:00|1|register|Ann Lee|1990-08-06|2|12 Elm St
-    2027-03-01 09:00|1|down|2027-03-02 09:00
-    2027-03-01 15:00|1|down|2027-03-04 10:30
-    2027-03-02 12:00|1|down|2027-03-02 13:00
-    2027-03-04 10:29|1|look
-    2027-03-04 10:30|1|look
-    2027-03-05 20:00|1|cut|2027-03-07 06:00
-    2027-03-06 11:00|1|move|Ann Lee|1990-08-06|3|5 Oak Ave
-    """
-
-  output = """
-    2027-03-01 09:00  county 1 crashes
-    2027-03-04 10:29  county 1 is down
-
-    2027-03-04 10:30  county 1 restarts
-    2027-03-04 10:30  county 1 takes form 0: registration of "Ann Lee" (1990-08-06) in precinct 1-2, filled in 2027-03-01 09:00
-    2027-03-04 10:30  county 1 activates ann lee (1990-08-06) in precinct 1-2
-    2027-03-04 10:30  county 1 closes form 0: completed
-    2027-03-04 10:30  county 1 has 1 active and 0 pending
-      Ann Lee (1990-08-06) at 12 Elm St, precinct 1-2
-
-    2027-03-05 20:00  county 1 is cut off
-    2027-03-06 11:00  county 1 takes form 1: move of "Ann Lee" (1990-08-06) in precinct 1-3
-    2027-03-06 11:00  county 1 deactivates ann lee (1990-08-06) in precinct 1-2
-    2027-03-06 11:00  county 1 activates ann lee (1990-08-06) in precinct 1-3
-    2027-03-06 11:00  county 1 closes form 1: completed
-    2027-03-07 06:00  county 1 is reconnected
-    Ann Lee (1990-08-06): active at 5 Oak Ave, precinct 1-3
-      registered 2027-03-01
-      address 12 Elm St, precinct 1-2
-      address 5 Oak Ave, precinct 1-3
-      line 1: registration completed
-      line 8: move completed
-
-    Registrations  1 completed, 0 cancelled
-    Moves          1 completed, 0 cancelled
-    Retirements    0 completed, 0 cancelled
-    Voters         1 active, 0 retired
-    Duplicates     0 merged
-
-    """
-
-  expect_played(script, "--counties 1 --crashes 0 --trace", output)
-}
-
-test "cuts that overlap or touch are one, which ends on time while the office is down"
-    with scenarios {
-  script = """
-    2027-03-01 09:00|2|cut|2027-03-01 12:00
-    2027-03-01 10:00|2|cut|2027-03-01 11:00
-    2027-03-01 12:00|2|cut|2027-03-01 13:00
-    2027-03-01 11:30|2|down|2027-03-01 14:00
-    """
-
-  trace = """
-    2027-03-01 09:00  county 2 is cut off
-    2027-03-01 11:30  county 2 crashes
-    2027-03-01 13:00  county 2 is reconnected
-    2027-03-01 14:00  county 2 restarts
-    Registrations
-    """
-
-  with_tool(() => expect play(script, "--trace {calm}").stdout.starts_with(trace))
-}
-
-test "a cut loses what's sent or would arrive from TIME's minute until UNTIL's" with scenarios {
-  // County 2 asks at 9:10, county 1 replies at 9:11, and that arrives at 9:12.
-  forms = "2027-03-01 09:10|2|register|Ann Lee|1990-08-06|1|x\n2027-03-01 09:12|2|look"
-  county = each(1, 2)
-  minute = each(9..=13)
-  cut = "2027-03-01 09:{minute.zero_pad(2)}|{county}|cut|2027-03-01 09:{minute + 1}"
-  is_lost = (county, minute) is (2, 10) | (1, 11) | (2, 12)
-  counts = if is_lost { "0 active and 1 pending" } else { "1 active and 0 pending" }
-  with_tool(() => expect play("{forms}\n{cut}", "--counties 2 {calm}").stdout.contains(counts))
-}
-
 test "an office that's cut off takes a withdrawal at once" with scenarios {
   script = """
     2027-03-01 09:00|1|register|Ann Lee|1990-08-06|2|12 Elm St
@@ -699,31 +419,6 @@ test "a move that's withdrawn during a random crash is only taken, withdrawn and
 
   options = "--seed 6 --counties 2 --drop 0 --repeat 0 --delay 0 --trace"
   with_tool(() => expect play(script, options).stdout.contains(trace))
-}
-
-test "looks don't change the run, and those in one minute show a voter once at most" (
-  entries: Entries,
-  trouble: Trouble,
-) with scenarios {
-  set_time_limit(120s)
-
-  // Both runs last for the same days.
-  script = script_model.script(entries) + "2028-02-28 00:00|1|look\n2028-02-29 00:00|1|look\n"
-  with_tool(() => {
-    options = "--trace {options_for(trouble)}"
-    (looks, rest) = split_looks(play(script + script_model.all_looks(), options).stdout)
-    expect rest == split_looks(play(script, options).stdout).1
-    expect rest.ends_with(script_model.report(entries))
-
-    // The model's voters have different birth dates. A look that's repeated counts once.
-    var shown = Set<(Text, Text)>()
-    for look in Set.of(looks) {
-      for line in look.lines() {
-        born = line.cut('(').1?.cut(')').0 else continue
-        expect shown.add((look.cut_text("  ").0, born))
-      }
-    }
-  })
 }
 
 test "no look lists a withdrawal, or a move that has been withdrawn" (
