@@ -1,7 +1,7 @@
 // The command's options, summary and exit codes. Its other tests are in end_to_end/, by subject.
 import server/scenarios { CommandResult, run_command }
 import ./runs
-import ./end_to_end/commands { play }
+import ./end_to_end/commands { expect_output, play }
 
 // Runs the scene on a simulated machine that has the real main.
 pub fn with_tool(scene: fn()) { scenarios.run(main, autostart: false, scene) }
@@ -23,9 +23,28 @@ test "a run prints its summary" with scenarios {
 
     """
 
-  with_tool(() => {
-    expect run_command("--days 2 --forms 6 --counties 2") == CommandResult { stdout: summary }
-  })
+  expect_output("--days 2 --forms 6 --counties 2", summary)
+}
+
+test "a seed gives the same faults to made-up voters" with scenarios {
+  summary = """
+    5 days in 6 counties, with seed 7
+
+    Registrations  100 completed, 0 cancelled
+    Moves          56 completed, 29 cancelled
+    Retirements    15 completed, 0 cancelled
+    Voters         71 active, 5 retired
+    Duplicates     24 merged
+    Messages       16,204 written, 9,174 dropped, 2,333 repeated
+    Crashes        24
+
+    Nobody was active in two precincts at any of 8,057 steps.
+    Every form was completed or cancelled, and the offices agree on every record.
+
+    """
+
+  options = "--seed 7 --days 5 --counties 6 --drop 60 --repeat 40 --delay 600 --crashes 5"
+  expect_output(options, summary)
 }
 
 test "an option that's out of range is refused" with scenarios {

@@ -230,3 +230,128 @@ test "a form waits just one round trip for a withdrawn move that's ahead of it o
   activation = "2027-03-02 12:04  county 2 activates ann lee"
   with_tool(() => expect play(script, "--counties 2 --trace {calm}").stdout.contains(activation))
 }
+
+test "an office holds back a move for another keeper, but completes and revises its own"
+    with scenarios {
+  script = """
+    2027-03-01 09:00|1|register|Ann Lee|1990-08-06|2|12 Elm St
+    2027-03-01 09:00|2|register|Bo Ng|1990-08-07|1|7 Oak Ave
+    2027-03-02 08:00|2|down|2027-03-02 12:00
+    2027-03-02 10:00|2|move|Ann Lee|1990-08-06|1|5 Oak Ave
+    2027-03-02 10:05|2|withdraw|4
+    2027-03-02 10:10|2|move|Ann Lee|1990-08-06|3|9 River Way
+    2027-03-02 10:20|2|move|Bo Ng|1990-08-07|2|1 Mill Rd
+    2027-03-02 10:25|2|withdraw|7
+    2027-03-02 12:00|2|look
+    2027-03-02 12:02|1|look
+    """
+
+  output = """
+    2027-03-01 09:00  county 1 takes form 0: registration of "Ann Lee" (1990-08-06) in precinct 1-2
+    2027-03-01 09:00  county 1 activates ann lee (1990-08-06) in precinct 1-2
+    2027-03-01 09:00  county 1 closes form 0: completed
+    2027-03-01 09:00  county 2 takes form 0: registration of "Bo Ng" (1990-08-07) in precinct 2-1
+    2027-03-01 09:00  county 2 activates bo ng (1990-08-07) in precinct 2-1
+    2027-03-01 09:00  county 2 closes form 0: completed
+    2027-03-02 08:00  county 2 crashes
+    2027-03-02 12:00  county 2 restarts
+    2027-03-02 12:00  county 2 takes form 1: move of "Ann Lee" (1990-08-06) in precinct 2-1, filled in 2027-03-02 10:00
+    2027-03-02 12:00  county 2 withdraws form 1
+    2027-03-02 12:00  county 2 closes form 1: cancelled, as it was withdrawn
+    2027-03-02 12:00  county 2 takes form 2: move of "Ann Lee" (1990-08-06) in precinct 2-3, filled in 2027-03-02 10:10
+    2027-03-02 12:00  county 2 takes form 3: move of "Bo Ng" (1990-08-07) in precinct 2-2, filled in 2027-03-02 10:20
+    2027-03-02 12:00  county 2 deactivates bo ng (1990-08-07) in precinct 2-1
+    2027-03-02 12:00  county 2 activates bo ng (1990-08-07) in precinct 2-2
+    2027-03-02 12:00  county 2 closes form 3: completed
+    2027-03-02 12:00  county 2 withdraws form 3
+    2027-03-02 12:00  county 2 deactivates bo ng (1990-08-07) in precinct 2-2
+    2027-03-02 12:00  county 2 activates bo ng (1990-08-07) in precinct 2-1
+    2027-03-02 12:00  county 2 revises form 3: cancelled, as it was withdrawn
+    2027-03-02 12:00  county 2 has 1 active and 1 pending
+      Bo Ng (1990-08-07) at 7 Oak Ave, precinct 2-1
+      line 6: move pending
+
+    2027-03-02 12:02  county 1 has 1 active and 0 pending
+      Ann Lee (1990-08-06) at 12 Elm St, precinct 1-2
+
+    2027-03-02 12:03  county 1 deactivates ann lee (1990-08-06) in precinct 1-2
+    2027-03-02 12:04  county 2 activates ann lee (1990-08-06) in precinct 2-3
+    2027-03-02 12:04  county 2 closes form 2: completed
+    Ann Lee (1990-08-06): active at 9 River Way, precinct 2-3
+      registered 2027-03-01
+      address 12 Elm St, precinct 1-2
+      address 5 Oak Ave, precinct 2-1
+      address 9 River Way, precinct 2-3
+      line 1: registration completed
+      line 4: move cancelled, as it was withdrawn
+      line 6: move completed
+
+    Bo Ng (1990-08-07): active at 7 Oak Ave, precinct 2-1
+      registered 2027-03-01
+      address 7 Oak Ave, precinct 2-1
+      address 1 Mill Rd, precinct 2-2
+      line 2: registration completed
+      line 7: move cancelled, as it was withdrawn
+
+    Registrations  2 completed, 0 cancelled
+    Moves          1 completed, 2 cancelled
+    Retirements    0 completed, 0 cancelled
+    Voters         2 active, 0 retired
+    Duplicates     0 merged
+
+    """
+
+  expect_played(script, "--counties 2 {calm} --trace", output)
+}
+
+test "a seed gives the same faults to a script with outages and a held move" with scenarios {
+  script = """
+    2027-03-01 09:00|1|register|Ann Lee|1990-08-06|2|12 Elm St
+    2027-03-02 08:00|2|down|2027-03-02 12:00
+    2027-03-02 10:00|2|move|Ann Lee|1990-08-06|1|5 Oak Ave
+    2027-03-02 10:05|2|withdraw|3
+    2027-03-02 10:10|2|move|Ann Lee|1990-08-06|3|9 River Way
+    2027-03-02 13:00|1|cut|2027-03-02 15:00
+    """
+
+  output = """
+    2027-03-01 05:59  county 1 crashes
+    2027-03-01 10:25  county 1 restarts
+    2027-03-01 10:25  county 1 takes form 0: registration of "Ann Lee" (1990-08-06) in precinct 1-2, filled in 2027-03-01 09:00
+    2027-03-01 10:25  county 1 activates ann lee (1990-08-06) in precinct 1-2
+    2027-03-01 10:25  county 1 closes form 0: completed
+    2027-03-01 19:58  county 2 crashes
+    2027-03-02 00:59  county 1 crashes
+    2027-03-02 04:12  county 2 restarts
+    2027-03-02 04:37  county 1 restarts
+    2027-03-02 08:00  county 2 crashes
+    2027-03-02 12:00  county 2 restarts
+    2027-03-02 12:00  county 2 takes form 0: move of "Ann Lee" (1990-08-06) in precinct 2-1, filled in 2027-03-02 10:00
+    2027-03-02 12:00  county 2 withdraws form 0
+    2027-03-02 12:00  county 2 closes form 0: cancelled, as it was withdrawn
+    2027-03-02 12:00  county 2 takes form 1: move of "Ann Lee" (1990-08-06) in precinct 2-3, filled in 2027-03-02 10:10
+    2027-03-02 13:00  county 1 is cut off
+    2027-03-02 15:00  county 1 is reconnected
+    2027-03-02 15:39  county 1 deactivates ann lee (1990-08-06) in precinct 1-2
+    2027-03-02 16:51  county 2 activates ann lee (1990-08-06) in precinct 2-3
+    2027-03-02 16:51  county 2 closes form 1: completed
+    2027-03-02 18:59  county 1 crashes
+    Ann Lee (1990-08-06): active at 9 River Way, precinct 2-3
+      registered 2027-03-01
+      address 12 Elm St, precinct 1-2
+      address 5 Oak Ave, precinct 2-1
+      address 9 River Way, precinct 2-3
+      line 1: registration completed
+      line 3: move cancelled, as it was withdrawn
+      line 5: move completed
+
+    Registrations  1 completed, 0 cancelled
+    Moves          1 completed, 1 cancelled
+    Retirements    0 completed, 0 cancelled
+    Voters         1 active, 0 retired
+    Duplicates     0 merged
+
+    """
+
+  expect_played(script, "--counties 2 --seed 5 --crashes 2 --trace", output)
+}

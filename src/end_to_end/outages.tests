@@ -178,3 +178,43 @@ test "a cut loses what's sent or would arrive from TIME's minute until UNTIL's" 
   counts = if is_lost { "0 active and 1 pending" } else { "1 active and 0 pending" }
   with_tool(() => expect play("{forms}\n{cut}", "--counties 2 {calm}").stdout.contains(counts))
 }
+
+test "outages that touch are one, and a form waits until both offices are in touch" with scenarios {
+  script = """
+    2027-03-01 09:00|2|cut|2027-03-01 12:00
+    2027-03-01 12:00|2|cut|2027-03-01 13:00
+    2027-03-01 10:00|2|register|Ann Lee|1990-08-06|1|5 Oak Ave
+    2027-03-01 11:30|2|down|2027-03-01 14:00
+    2027-03-01 14:00|2|down|2027-03-01 14:30
+    2027-03-01 13:00|1|cut|2027-03-01 15:00
+    2027-03-01 14:30|2|look
+    """
+
+  output = """
+    2027-03-01 09:00  county 2 is cut off
+    2027-03-01 10:00  county 2 takes form 0: registration of "Ann Lee" (1990-08-06) in precinct 2-1
+    2027-03-01 11:30  county 2 crashes
+    2027-03-01 13:00  county 1 is cut off
+    2027-03-01 13:00  county 2 is reconnected
+    2027-03-01 14:30  county 2 restarts
+    2027-03-01 14:30  county 2 has 0 active and 1 pending
+      line 3: registration pending
+
+    2027-03-01 15:00  county 1 is reconnected
+    2027-03-01 16:00  county 2 activates ann lee (1990-08-06) in precinct 2-1
+    2027-03-01 16:00  county 2 closes form 0: completed
+    Ann Lee (1990-08-06): active at 5 Oak Ave, precinct 2-1
+      registered 2027-03-01
+      address 5 Oak Ave, precinct 2-1
+      line 3: registration completed
+
+    Registrations  1 completed, 0 cancelled
+    Moves          0 completed, 0 cancelled
+    Retirements    0 completed, 0 cancelled
+    Voters         1 active, 0 retired
+    Duplicates     0 merged
+
+    """
+
+  expect_played(script, "--counties 2 {calm} --trace", output)
+}

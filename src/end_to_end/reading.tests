@@ -13,7 +13,7 @@ test "a script with nothing to play has just the counts" with scenarios {
 
     """
 
-  expect_played("# Nothing yet.", "--trace", counts)
+  expect_played(each("# Nothing yet.", "\u{feff}# Nothing yet.\n"), "--trace", counts)
 }
 
 test "a bad script isn't played, and each bad line is named" with scenarios {
@@ -130,4 +130,10 @@ test "a withdrawal has to name an earlier move in its own county" with scenarios
       expect play(script, "--counties 2") == CommandResult { exit_code: 2, stderr }
     }
   })
+}
+
+test "a form feed in a name is refused as a control character" with scenarios {
+  script = "2027-03-01 08:00|1|look\n2027-03-01 09:00|1|retire|Ann\u{c}Lee|1990-08-06\n"
+  stderr = "line 2: it has a control character, such as a tab\n"
+  with_tool(() => expect play(script) == CommandResult { exit_code: 2, stderr })
 }

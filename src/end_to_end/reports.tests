@@ -177,3 +177,40 @@ test "a report is the model's, whatever the faults, crashes and cuts" (
     expect run.exit_code == 0 and split_looks(run.stdout).1 == script_model.report(entries)
   })
 }
+
+test "matching is exact, so Müller isn't Mueller, and Hùng is Hưng" with scenarios {
+  script = """
+    2027-03-01 09:00|1|register|Eva Müller|1990-08-06|1|1 Elm St
+    2027-03-01 09:10|2|register|Eva Mueller|1990-08-06|1|2 Oak Ave
+    2027-03-01 09:20|3|register|Hùng Le|1984-01-15|1|3 Mill Rd
+    2027-03-01 09:30|4|register|Hưng Le|1984-01-15|1|4 River Way
+    """
+
+  output = """
+    Eva Mueller (1990-08-06): active at 2 Oak Ave, precinct 2-1
+      registered 2027-03-01
+      address 2 Oak Ave, precinct 2-1
+      line 2: registration completed
+
+    Eva Müller (1990-08-06): active at 1 Elm St, precinct 1-1
+      registered 2027-03-01
+      address 1 Elm St, precinct 1-1
+      line 1: registration completed
+
+    Hùng Le (1984-01-15): active at 4 River Way, precinct 4-1
+      registered 2027-03-01
+      address 3 Mill Rd, precinct 3-1
+      address 4 River Way, precinct 4-1
+      line 3: registration completed
+      line 4: registration completed
+
+    Registrations  4 completed, 0 cancelled
+    Moves          0 completed, 0 cancelled
+    Retirements    0 completed, 0 cancelled
+    Voters         3 active, 0 retired
+    Duplicates     1 merged
+
+    """
+
+  expect_played(script, "--counties 4", output)
+}

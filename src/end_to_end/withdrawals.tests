@@ -223,3 +223,54 @@ test "no look lists a withdrawal, or a move that has been withdrawn" (
     }
   })
 }
+
+test "a second withdrawal leaves no trace, and the voter is on no roll until the sync"
+    with scenarios {
+  script = """
+    2027-03-01 09:00|1|register|Ann Lee|1990-08-06|2|12 Elm St
+    2027-03-01 10:00|2|move|Ann Lee|1990-08-06|1|5 Oak Ave
+    2027-03-01 11:00|2|withdraw|2
+    2027-03-01 11:30|2|withdraw|2
+    2027-03-01 11:30|1|look
+    2027-03-01 13:00|2|register|Bo Ng|1990-08-07|1|7 Oak Ave
+    """
+
+  output = """
+    2027-03-01 09:00  county 1 takes form 0: registration of "Ann Lee" (1990-08-06) in precinct 1-2
+    2027-03-01 09:00  county 1 activates ann lee (1990-08-06) in precinct 1-2
+    2027-03-01 09:00  county 1 closes form 0: completed
+    2027-03-01 10:00  county 2 takes form 0: move of "Ann Lee" (1990-08-06) in precinct 2-1
+    2027-03-01 10:01  county 1 deactivates ann lee (1990-08-06) in precinct 1-2
+    2027-03-01 10:02  county 2 activates ann lee (1990-08-06) in precinct 2-1
+    2027-03-01 10:02  county 2 closes form 0: completed
+    2027-03-01 11:00  county 2 withdraws form 0
+    2027-03-01 11:00  county 2 deactivates ann lee (1990-08-06) in precinct 2-1
+    2027-03-01 11:00  county 2 revises form 0: cancelled, as it was withdrawn
+    2027-03-01 11:30  county 1 has 0 active and 0 pending
+
+    2027-03-01 11:59  county 1 activates ann lee (1990-08-06) in precinct 1-2
+    2027-03-01 13:00  county 2 takes form 1: registration of "Bo Ng" (1990-08-07) in precinct 2-1
+    2027-03-01 13:00  county 2 activates bo ng (1990-08-07) in precinct 2-1
+    2027-03-01 13:00  county 2 closes form 1: completed
+    Ann Lee (1990-08-06): active at 12 Elm St, precinct 1-2
+      registered 2027-03-01
+      address 12 Elm St, precinct 1-2
+      address 5 Oak Ave, precinct 2-1
+      line 1: registration completed
+      line 2: move cancelled, as it was withdrawn
+
+    Bo Ng (1990-08-07): active at 7 Oak Ave, precinct 2-1
+      registered 2027-03-01
+      address 7 Oak Ave, precinct 2-1
+      line 6: registration completed
+
+    Registrations  2 completed, 0 cancelled
+    Moves          0 completed, 1 cancelled
+    Retirements    0 completed, 0 cancelled
+    Voters         2 active, 0 retired
+    Duplicates     0 merged
+
+    """
+
+  expect_played(script, "--counties 2 {calm} --trace", output)
+}
