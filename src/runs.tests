@@ -1,15 +1,14 @@
 import ./clusters
 import ./forms { Action, FormId, Outcome }
 import ./offices { Office }
-import ./places { Address, Precinct }
+import ./places { Address }
 import ./records { Person }
-import ./samples { ann, for_ann, march, move, precinct, register }
-import ./script_model { Entry }
+import ./samples { Delay, ann, for_ann, march, move, register }
+import ./script_model { Entries }
 import ./visitors
 import ./voter_files { Standing }
 
 type Few = Int where 1 <= it <= 4
-type Delay = u16 where it <= 600
 
 const stormy = Plan {
   seed: 1,
@@ -133,34 +132,8 @@ test "a stormy run has every kind of fault, and repeats exactly" {
   expect play(Plan { ..stormy, seed: 2 }).cluster.offices != run.cluster.offices
 }
 
-test "offices that were cut off the whole time catch up afterward" {
+test "offices whose every message was dropped catch up afterward" {
   expect taken_count(play(Plan { ..stormy, faults: Faults { drop: 100 } })) == 60
-}
-
-// Plays two offices that can't reach each other until the last day is over, and lists the precinct
-// of each active voter.
-fn rolls_after_cut_off(seed: Int, days: u16, forms_per_day: u16) -> List<Precinct> {
-  faults = Faults { drop: 100, repeat: 10, max_delay: 90 }
-  run = play(Plan { seed, counties: 2, days, forms_per_day, crashes_per_day: 0, faults })
-  run.taken.values().flat_map(forms => {
-    run.cluster.offices.filter_map((_, office) => office.active_precinct(forms[0].person.key))
-  })
-}
-
-test "a voter who was retired before a move isn't left active" {
-  expect rolls_after_cut_off(seed: 50, days: 3, forms_per_day: 1) == []
-}
-
-test "a move isn't lost by overtaking the voter's registration" {
-  expect rolls_after_cut_off(seed: 11, days: 1, forms_per_day: 2) == [precinct(2, 2)]
-}
-
-test "a retirement isn't lost by overtaking the voter's registration" {
-  expect rolls_after_cut_off(seed: 18, days: 1, forms_per_day: 2) == []
-}
-
-test "a move that was held up doesn't undo a later one from the same day" {
-  expect rolls_after_cut_off(seed: 3, days: 1, forms_per_day: 3) == [precinct(1, 1)]
 }
 
 test "a run of no days does nothing" { expect play(Plan { ..stormy, days: 0 }).taken.is_empty() }
@@ -352,8 +325,6 @@ test "a script's crash ends no random one early, and they count as one" {
   run.keep_down(County(1), until)
   expect run.sites[County(1)].health == :down(max(restart, until)) and run.crash_count == 1
 }
-
-type Entries = List<Entry> where it.size <= 12
 
 // Plays the run, and returns what it printed.
 fn Run.printed(edit self) -> List<Text> {

@@ -1,9 +1,12 @@
-// Short ways for tests to write dates, people and places.
+// Short ways for tests to write delays, dates, people and places.
 import time { Date }
 import ./forms { Action, LocalAddress, Request }
 import ./minutes { Minute }
 import ./places { Address, County, Precinct }
 import ./records { Person }
+
+// A network's longest delay, in minutes. A run plays every one of them, so more would be slow.
+pub type Delay = u16 where it <= 3000
 
 // A day in March 2027.
 pub fn march(day: Int) -> Date { Date.of(2027, 3, day) else panic("March has that day") }

@@ -46,6 +46,8 @@ data Paper {
 type Step = form(Paper) | down(Until) | cut(Until) | look
 
 pub data Entry { when: When, county: CountyNumber, step: Step }
+
+// Twenty are enough for each voter to have several forms, and keep a test's runs short.
 pub type Entries = List<Entry> where it.size <= 20
 
 fn Paper.name(self) -> Str {

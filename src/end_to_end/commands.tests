@@ -2,11 +2,10 @@
 import server/scenarios { CommandResult, run_command, write_file }
 import ../main { with_tool }
 import ../networks { Percent }
+import ../samples { Delay }
 
 // The options for a run with no faults and no random crashes.
 pub const calm = "--drop 0 --repeat 0 --delay 0 --crashes 0"
-
-type Delay = u16 where it <= 3000
 
 // A seed and faults for a test to generate.
 pub data Trouble { seed: Int, crashes: u8, drop: Percent, repeat: Percent, delay: Delay }
