@@ -1,3 +1,4 @@
+import ./carriers { sync_all }
 import ./clusters { Cluster }
 import ./forms { Action }
 import ./offices
@@ -10,14 +11,6 @@ fn Sample.enter(edit self, county: Int, action: Action, day: Int) {
   request = for_ann(action, day)
   @taken.push(@cluster.offices[County(county)].next_form(request))
   _ = @cluster.enter(County(county), request)
-}
-
-fn Sample.reconcile(edit self) {
-  for county in places.counties(2) { _ = @cluster.sync(county) }
-  while @cluster.in_flight.keys().first() is some(id) {
-    _ = @cluster.deliver(id)
-    @cluster.discard(id)
-  }
 }
 
 fn Sample.violation(self) -> Violation? { check_voter(@cluster.offices, @taken) }
@@ -36,7 +29,7 @@ fn after(entries: [(Action, Int)]) -> Sample {
   var sample = Sample {}
   for (action, day) in entries {
     sample.enter(2, action, day)
-    sample.reconcile()
+    sync_all(edit sample.cluster)
   }
 
   sample
@@ -45,14 +38,14 @@ fn after(entries: [(Action, Int)]) -> Sample {
 fn registered() -> Sample {
   var sample = Sample {}
   sample.enter(1, register(1), 1)
-  sample.reconcile()
+  sync_all(edit sample.cluster)
   sample
 }
 
 fn moved() -> Sample {
   var sample = registered()
   sample.enter(2, move(2), 2)
-  sample.reconcile()
+  sync_all(edit sample.cluster)
   sample
 }
 
@@ -179,7 +172,7 @@ test "a history with a form that nobody took is found" {
 test "a cancelled move of someone who never registered passes" {
   var sample = Sample {}
   sample.enter(2, move(2), 2)
-  sample.reconcile()
+  sync_all(edit sample.cluster)
   expect sample.violation() is none
   expect check_voter(Cluster.new(2).offices, sample.taken) == :wrong_history
 }

@@ -1,4 +1,5 @@
 import ./audits
+import ./carriers
 import ./forms { Action }
 import ./samples { ann, for_ann, move, on, register }
 
@@ -35,18 +36,6 @@ fn Cluster.pick(self, which: Int) -> MailId? {
   @in_flight.keys().sorted_by(id => -Int(id))[which % @in_flight.size]
 }
 
-fn Cluster.deliver_once(edit self, id: MailId) {
-  _ = @deliver(id)
-  @discard(id)
-}
-
-fn Cluster.reconcile(edit self) {
-  for _ in 0..10 {
-    for county in @offices.keys() { _ = @sync(county) }
-    while @pick(0) is some(id) { @deliver_once(id) }
-  }
-}
-
 test "whatever the network does, a voter is active once at most, and every form is decided" (
   events: List<Event>,
 ) {
@@ -66,14 +55,21 @@ test "whatever the network does, a voter is active once at most, and every form 
         _ = cluster.deliver(id)
         if not is_repeated { cluster.discard(id) }
       }
-      :deliver_newest => if cluster.pick(0) is some(id) { cluster.deliver_once(id) }
+      :deliver_newest => if cluster.pick(0) is some(id) {
+        _ = cluster.deliver(id)
+        cluster.discard(id)
+      }
       :lose(which) => if cluster.pick(which) is some(id) { cluster.discard(id) }
     }
 
     expect active_count(cluster.offices, ann().key) <= 1
   }
 
-  cluster.reconcile()
+  // What's still in flight comes late, and newest first.
+  late = cluster.in_flight.keys().sorted_by(id => -Int(id))
+  carriers.sync_all(edit cluster)
+  carriers.deliver_all(edit cluster, late)
+  for _ in 0..9 { carriers.sync_all(edit cluster) }
   for _, office in cluster.offices {
     expect office.is_reconciled() and office.files == cluster.offices[County(1)].files
     expect office.custody(ann().key).version == taken.size

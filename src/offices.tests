@@ -1,3 +1,5 @@
+import ./carriers { deliver, deliver_all, sync_all }
+import ./clusters { Cluster, MailId }
 import ./forms { Action, Outcome }
 import ./samples { ann, for_ann, move, precinct, register }
 
@@ -8,121 +10,99 @@ pub fn with_file(office: Office, file: VoterFile) -> Office {
   changed
 }
 
-// Three offices, whose mail each test carries by hand.
-type Offices { all: List<Office> = places.counties(3).map(county => Office.new(county, 3)) }
+// Each test has three offices, and carries their mail by hand. These helpers are about Ann.
+fn Cluster.at(self, county: Int) -> read Office { @offices[County(county)] }
 
-fn Offices.at(self, county: Int) -> read Office { @all[county - 1] }
-
-fn Offices.enter(edit self, county: Int, action: Action, day: Int) -> List<Envelope> {
-  @all[county - 1].step(:request(for_ann(action, day)))
+fn Cluster.take_form(edit self, county: Int, action: Action, day: Int) -> List<MailId> {
+  @enter(County(county), for_ann(action, day))
 }
 
-// Returns the replies.
-fn Offices.deliver(edit self, mail: [Envelope]) -> List<Envelope> {
-  var replies = List<Envelope>()
-  for envelope in mail { replies += @all[Int(envelope.to) - 1].step(:mail(envelope)) }
-  replies
+fn Cluster.complete(edit self, county: Int, action: Action, day: Int) {
+  mail = @take_form(county, action, day)
+  deliver_all(edit self, mail)
 }
 
-// Delivers the replies too, until there are none.
-fn Offices.deliver_all(edit self, mail: [Envelope]) {
-  var left = copy mail
-  while not left.is_empty() { left = @deliver(left) }
+fn Cluster.active(self) -> List<Precinct> {
+  @offices.filter_map((_, office) => office.active_precinct(ann().key))
 }
 
-fn Offices.complete(edit self, county: Int, action: Action, day: Int) {
-  mail = @enter(county, action, day)
-  @deliver_all(mail)
-}
+fn Cluster.has_pending(self) -> Bool { @offices.any((_, office) => not office.pending.is_empty()) }
 
-fn Offices.sync(edit self, county: Int) -> List<Envelope> { @all[county - 1].step(:sync) }
-
-fn Offices.sync_all(edit self) {
-  for county in 1..=3 {
-    mail = @sync(county)
-    @deliver_all(mail)
-  }
-}
-
-fn Offices.active(self) -> List<Precinct> {
-  @all.filter_map(office => office.active_precinct(ann().key))
-}
-
-fn Offices.has_pending(self) -> Bool { @all.any(office => not office.pending.is_empty()) }
-
-fn Offices.first_outcome(self, county: Int) -> Outcome? {
+fn Cluster.first_outcome(self, county: Int) -> Outcome? {
   id = FormId { county: County(county), serial: 0 }
   history = (try @at(county).files.get(ann().key)).history()
   history.first_where(decision => decision.form.id == id)?.outcome
 }
 
 test "the keeper registers, moves and retires a voter without waiting for anyone" {
-  var state = Offices {}
-  _ = state.enter(1, register(1), 1)
+  var state = Cluster.new(3)
+  _ = state.take_form(1, register(1), 1)
   expect state.active() == [precinct(1, 1)]
-  _ = state.enter(1, move(2), 2)
+  _ = state.take_form(1, move(2), 2)
   expect state.active() == [precinct(1, 2)]
-  _ = state.enter(1, :retire, 3)
+  _ = state.take_form(1, :retire, 3)
   expect state.active() == [] and not state.has_pending()
 }
 
 test "a move is asked for, deactivated, confirmed and only then activated" {
-  var state = Offices {}
+  var state = Cluster.new(3)
   state.complete(1, register(1), 1)
-  ask = state.enter(2, move(4), 2)
+  ask = state.take_form(2, move(4), 2)
   expect state.active() == [precinct(1, 1)] and state.has_pending()
 
-  confirmation = state.deliver(ask)
+  confirmation = deliver(edit state, ask)
   expect state.active() == [] and state.at(1).pending.is_empty()
 
-  state.deliver_all(confirmation)
+  deliver_all(edit state, confirmation)
   expect state.active() == [precinct(2, 4)] and not state.has_pending()
   expect state.first_outcome(2) == :completed
 }
 
 test "two offices that register one person at once end up with one record" {
-  var state = Offices {}
-  first = state.enter(2, register(1), 1)
-  second = state.enter(3, register(1), 2)
+  var state = Cluster.new(3)
+  first = state.take_form(2, register(1), 1)
+  second = state.take_form(3, register(1), 2)
   expect state.active() == []
 
-  state.deliver_all(if each(true, false) { first + second } else { second + first })
+  deliver_all(edit state, if each(true, false) { first + second } else { second + first })
   expect state.active() == [precinct(3, 1)] and not state.has_pending()
   expect state.at(3).files[ann().key].keeper == County(3)
 }
 
 test "old messages that arrive again don't bring a voter back" {
-  var state = Offices {}
+  var state = Cluster.new(3)
   state.complete(1, register(1), 1)
-  ask = state.enter(2, move(1), 2)
-  confirmation = state.deliver(ask)
-  state.deliver_all(confirmation)
+  ask = state.take_form(2, move(1), 2)
+  confirmation = deliver(edit state, ask)
+  deliver_all(edit state, confirmation)
   state.complete(1, move(2), 3)
 
-  state.deliver_all(ask + confirmation)
+  deliver_all(edit state, ask + confirmation)
   expect state.active() == [precinct(1, 2)]
 }
 
 test "an office's forms for one voter are decided in the order that it took them" {
-  var state = Offices {}
-  first = state.enter(2, register(1), 1)
-  second = state.enter(2, move(2), 1)
-  expect second == first  // It asks about the older form again.
-  state.deliver_all(second + first)
+  var state = Cluster.new(3)
+  first = state.take_form(2, register(1), 1)
+  second = state.take_form(2, move(2), 1)
+
+  // It asks about the older form again.
+  expect second.map(id => state.in_flight[id]) == first.map(id => state.in_flight[id])
+  deliver_all(edit state, second + first)
   expect state.active() == [precinct(2, 2)] and not state.has_pending()
 }
 
 test "forms that waited for the file are decided in order when it arrives" {
-  var state = Offices {}
-  ask = state.enter(2, register(1), 1)
-  _ = state.enter(2, move(2), 1)
-  _ = state.enter(2, move(3), 1)
-  state.deliver_all(ask)
+  var state = Cluster.new(3)
+  ask = state.take_form(2, register(1), 1)
+  _ = state.take_form(2, move(2), 1)
+  _ = state.take_form(2, move(3), 1)
+  deliver_all(edit state, ask)
   expect state.active() == [precinct(2, 3)] and not state.has_pending()
 }
 
 test "any office can retire a voter, and hears of a cancelled move" {
-  var state = Offices {}
+  var state = Cluster.new(3)
   state.complete(1, register(1), 1)
   state.complete(2, :retire, 2)
   state.complete(3, move(1), 3)
@@ -131,96 +111,96 @@ test "any office can retire a voter, and hears of a cancelled move" {
 }
 
 test "a revision that moves a voter to a third county reaches it with the next sync" {
-  var state = Offices {}
+  var state = Cluster.new(3)
   state.complete(3, move(3), 2)
   expect state.first_outcome(3) == :cancelled(:not_registered)
 
   state.complete(2, register(1), 1)
   expect state.active() == [] and not state.has_pending()
 
-  state.sync_all()
+  sync_all(edit state)
   expect state.active() == [precinct(3, 3)] and state.first_outcome(3) == :completed
 }
 
 test "a late retirement takes a voter off the roll, even while their file is in the mail" {
-  var state = Offices {}
+  var state = Cluster.new(3)
   state.complete(1, register(1), 1)
-  retirement = state.enter(3, :retire, 2)
-  ask = state.enter(2, move(2), 3)
-  confirmation = state.deliver(ask)
-  state.deliver_all(retirement + confirmation)
-  state.sync_all()
+  retirement = state.take_form(3, :retire, 2)
+  ask = state.take_form(2, move(2), 3)
+  confirmation = deliver(edit state, ask)
+  deliver_all(edit state, retirement + confirmation)
+  sync_all(edit state)
   expect state.active() == [] and not state.has_pending()
   expect state.first_outcome(2) == :cancelled(:retired)
 }
 
 test "a move that's withdrawn before its request gets through never deactivates the voter" {
-  var state = Offices {}
+  var state = Cluster.new(3)
   state.complete(1, register(1), 1)
-  _ = state.enter(2, move(2), 2)
-  var mail = state.enter(2, :withdraw(0), 3)
+  _ = state.take_form(2, move(2), 2)
+  var mail = state.take_form(2, :withdraw(0), 3)
   while not mail.is_empty() {
-    mail = state.deliver(mail)
+    mail = deliver(edit state, mail)
     expect state.active() == [precinct(1, 1)]
   }
 
   expect state.first_outcome(2) == :cancelled(:withdrawn) and not state.has_pending()
 }
 
-fn Offices.withdraw_held_move(edit self, county: Int, serial: Int, day: Int) -> List<Envelope> {
-  @all[county - 1].step(:request(Request { ..for_ann(:withdraw(serial), day), brings_move: true }))
+fn Cluster.withdraw_held_move(edit self, county: Int, serial: Int, day: Int) -> List<MailId> {
+  @enter(County(county), Request { ..for_ann(:withdraw(serial), day), brings_move: true })
 }
 
 test "a move that goes with its withdrawal is decided in one round trip, and moves nobody" {
-  var state = Offices {}
+  var state = Cluster.new(3)
   state.complete(1, register(1), 1)
-  _ = state.enter(2, move(2), 2)
+  _ = state.take_form(2, move(2), 2)
   ask = state.withdraw_held_move(2, 0, 3)
-  reply = state.deliver(ask + ask)
+  reply = deliver(edit state, ask + ask)
   expect state.active() == [precinct(1, 1)]
 
-  _ = state.deliver(reply)
+  _ = deliver(edit state, reply)
   expect state.first_outcome(2) == :cancelled(:withdrawn) and not state.has_pending()
 }
 
 test "a move doesn't overtake an earlier form by going with its withdrawal" {
-  var state = Offices {}
-  _ = state.enter(2, register(1), 1)
-  _ = state.enter(2, move(2), 2)
+  var state = Cluster.new(3)
+  _ = state.take_form(2, register(1), 1)
+  _ = state.take_form(2, move(2), 2)
   ask = state.withdraw_held_move(2, 1, 3)
-  state.deliver_all(ask)
+  deliver_all(edit state, ask)
   expect state.at(2).files[ann().key].forms.map(form => form.id.serial) == [-1, 0, 1]
 }
 
 test "a move that's withdrawn while its confirmation is in the mail never activates the voter" {
-  var state = Offices {}
+  var state = Cluster.new(3)
   state.complete(1, register(1), 1)
-  ask = state.enter(2, move(2), 2)
-  confirmation = state.deliver(ask)
-  _ = state.enter(2, :withdraw(0), 3)
-  _ = state.deliver(confirmation)
+  ask = state.take_form(2, move(2), 2)
+  confirmation = deliver(edit state, ask)
+  _ = state.take_form(2, :withdraw(0), 3)
+  _ = deliver(edit state, confirmation)
   expect state.active() == [] and not state.has_pending()
 
-  state.sync_all()
+  sync_all(edit state)
   expect state.active() == [precinct(1, 1)] and state.first_outcome(2) == :cancelled(:withdrawn)
 }
 
 test "a completed move can be withdrawn, and its old messages don't bring it back" {
-  var state = Offices {}
+  var state = Cluster.new(3)
   state.complete(1, register(1), 1)
-  ask = state.enter(2, move(2), 2)
-  confirmation = state.deliver(ask)
-  state.deliver_all(confirmation)
+  ask = state.take_form(2, move(2), 2)
+  confirmation = deliver(edit state, ask)
+  deliver_all(edit state, confirmation)
   state.complete(2, :withdraw(0), 3)
   expect state.active() == []
 
-  state.sync_all()
-  state.deliver_all(ask + confirmation)
+  sync_all(edit state)
+  deliver_all(edit state, ask + confirmation)
   expect state.active() == [precinct(1, 1)] and state.first_outcome(2) == :cancelled(:withdrawn)
 }
 
 test "a withdrawal follows a file that has moved on, and uses up no form number" {
-  var state = Offices {}
+  var state = Cluster.new(3)
   state.complete(1, register(1), 1)
   state.complete(2, move(2), 2)
   state.complete(3, move(3), 3)
@@ -230,34 +210,36 @@ test "a withdrawal follows a file that has moved on, and uses up no form number"
 }
 
 test "a sync makes up for a lost request or a lost confirmation" {
-  var state = Offices {}
+  var state = Cluster.new(3)
   state.complete(1, register(1), 1)
-  ask = state.enter(2, move(4), 2)
-  if each(true, false) { _ = state.deliver(ask) }
+  ask = state.take_form(2, move(4), 2)
+  if each(true, false) { _ = deliver(edit state, ask) }
 
-  retry = state.sync(2)
-  state.deliver_all(retry)
+  retry = state.sync(County(2))
+  deliver_all(edit state, retry)
   expect state.active() == [precinct(2, 4)] and not state.has_pending()
 }
 
 test "syncs give every office the same file, and then have nothing to send" {
-  var state = Offices {}
+  var state = Cluster.new(3)
   state.complete(2, register(1), 1)
   state.complete(2, move(2), 2)
-  state.sync_all()
-  expect state.all.all(office => office.files == state.at(2).files and office.is_reconciled())
-  expect state.sync(each(1, 2, 3)) == []
+  sync_all(edit state)
+  expect state.offices.all(
+    (_, office) => office.files == state.at(2).files and office.is_reconciled()
+  )
+  expect state.sync(County(each(1, 2, 3))) == []
 }
 
 test "a receipt for an older version doesn't stop a newer one from being sent" {
-  var state = Offices {}
+  var state = Cluster.new(3)
   state.complete(1, register(1), 1)
-  copies = state.sync(1)
-  receipts = state.deliver(copies)
+  copies = state.sync(County(1))
+  receipts = deliver(edit state, copies)
   state.complete(1, :retire, 2)
-  state.deliver_all(receipts)
+  deliver_all(edit state, receipts)
 
-  state.sync_all()
+  sync_all(edit state)
   expect state.at(3).custody(ann().key).version == 2
 }
 
