@@ -4,7 +4,7 @@
 // never, but it can't forge one.
 import maps
 import ./forms { Form, FormId, Request, withdraws }
-import ./offices { Envelope, Input, Office, is_tracked, owes_file }
+import ./offices { Envelope, Input, Office, WithdrawnMove, is_tracked, owes_file }
 import ./places { County, CountyCount }
 import ./records { VoterKey }
 import ./voter_files { VoterFile, due_outcome, is_due_record, is_due_standing, is_older, preserves }
@@ -234,6 +234,15 @@ pub fn Cluster.deliver(edit self, id: MailId) -> List<MailId> {
 }
 
 pub fn Cluster.discard(edit self, id: MailId) { @in_flight.swap_remove(id) }
+
+// Puts the ask about a move in one envelope with the ask about its withdrawal, which keeps its id.
+// The move then can't arrive alone, and the voter's later forms wait for just one reply.
+pub fn Cluster.join_asks(edit self, withdrawal_ask: MailId, move_ask: MailId) {
+  :ask(withdrawal) = @in_flight[withdrawal_ask].message else panic("it's an ask")
+  :ask(move) = @in_flight[move_ask].message else panic("it's an ask")
+  @in_flight[withdrawal_ask].message = :ask_both(WithdrawnMove { move, withdrawal })
+  @discard(move_ask)
+}
 
 fn Cluster.step(edit self, county: County, input: Input) -> List<MailId> {
   proved require if input is :mail(envelope) {

@@ -36,6 +36,10 @@ fn Cluster.pick(self, which: Int) -> MailId? {
   @in_flight.keys().sorted_by(id => -Int(id))[which % @in_flight.size]
 }
 
+fn Cluster.ask_about(self, id: FormId) -> MailId? {
+  @in_flight.keys().first_where(each => @in_flight[each].message is :ask(form) and form.id == id)
+}
+
 test "whatever the network does, a voter is active once at most, and every form is decided" (
   events: List<Event>,
 ) {
@@ -45,10 +49,13 @@ test "whatever the network does, a voter is active once at most, and every form 
       :enter(county, kind, day, minute, is_capitals) => {
         person = if is_capitals { samples.person("ANN LEE", "1970-01-01") } else { ann() }
         action = action_of(kind, cluster.offices[County(county)])
-        brings_move = kind is :withdraw(_, true)
-        request = Request { person, action, filled_in: on(day, minute), brings_move }
+        request = Request { person, action, filled_in: on(day, minute) }
         taken.push(cluster.offices[County(county)].next_form(request))
-        _ = cluster.enter(County(county), request)
+        mail = cluster.enter(County(county), request)
+        if kind is :withdraw(_, true) and action is :withdraw(serial) and mail is [ask] {
+          id = FormId { county: County(county), serial }
+          if cluster.ask_about(id) is some(held) and held != ask { cluster.join_asks(ask, held) }
+        }
       }
       :sync(county) => _ = cluster.sync(County(county))
       :deliver(which, is_repeated) => if cluster.pick(which) is some(id) {

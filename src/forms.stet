@@ -21,13 +21,7 @@ pub fn Action.label(self) -> Str {
 
 // A form that's filled in, but that the office hasn't numbered yet. The minute comes from the
 // office's clock, and stays with the form however long that waits to be taken.
-pub data Request {
-  person: Person,
-  action: Action,
-  filled_in: Minute,
-  // For a withdrawal: the request for its move was held back, to go out with this.
-  brings_move: Bool = false,
-}
+pub data Request { person: Person, action: Action, filled_in: Minute }
 
 // The office that took the form, and the number that it gave it. Withdrawals count down from -1, so
 // that they don't change the numbers of other forms.

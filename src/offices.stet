@@ -7,8 +7,8 @@
 // So may a withdrawal, which takes the same way to the keeper, as the move may be decided already.
 //
 // Whoever runs an office has to save all of it after each step, and only then send the messages
-// that the step returned. Any of those may be lost, delayed or repeated. An ask about a move whose
-// withdrawal is waiting to be entered has to be held back, for the withdrawal to bring along.
+// that the step returned. Any of those may be lost, delayed or repeated. They also keep the
+// office's desk, where a withdrawal may be waiting that the office knows nothing of yet.
 import ./forms { Form, FormId, Request, withdrawn_ids, withdraws }
 import ./places { County, CountyCount, Precinct }
 import ./records { VoterKey }
@@ -152,7 +152,7 @@ pub spec fn may_follow(county: County, before: VoterFile, after: VoterFile) -> B
 pub spec fn is_truthful(office: Office, envelope: Envelope) -> Bool {
   match envelope.message {
     :ask(form) => office.is_pending(form)
-    :ask_both(pair) => office.is_pending(pair.move) and office.is_pending(pair.withdrawal)
+    :ask_both(_) => false  // Only `Cluster.join_asks` makes one, out of two asks.
     :file(file) => identical(file.value, office.file(file.key))
     :receipt(key, version) =>
       envelope.from == office.county and version <= office.file(key).forms.size
@@ -368,7 +368,6 @@ fn Office.take_form(edit self, request: Request) -> List<Envelope> {
   }
 
   @settle(key)
-  if request.brings_move and @ask_with_move(key) is some(envelope) { return [envelope] }
   @ask_keeper(key)
 }
 
@@ -474,19 +473,6 @@ fn Office.ask_keeper(self, key: VoterKey) -> List<Envelope> {
   waiting = @pending.get(key) else return []
   first = waiting.first() else panic("a voter with no pending forms has no entry")
   [Envelope { from: @county, to: @custody(key).keeper, message: :ask(first) }]
-}
-
-// Asks about the voter's latest withdrawal and its move in one message, so that the move can't
-// arrive alone, and later forms wait for just one reply. Returns none if it isn't the move's turn.
-fn Office.ask_with_move(self, key: VoterKey) -> Envelope? {
-  claim if result is some(envelope) { is_truthful(self, envelope) }
-
-  waiting = try @pending.get(key)
-  withdrawal = try waiting.first()
-  move = try waiting.first_where(form => not form.is_withdrawal())
-  if withdrawal.action != :withdraw(move.id.serial) { return none }
-  message = Message.ask_both(WithdrawnMove { move, withdrawal })
-  Envelope { from: @county, to: @custody(key).keeper, message }
 }
 
 fn Office.send_file(self, key: VoterKey, recipients: [County]) -> List<Envelope> {

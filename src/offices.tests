@@ -147,29 +147,17 @@ test "a move that's withdrawn before its request gets through never deactivates 
   expect state.first_outcome(2) == :cancelled(:withdrawn) and not state.has_pending()
 }
 
-fn Cluster.withdraw_held_move(edit self, county: Int, serial: Int, day: Int) -> List<MailId> {
-  @enter(County(county), Request { ..for_ann(:withdraw(serial), day), brings_move: true })
-}
-
 test "a move that goes with its withdrawal is decided in one round trip, and moves nobody" {
   var state = Cluster.new(3)
   state.complete(1, register(1), 1)
-  _ = state.take_form(2, move(2), 2)
-  ask = state.withdraw_held_move(2, 0, 3)
+  held = state.take_form(2, move(2), 2)
+  ask = state.take_form(2, :withdraw(0), 3)
+  state.join_asks(ask[0], held[0])
   reply = deliver(edit state, ask + ask)
   expect state.active() == [precinct(1, 1)]
 
   _ = deliver(edit state, reply)
   expect state.first_outcome(2) == :cancelled(:withdrawn) and not state.has_pending()
-}
-
-test "a move doesn't overtake an earlier form by going with its withdrawal" {
-  var state = Cluster.new(3)
-  _ = state.take_form(2, register(1), 1)
-  _ = state.take_form(2, move(2), 2)
-  ask = state.withdraw_held_move(2, 1, 3)
-  deliver_all(edit state, ask)
-  expect state.at(2).files[ann().key].forms.map(form => form.id.serial) == [-1, 0, 1]
 }
 
 test "a move that's withdrawn while its confirmation is in the mail never activates the voter" {

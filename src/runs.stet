@@ -71,7 +71,7 @@ pub type Run {
   first_withdrawals: Map<Int, Int>,  // The script's, by the line of the move that they name.
   moves_to_withdraw: Map<Int, Form> = Map(),  // Those moves, once they've been taken.
   withdrawals_on_desks: Set<Int> = Set(),  // By the line of the move that they name.
-  held_moves: Set<Int> = Set(),  // The lines of the moves whose requests were held back for those.
+  held_asks: Map<Int, MailId> = Map(),  // The requests that were held back for those.
   sites: Map<County, Site>,
   cuts: Map<County, Int> = Map(),  // When each office that's cut off will be reconnected.
   rng: Rng,
@@ -330,13 +330,7 @@ fn Run.visit(self, paper: Paper) -> Visit {
     :form(visit) => visit
     :withdrawal(move_line, filled_in) => {
       move = @moves_to_withdraw[move_line]
-      request = Request {
-        person: move.person,
-        action: :withdraw(move.id.serial),
-        filled_in,
-        brings_move: @held_moves.has(move_line),
-      }
-
+      request = Request { person: move.person, action: :withdraw(move.id.serial), filled_in }
       Visit { identity: :scripted(move.person.key), county: move.id.county, request }
     }
   }
@@ -361,7 +355,9 @@ fn Run.attempt(edit self, county: County, work: Work) -> Bool {
   mail = @step(county, work)
   sent_count = if is_failing { @rng.between(0, mail.size) } else { mail.size }
   for at, id in mail {
-    if at >= sent_count or @cuts.has(county) or @hold_back(id) or not @network.send(id, @now) {
+    if at >= sent_count or @cuts.has(county) {
+      @cluster.discard(id)
+    } else if not @hold_back(id) and not @network.send(id, @now) {
       @cluster.discard(id)
     }
   }
@@ -377,7 +373,7 @@ fn Run.hold_back(edit self, id: MailId) -> Bool {
   :ask(form) = @cluster.in_flight[id].message else return false
   line = @line_numbers.get(form.id) else return false  // A withdrawal has none.
   if not @withdrawals_on_desks.has(line) { return false }
-  @held_moves.add(line)
+  if @held_asks.put(line, id) is some(earlier) { @cluster.discard(earlier) }
   true
 }
 
@@ -460,7 +456,13 @@ fn Run.step(edit self, county: County, work: Work) -> List<MailId> {
       }
 
       @log(county, traces.taking(form, @clock()))
-      @cluster.enter(county, visit.request)
+      asks = @cluster.enter(county, visit.request)
+      if visit.request.action is :withdraw(serial)
+          and @held_asks.swap_remove(@line_numbers[FormId { county, serial }]) is some(held) {
+        @cluster.join_asks(asks[0], held)
+      }
+
+      asks
     }
     :deliver(id) => @cluster.deliver(id)
     :sync => @cluster.sync(county)

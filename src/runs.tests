@@ -1,3 +1,4 @@
+import ./carriers
 import ./clusters
 import ./forms { Action, FormId, Outcome }
 import ./offices { Office }
@@ -192,6 +193,24 @@ test "a run fails if a withdrawal is left in the script or on a desk" {
   }
 
   expect finding(() => run.play()) == Finding { key: ann().key, violation: :never_entered }
+}
+
+test "a move doesn't overtake an earlier form by going with its withdrawal" {
+  text = """
+    2027-03-01 08:00|2|down|2027-03-01 12:00
+    2027-03-01 09:00|2|register|Ann Lee|1970-01-01|1|1 Elm St
+    2027-03-01 10:00|2|move|Ann Lee|1970-01-01|2|2 Elm St
+    2027-03-01 11:00|2|withdraw|3
+    """
+
+  var run = Run.new(quiet.with_script(scripts.parse(text, 3)))
+  while run.now <= 12 * 60 { run.play_scripted_minute() }
+
+  // Only the withdrawal's ask gets through.
+  last_ask = run.cluster.in_flight.keys().last_items(1).map(id => id)
+  carriers.deliver_all(edit run.cluster, last_ask)
+  file = run.cluster.offices[County(2)].files[ann().key]
+  expect file.forms.map(form => form.id.serial) == [-1, 0, 1]
 }
 
 test "a run fails if the syncs never end, even though the offices agree" {
