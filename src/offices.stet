@@ -8,7 +8,7 @@
 //
 // Whoever runs an office has to save all of it after each step, and only then send the messages
 // that the step returned. Any of those may be lost, delayed or repeated. They also keep the
-// office's desk, where a withdrawal may be waiting that the office knows nothing of yet.
+// office's desk, and hold back an ask as desks.stet describes.
 import ./forms { Form, FormId, Request, withdrawn_ids, withdraws }
 import ./places { County, CountyCount, Precinct }
 import ./records { VoterKey }

@@ -24,7 +24,7 @@ pub fn summary(run: Run) -> Text {
 // What a script's run prints in place of the summary.
 pub fn voter_report(run: Run) -> Text {
   office = agreed_office(run)
-  rolls.all_voters(office, run.line_numbers)
+  rolls.all_voters(office, run.desks.line_numbers)
     + unicode.format_table(totals(office), [:left, :left]).trim_end()
 }
 

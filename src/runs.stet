@@ -4,7 +4,8 @@ import random { Rng }
 import time { Date }
 import ./audits { Violation }
 import ./clusters { Cluster, MailId }
-import ./forms { Form, FormId, Request }
+import ./desks { Desks, Entered }
+import ./forms { Form }
 import ./minutes { Minute, minutes_per_day }
 import ./networks { Faults, Network }
 import ./places { County, CountyCount }
@@ -45,16 +46,10 @@ pub data Finding { key: VoterKey, violation: Violation }
 // A failing office crashes partway through its next step.
 type Health = running | failing | down(until: Int)
 
-// A withdrawal can't give its move's form number yet, as the move may be on the desk too.
-type Paper = form(Visit) | withdrawal(move_line: Int, filled_in: Minute)
+type Site { health: Health = :running }
 
-type Site {
-  health: Health = :running,
-  // Clerks go on filling in paper forms while the office is down.
-  desk: Deque<Paper> = Deque(),
-}
-
-type Work = enter(Visit) | deliver(MailId) | sync
+// `enter` takes the paper at the front of the office's desk.
+type Work = enter | deliver(MailId) | sync
 
 pub type Run {
   pub readonly plan: Plan,
@@ -62,16 +57,11 @@ pub type Run {
   pub readonly network: Network,
   // Each real person's forms, as the offices took them.
   pub readonly taken: Map<Identity, List<Form>> = Map(),
-  // Where each form that the offices took is in the script.
-  pub readonly line_numbers: Map<FormId, Int> = Map(),
+  pub readonly desks: Desks,
   pub readonly step_count: Int = 0,
   pub readonly crash_count: Int = 0,
   visitors: Visitors,
   upcoming: Deque<Line>,  // The script's lines whose time hasn't come.
-  first_withdrawals: Map<Int, Int>,  // The script's, by the line of the move that they name.
-  moves_to_withdraw: Map<Int, Form> = Map(),  // Those moves, once they've been taken.
-  withdrawals_on_desks: Set<Int> = Set(),  // By the line of the move that they name.
-  held_asks: Map<Int, MailId> = Map(),  // The requests that were held back for those.
   sites: Map<County, Site>,
   cuts: Map<County, Int> = Map(),  // When each office that's cut off will be reconnected.
   rng: Rng,
@@ -86,7 +76,7 @@ pub fn Run.new(plan: Plan) -> Run {
     network: Network.new(random.stream(plan.seed, 0), plan.faults),
     visitors: Visitors.new(random.stream(plan.seed, 1), plan.counties),
     upcoming: Deque.of(plan.script?.lines else []),
-    first_withdrawals: plan.script?.first_withdrawals() else Map(),
+    desks: Desks.new(plan.counties, plan.script?.lines else []),
     sites: Map.of(places.counties(plan.counties), county => (county, Site {})),
     rng: random.stream(plan.seed, 2),
   }
@@ -106,7 +96,7 @@ pub fn Run.play(edit self) fails Finding {
   }
 
   claim if succeeds {
-    every _, site in @sites { site.desk.is_empty() }
+    every _, desk in @desks.papers { desk.is_empty() }
   }
 
   claim if succeeds {
@@ -130,7 +120,7 @@ fn Run.unfinished_work(self) -> Finding? {
   }
 
   claim if result is none {
-    every _, site in @sites { site.desk.is_empty() }
+    every _, desk in @desks.papers { desk.is_empty() }
   }
 
   claim if result is none {
@@ -138,16 +128,14 @@ fn Run.unfinished_work(self) -> Finding? {
   }
 
   // The desks come first, so that a withdrawal is only reached if its move has been taken.
-  for _, site in @sites {
-    if site.desk.first() is some(paper) {
-      return Finding { key: @visit(paper).request.person.key, violation: :never_entered }
-    }
+  for county, _ in @desks.papers {
+    if @desks.next_voter(county) is some(key) { return Finding { key, violation: :never_entered } }
   }
 
   for line in @upcoming {
     person = match line.event {
       :form(request) => request.person
-      :withdraw(move_line) => @moves_to_withdraw[move_line].person
+      :withdraw(move_line) => @desks.taken_move(move_line).person
       :down(_) | :cut(_) | :look => continue
     }
 
@@ -189,10 +177,7 @@ fn Run.play_day(edit self) {
       continue
     }
 
-    for _ in 0..visits[minute] {
-      visit = @visitors.next(@clock())
-      @sites[visit.county].desk.push_back(:form(visit))
-    }
+    for _ in 0..visits[minute] { @desks.add(@visitors.next(@clock())) }
 
     for _ in 0..crashes[minute] {
       edit site = @sites[County(@rng.between(1, @plan.counties))]
@@ -230,16 +215,13 @@ fn Run.play_scripted_minute(edit self) {
   var looks = List<Line>()
   while @is_line_due() and @upcoming.pop_front() is some(line) {
     match line.event {
-      :form(request) => @sites[line.county].desk.push_back(:form(Visit {
+      :form(request) => @desks.add(Visit {
         identity: :scripted(request.person.key),
         county: line.county,
         request,
         line: line.number,
-      }))
-      :withdraw(move_line) => if @first_withdrawals[move_line] == line.number {
-        @sites[line.county].desk.push_back(:withdrawal(move_line, line.time))
-        @withdrawals_on_desks.add(move_line)
-      }
+      })
+      :withdraw(move_line) => @desks.add_withdrawal(line.county, move_line, line.time)
       :down(until) => @keep_down(line.county, until.since(@plan.first_day))
       :cut(until) => @cut_off(line.county, until.since(@plan.first_day))
       :look => looks.push(line)
@@ -253,7 +235,7 @@ fn Run.play_scripted_minute(edit self) {
 fn Run.look(self, line: Line) -> Text {
   heading = "{line.time.label()}  county {Int(line.county)}"
   if @sites[line.county].health is :down(_) { return "{heading} is down\n" }
-  "{heading} {rolls.look(@cluster.offices[line.county], @line_numbers)}"
+  "{heading} {rolls.look(@cluster.offices[line.county], @desks.line_numbers)}"
 }
 
 // Spreads events over the minutes from `start` up to `end`, and counts each minute's.
@@ -282,7 +264,7 @@ fn Run.reconcile(edit self) {
 fn Run.backlog(self) -> (Int, Int) {
   var forms = 0, receipts = 0
   for county, office in @cluster.offices {
-    forms += @sites[county].desk.size
+    forms += @desks.papers[county].size
     for _, waiting in office.pending { forms += waiting.size }
     for _, behind in office.unsynced { receipts += behind.size }
   }
@@ -313,27 +295,12 @@ fn Run.tend_office(edit self, county: County) {
     @log(county, "restarts")
   }
 
-  while @sites[county].desk.first() is some(paper) {
-    if not @attempt(county, :enter(@visit(paper))) { return }
-    if @sites[county].desk.pop_front() is some(:withdrawal(move_line, _)) {
-      @withdrawals_on_desks.swap_remove(move_line)
-    }
+  while not @desks.papers[county].is_empty() {
+    if not @attempt(county, :enter) { return }
   }
 
   // The offices take turns.
   if (@now + Int(county)) % sync_interval == 0 { _ = @attempt(county, :sync) }
-}
-
-// What the clerk enters for the paper that's at the front of a desk.
-fn Run.visit(self, paper: Paper) -> Visit {
-  match paper {
-    :form(visit) => visit
-    :withdrawal(move_line, filled_in) => {
-      move = @moves_to_withdraw[move_line]
-      request = Request { person: move.person, action: :withdraw(move.id.serial), filled_in }
-      Visit { identity: :scripted(move.person.key), county: move.id.county, request }
-    }
-  }
 }
 
 // Returns whether the office saved the step. A crash either comes before the save, and so loses the
@@ -355,26 +322,21 @@ fn Run.attempt(edit self, county: County, work: Work) -> Bool {
   mail = @step(county, work)
   sent_count = if is_failing { @rng.between(0, mail.size) } else { mail.size }
   for at, id in mail {
-    if at >= sent_count or @cuts.has(county) {
-      @cluster.discard(id)
-    } else if not @hold_back(id) and not @network.send(id, @now) {
-      @cluster.discard(id)
-    }
+    if at < sent_count and not @cuts.has(county) { @send(id) } else { @cluster.discard(id) }
   }
 
   if is_failing { @crash(county) }
   true
 }
 
-// Returns true if the message asks for a move whose withdrawal is still on the desk. The keeper
-// would deactivate the voter for nothing, so the move goes out with its withdrawal instead.
-fn Run.hold_back(edit self, id: MailId) -> Bool {
-  if @withdrawals_on_desks.is_empty() { return false }
-  :ask(form) = @cluster.in_flight[id].message else return false
-  line = @line_numbers.get(form.id) else return false  // A withdrawal has none.
-  if not @withdrawals_on_desks.has(line) { return false }
-  if @held_asks.put(line, id) is some(earlier) { @cluster.discard(earlier) }
-  true
+// This is only for mail that has survived the crashes and cuts, since an ask that's held back goes
+// out later. It doesn't reach the network until then, so it draws none of the seed's faults.
+fn Run.send(edit self, id: MailId) {
+  if @desks.line_to_hold(@cluster.in_flight[id].message) is some(move_line) {
+    @desks.hold(move_line, id, edit @cluster)
+  } else if not @network.send(id, @now) {
+    @cluster.discard(id)
+  }
 }
 
 fn Run.crash(edit self, county: County) { @go_down(county, @now + @rng.between(1, longest_outage)) }
@@ -433,7 +395,7 @@ fn Run.step(edit self, county: County, work: Work) -> List<MailId> {
   }
 
   voter: VoterKey? = match work {
-    :enter(visit) => visit.request.person.key
+    :enter => @desks.next_voter(county)
     :deliver(id) => @cluster.in_flight[id].message.voter()
     :sync => none
   }
@@ -447,21 +409,10 @@ fn Run.step(edit self, county: County, work: Work) -> List<MailId> {
   was_active = @is_active(county, voter)
   @step_count += 1
   mail = match work {
-    :enter(visit) => {
-      form = @cluster.offices[county].next_form(visit.request)
-      @taken.get_or_insert(visit.identity, []).push(form)
-      if visit.line is some(number) {
-        @line_numbers[form.id] = number
-        if @first_withdrawals.has(number) { @moves_to_withdraw[number] = form }
-      }
-
+    :enter => {
+      Entered { identity, form, mail: asks } = @desks.enter_next(county, edit @cluster)
       @log(county, traces.taking(form, @clock()))
-      asks = @cluster.enter(county, visit.request)
-      if visit.request.action is :withdraw(serial)
-          and @held_asks.swap_remove(@line_numbers[FormId { county, serial }]) is some(held) {
-        @cluster.join_asks(asks[0], held)
-      }
-
+      @taken.get_or_insert(identity, []).push(form)
       asks
     }
     :deliver(id) => @cluster.deliver(id)

@@ -51,7 +51,8 @@ fn visit(county: Int, action: Action, day: Int) -> Visit {
 
 // Has the office take Ann's form, and gives the mail time to arrive.
 fn Run.complete(edit self, county: Int, action: Action, day: Int) {
-  _ = @attempt(County(county), :enter(visit(county, action, day)))
+  @desks.add(visit(county, action, day))
+  _ = @attempt(County(county), :enter)
   for _ in 0..5 { @play_minute() }
 }
 
@@ -70,7 +71,7 @@ fn restored_from_backup() -> Run {
 // Ann is about to register again in county 2, before that sync.
 pub fn briefly_active_twice() -> Run {
   var run = restored_from_backup()
-  run.sites[County(2)].desk.push_back(:form(visit(2, register(1), 4)))
+  run.desks.add(visit(2, register(1), 4))
   run
 }
 
@@ -152,7 +153,8 @@ test "a message that makes a voter active twice stops the run at that step" {
   // County 3 has to hear that county 2 is the keeper, so that it doesn't ask county 1.
   run.sites[County(1)].health = :down(Int.max_value())
   for _ in 0..sync_interval { run.play_minute() }
-  expect run.attempt(County(3), :enter(visit(3, register(1), 4)))
+  run.desks.add(visit(3, register(1), 4))
+  expect run.attempt(County(3), :enter)
   run.play_minute()
   run.play_minute()
   expect clusters.active_count(run.cluster.offices, ann().key) == 1
@@ -169,7 +171,7 @@ test "a run that can't reconcile ends, and the audit finds the pending form" {
 test "a run fails if a form is still on the desk of an office that never comes back" {
   var run = Run.new(quiet)
   run.sites[County(2)].health = :down(Int.max_value())
-  run.sites[County(2)].desk.push_back(:form(visit(2, register(1), 1)))
+  run.desks.add(visit(2, register(1), 1))
   expect finding(() => run.play()) == Finding { key: ann().key, violation: :never_entered }
 }
 
@@ -281,13 +283,13 @@ test "a crash keeps all of a step or none of it, and the form is entered once ei
   var was_saved = Set<Bool>()
   for seed in 0..20 {
     var run = Run.new(Plan { ..quiet, seed })
-    run.sites[County(2)].desk.push_back(:form(visit(2, register(1), 1)))
+    run.desks.add(visit(2, register(1), 1))
     run.sites[County(2)].health = :failing
     var expected = copy run.cluster.offices[County(2)]
     run.play_minute()
     expect run.sites[County(2)].health is :down(until) and until <= 12 * 60
 
-    is_saved = run.sites[County(2)].desk.is_empty()
+    is_saved = run.desks.papers[County(2)].is_empty()
     was_saved.add(is_saved)
     if is_saved { _ = expected.step(:request(for_ann(register(1), 1))) }
     expect run.cluster.offices[County(2)] == expected
@@ -302,7 +304,7 @@ test "a crash keeps all of a step or none of it, and the form is entered once ei
 test "an office that's down loses its mail, and enters its paper forms at the restart" {
   var run = Run.new(quiet)
   run.sites[County(1)].health = :down(2 * minutes_per_day)
-  run.sites[County(1)].desk.push_back(:form(visit(1, register(1), 1)))
+  run.desks.add(visit(1, register(1), 1))
   run.complete(2, register(1), 1)
   expect run.cluster.in_flight.is_empty()
   while run.now < 2 * minutes_per_day { run.play_minute() }

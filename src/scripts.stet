@@ -43,18 +43,6 @@ pub fn Script.span(self) -> (Date, Date)? {
   ((try @lines.first()).time.date, (try @lines.map(line => line.end()).max()).date)
 }
 
-// Maps the line number of each move that's withdrawn to that of its first withdrawal.
-pub fn Script.first_withdrawals(self) -> Map<Int, Int> {
-  var first = Map<Int, Int>()
-  for line in @lines {
-    if line.event is :withdraw(move_line) and not first.has(move_line) {
-      first[move_line] = line.number
-    }
-  }
-
-  first
-}
-
 pub table Problem   | explanation: Str {
   not_utf8          | "it isn't UTF-8"
   control_character | "it has a control character, such as a tab"
