@@ -8,11 +8,11 @@ import ./minutes { Minute }
 import ./offices { Message }
 import ./places { County, CountyCount }
 import ./records { VoterKey }
-import ./scripts { Line }
+import ./scripts { Line, LineNumber }
 import ./visitors { Identity, Visit }
 
 // A withdrawal can't give its move's form number yet, as the move may be on the desk too.
-pub type Paper = form(Visit) | withdrawal(move_line: Int, filled_in: Minute)
+pub type Paper = form(Visit) | withdrawal(move_line: LineNumber, filled_in: Minute)
 
 // A move that the script withdraws. It has a form once its office has taken it.
 type WithdrawnMove { form: Form? = none, withdrawal: Stage = :in_script }
@@ -26,12 +26,12 @@ pub type Desks {
   // Clerks go on filling in papers while their office is down.
   pub readonly papers: Map<County, Deque<Paper>>,
   // Where each form that the offices took is in the script.
-  pub readonly line_numbers: Map<FormId, Int> = Map(),
-  withdrawn_moves: Map<Int, WithdrawnMove>,
+  pub readonly line_numbers: Map<FormId, LineNumber> = Map(),
+  withdrawn_moves: Map<LineNumber, WithdrawnMove>,
 }
 
 pub fn Desks.new(count: CountyCount, script: [Line]) -> Desks {
-  var withdrawn_moves = Map<Int, WithdrawnMove>()
+  var withdrawn_moves = Map<LineNumber, WithdrawnMove>()
   for line in script {
     if line.event is :withdraw(move_line) { withdrawn_moves[move_line] = WithdrawnMove {} }
   }
@@ -43,7 +43,7 @@ pub fn Desks.new(count: CountyCount, script: [Line]) -> Desks {
 pub fn Desks.add(edit self, take visit: Visit) { @papers[visit.county].push_back(:form(visit)) }
 
 // A second withdrawal of a move is ignored.
-pub fn Desks.add_withdrawal(edit self, county: County, move_line: Int, filled_in: Minute) {
+pub fn Desks.add_withdrawal(edit self, county: County, move_line: LineNumber, filled_in: Minute) {
   edit move = @withdrawn_moves[move_line]
   if move.withdrawal is not :in_script { return }
   move.withdrawal = :on_desk(none)
@@ -59,7 +59,7 @@ pub fn Desks.next_voter(self, county: County) -> VoterKey? {
 }
 
 // The form of a move that the script withdraws.
-pub fn Desks.taken_move(self, line: Int) -> Form {
+pub fn Desks.taken_move(self, line: LineNumber) -> Form {
   @withdrawn_moves[line].form else panic("a move is taken before its withdrawal")
 }
 
@@ -84,7 +84,7 @@ fn Desks.enter_form(edit self, visit: Visit, edit cluster: Cluster) -> Entered {
 
 fn Desks.enter_withdrawal(
   edit self,
-  move_line: Int,
+  move_line: LineNumber,
   filled_in: Minute,
   edit cluster: Cluster,
 ) -> Entered {
@@ -102,7 +102,7 @@ fn Desks.enter_withdrawal(
 }
 
 // If the message asks about a move whose withdrawal is on the desk, returns that move's line.
-pub fn Desks.line_to_hold(self, message: Message) -> Int? {
+pub fn Desks.line_to_hold(self, message: Message) -> LineNumber? {
   if @withdrawn_moves.is_empty() { return none }
   :ask(form) = message else return none
   line = try @line_numbers.get(form.id)
@@ -110,7 +110,7 @@ pub fn Desks.line_to_hold(self, message: Message) -> Int? {
 }
 
 // Keeps the ask until the withdrawal is entered. If the office asks again, one ask is enough.
-pub fn Desks.hold(edit self, move_line: Int, ask: MailId, edit cluster: Cluster) {
+pub fn Desks.hold(edit self, move_line: LineNumber, ask: MailId, edit cluster: Cluster) {
   before = replace(edit @withdrawn_moves[move_line].withdrawal, :on_desk(ask))
   if before is :on_desk(some(earlier)) { cluster.discard(earlier) }
 }

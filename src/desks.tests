@@ -1,19 +1,26 @@
 import ./forms { Action }
 import ./samples { ann, for_ann, move, on }
 
-// County 2 is about to get papers for Ann, whose file is in county 1. Line 1 will be withdrawn.
-type Counter {
-  cluster: Cluster = Cluster.new(2),
-  desks: Desks =
-    Desks.new(2, [Line { number: 3, time: on(2), county: County(2), event: :withdraw(1) }]),
+const withdrawal = Line {
+  number: LineNumber(3),
+  time: on(2),
+  county: County(2),
+  event: :withdraw(LineNumber(1)),
 }
+
+// County 2 is about to get papers for Ann, whose file is in county 1. Line 1 will be withdrawn.
+type Counter { cluster: Cluster = Cluster.new(2), desks: Desks = Desks.new(2, [withdrawal]) }
 
 fn Counter.add(edit self, action: Action, line: Int) {
-  request = for_ann(action, 1)
-  @desks.add(Visit { identity: :scripted(ann().key), county: County(2), request, line })
+  @desks.add(Visit {
+    identity: :scripted(ann().key),
+    county: County(2),
+    request: for_ann(action, 1),
+    line: LineNumber(line),
+  })
 }
 
-fn Counter.withdraw(edit self) { @desks.add_withdrawal(County(2), 1, on(2)) }
+fn Counter.withdraw(edit self) { @desks.add_withdrawal(County(2), LineNumber(1), on(2)) }
 
 // Enters a paper, holds back its ask if that's called for, and returns whether it was.
 fn Counter.enter_and_hold(edit self) -> Bool {

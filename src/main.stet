@@ -57,7 +57,7 @@ fn main() -> u8 {
 
 fn refuse(script: BadScript) -> u8 {
   for line in script.lines {
-    io.print_error("line {line.number}: {line.problem.explanation}")
+    io.print_error("line {Int(line.number)}: {line.problem.explanation}")
   }
 
   2

@@ -4,12 +4,13 @@ import ./forms { Decision, Form, FormId }
 import ./offices { Office, has_withdrawal }
 import ./places { Address, County }
 import ./records { Person, VoterKey }
+import ./scripts { LineNumber }
 import ./voter_files { VoterFile }
 
 data Resident { person: Person, address: Address }
 
 // Counts the office's active voters and pending forms, and then has a line for each.
-pub fn look(office: Office, line_numbers: Map<FormId, Int>) -> Text {
+pub fn look(office: Office, line_numbers: Map<FormId, LineNumber>) -> Text {
   active = roll(office)
   pending = open_forms(office).sorted_by(form => line_numbers[form.id])
   var text = "has {active.size.with_commas()} active and {pending.size.with_commas()} pending\n"
@@ -105,7 +106,7 @@ pub proof fn looks_show_one_precinct(cluster: Cluster, a: County, b: County) {
 }
 
 // Everyone whom the office has a file on, each followed by a blank line.
-pub fn all_voters(office: Office, line_numbers: Map<FormId, Int>) -> Text {
+pub fn all_voters(office: Office, line_numbers: Map<FormId, LineNumber>) -> Text {
   files_by_name(office).map(file => voter_entry(file, line_numbers) + "\n").join("")
 }
 
@@ -115,7 +116,7 @@ fn files_by_name(office: Office) -> List<Frozen<VoterFile>> {
   office.files.values().sorted_by(file => file.key)
 }
 
-fn voter_entry(file: VoterFile, line_numbers: Map<FormId, Int>) -> Text {
+fn voter_entry(file: VoterFile, line_numbers: Map<FormId, LineNumber>) -> Text {
   history = file.history()
   person = file.record?.person else history[0].form.person
   standing = match file.standing {
@@ -155,6 +156,6 @@ fn addresses(file: VoterFile) -> List<Address> {
   Set.of(given).keys()
 }
 
-fn form_row(form: Form, state: Str, line_numbers: Map<FormId, Int>) -> Text {
-  "  line {line_numbers[form.id]}: {form.action.label()} {state}\n"
+fn form_row(form: Form, state: Str, line_numbers: Map<FormId, LineNumber>) -> Text {
+  "  line {Int(line_numbers[form.id])}: {form.action.label()} {state}\n"
 }

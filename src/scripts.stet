@@ -13,14 +13,17 @@ const last_precinct = 9999
 // The word after COUNTY.
 type Kind = register | move | retire | withdraw | down | cut | look
 
+// The first line is 1, and those that are skipped count.
+pub type LineNumber = distinct Int
+
 pub type Event =
   | form(Request)
-  | withdraw(move_line: Int)
+  | withdraw(move_line: LineNumber)
   | down(until: Minute)
   | cut(until: Minute)
   | look
 
-pub data Line { number: Int, time: Minute, county: County, event: Event }
+pub data Line { number: LineNumber, time: Minute, county: County, event: Event }
 
 // The latest time that the line gives.
 fn Line.end(self) -> Minute {
@@ -67,7 +70,7 @@ pub table Problem   | explanation: Str {
   move_too_late     | "the move on LINE isn't before TIME"
 }
 
-pub data BadLine { number: Int, problem: Problem }
+pub data BadLine { number: LineNumber, problem: Problem }
 pub data BadScript { lines: List<BadLine> }
 
 // Fails with every bad line, if there are any.
@@ -75,7 +78,7 @@ pub fn parse(contents: [u8], counties: CountyCount) -> Script fails BadScript {
   // A script has each line once, apart from those that are skipped.
   claim if succeeds {
     every index, written in split_lines(contents) {
-      result.lines.count(line => line.number == index + 1)
+      result.lines.count(line => Int(line.number) == index + 1)
         == if is_skipped(written) { 0 } else { 1 }
     }
   }
@@ -93,10 +96,10 @@ pub fn parse(contents: [u8], counties: CountyCount) -> Script fails BadScript {
 
   var lines = List<Line>(), bad = List<BadLine>()
   for index, written in split_lines(contents) {
-    invariant every line in lines { line.number <= index }
+    invariant every line in lines { Int(line.number) <= index }
     invariant if bad.is_empty() {
       every done in 0..index {
-        lines.count(line => line.number == done + 1)
+        lines.count(line => Int(line.number) == done + 1)
           == if is_skipped(split_lines(contents)[done]) { 0 } else { 1 }
       }
     }
@@ -106,7 +109,7 @@ pub fn parse(contents: [u8], counties: CountyCount) -> Script fails BadScript {
     }
 
     if is_skipped(written) { continue }
-    number = index + 1
+    number = LineNumber(index + 1)
     line = parse_line(number, written, counties) catch problem {
       bad.push(BadLine { number, problem })
       continue
@@ -136,7 +139,7 @@ fn bad_withdrawals(lines: [Line]) -> List<BadLine> {
   bad
 }
 
-fn withdrawal_problem(withdrawal: Line, move_line: Int, lines: [Line]) -> Problem? {
+fn withdrawal_problem(withdrawal: Line, move_line: LineNumber, lines: [Line]) -> Problem? {
   named = lines.get(lines.partition_point(line => line.number < move_line)) else return :not_a_move
   is_move = named.event is :form(request) and request.action is :move(_)
   if named.number != move_line or not is_move { return :not_a_move }
@@ -210,7 +213,7 @@ fn is_skipped(written: [u8]) -> Bool {
   is_blank_or_comment(written) and not has_other_break(written)
 }
 
-fn parse_line(number: Int, written: [u8], counties: CountyCount) -> Line fails Problem {
+fn parse_line(number: LineNumber, written: [u8], counties: CountyCount) -> Line fails Problem {
   claim if succeeds { result.number == number and is_in_limits(result, counties) }
   claim if succeeds { not has_other_break(written) }
 
@@ -245,7 +248,8 @@ fn parse_event(word: Str, details: [Str], time: Minute) -> Event fails Problem {
     }
     :withdraw => {
       [move_line] = details else fail Problem.withdraw_fields
-      :withdraw(parse_number(move_line, Int.max_value()) else fail Problem.not_a_move)
+      number = parse_number(move_line, Int.max_value()) else fail Problem.not_a_move
+      :withdraw(LineNumber(number))
     }
     :down => :down(parse_until(details, time))
     :cut => :cut(parse_until(details, time))

@@ -16,9 +16,24 @@ test "forms go by time and then as written, and skipped lines still count" {
     + "2027-03-01 09:00|2|register|Ann Lee|1970-01-01|1|1 Elm St"
 
   expect parse(text, 4).lines == [
-    Line { number: 6, time: on(1), county: County(2), event: :form(for_ann(register(1), 1)) },
-    Line { number: 2, time: on(2), county: County(4), event: :form(for_ann(:retire, 2)) },
-    Line { number: 4, time: on(2), county: County(1), event: :form(for_ann(move(3), 2)) },
+    Line {
+      number: LineNumber(6),
+      time: on(1),
+      county: County(2),
+      event: :form(for_ann(register(1), 1)),
+    },
+    Line {
+      number: LineNumber(2),
+      time: on(2),
+      county: County(4),
+      event: :form(for_ann(:retire, 2)),
+    },
+    Line {
+      number: LineNumber(4),
+      time: on(2),
+      county: County(1),
+      event: :form(for_ann(move(3), 2)),
+    },
   ]
 }
 
@@ -58,7 +73,7 @@ test "every line is read under its own number, however the lines end" (
     contents.extend(ending.text)
   }
 
-  expect parse(contents, 4).lines.map(line => line.number) == forms
+  expect parse(contents, 4).lines.map(line => Int(line.number)) == forms
 }
 
 fn Content.bytes(self) -> List<u8> {
@@ -71,14 +86,16 @@ test "any line with another kind of line break is bad, wherever that is in it" {
   at = each(0..=written.size)
   ending = each(Ending.all).text
   contents = concat(["#", ending, written[..at], each(OtherBreak.all).text, written[at..], ending])
-  expect bad_lines(contents).map(line => line.number) == [2]
+  expect bad_lines(contents).map(line => Int(line.number)) == [2]
 }
 
 test "every bad line is named, even one that isn't UTF-8" {
   latin_1: List<u8> = [0xe9]
   contents = concat(["x\n2027-03-01 09:00|1|retire|Ann|1970-01-01\n#", latin_1, "\n", latin_1])
-  expect bad_lines(contents)
-    == [BadLine { number: 1, problem: :unknown_kind }, BadLine { number: 4, problem: :not_utf8 }]
+  expect bad_lines(contents) == [
+    BadLine { number: LineNumber(1), problem: :unknown_kind },
+    BadLine { number: LineNumber(4), problem: :not_utf8 },
+  ]
 }
 
 test problem {
@@ -141,7 +158,7 @@ fn problem_above_others(line: Str) -> Problem? {
     2027-03-01 09:01|1|withdraw|6
     """
 
-  bad_lines(text).first_where(bad => bad.number == 1)?.problem
+  bad_lines(text).first_where(bad => Int(bad.number) == 1)?.problem
 }
 
 test problem_above_others {
@@ -165,8 +182,10 @@ test problem_above_others {
 
 test "a bad move and its withdrawal are both named, in the script's order" {
   text = "2027-03-01 09:01|1|withdraw|2\n2027-03-01 09:00|1|move|Ann|1970-01-01|0|x"
-  expect bad_lines(text)
-    == [BadLine { number: 1, problem: :not_a_move }, BadLine { number: 2, problem: :bad_precinct }]
+  expect bad_lines(text) == [
+    BadLine { number: LineNumber(1), problem: :not_a_move },
+    BadLine { number: LineNumber(2), problem: :bad_precinct },
+  ]
 }
 
 test "a run lasts through the day of the latest UNTIL, even one at midnight on an early line" {

@@ -5,6 +5,7 @@ import ./forms { Action, LocalAddress, Request }
 import ./minutes { Minute }
 import ./places { County, CountyCount }
 import ./records { Person, VoterKey }
+import ./scripts { LineNumber }
 
 const precincts_per_county = 3
 const first_birthday = Date.of(1930, 1, 1) else panic("it's a date")
@@ -41,7 +42,7 @@ pub type Citizen { first_name: Size, last_name: Size, born: Date }
 pub type Identity = made_up(Citizen) | scripted(VoterKey)
 
 // `line` is the form's line number, if it comes from a script.
-pub data Visit { identity: Identity, county: County, request: Request, line: Int? = none }
+pub data Visit { identity: Identity, county: County, request: Request, line: LineNumber? = none }
 
 pub type Visitors { rng: Rng, county_count: CountyCount, earlier: List<Citizen> = [] }
 
