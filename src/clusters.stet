@@ -140,7 +140,7 @@ pub proof fn nothing_is_pending_twice(cluster: Cluster, form: Form) {
 
 // Two offices only differ on a form's outcome if one has an earlier form that the other lacks, or a
 // withdrawal of that form.
-pub proof fn outcomes_differ_by_an_earlier_form(
+pub proof fn outcomes_differ_by_an_earlier_form_or_a_withdrawal(
   cluster: Cluster,
   key: VoterKey,
   a: County,

@@ -284,9 +284,6 @@ pub fn Office.step(edit self, input: Input) -> List<Envelope> {
 
   claim @forms_taken == old @forms_taken + taken - withdrawals
   claim @withdrawals_taken == old @withdrawals_taken + withdrawals
-  claim every form: Form {
-    if @is_pending(form) { has_heard_of(old self, input, form) }
-  }
 
   // Mail and syncs make no form pending, even one whose outcome they revise.
   claim every form: Form {
