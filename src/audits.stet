@@ -1,7 +1,7 @@
 // Checks the offices at the end of a run, against the forms that clerks really took. It works from
 // the rules in NOTES.md, and doesn't ask the code that decides forms what should have happened.
 import ./clusters
-import ./forms { Decision, Form, FormId, Outcome }
+import ./forms { Decision, Filing, Form, FormId, Outcome }
 import ./offices { Office }
 import ./places { County }
 import ./records { Record }
@@ -25,27 +25,30 @@ pub table Violation | explanation: Str {
   stray_address     | "has an address that none of their forms added"
 }
 
-// `taken` is all the forms of one real person. The offices should have had time to reconcile.
-pub fn check_voter(all: Map<County, Office>, taken: [Form]) -> Violation? {
+// `taken` is all the filings of one real person. The offices should have had time to reconcile.
+pub fn check_voter(all: Map<County, Office>, taken: [Filing]) -> Violation? {
   require not all.is_empty() and not taken.is_empty()
 
-  key = taken[0].person.key
+  key = taken[0].voter()
   if clusters.active_count(all, key) > 1 { return :active_twice }
-  if taken.any(form => form.person.key != key) { return :unmatched }
+  if taken.any(filing => filing.voter() != key) { return :unmatched }
   if all.any((_, office) => office.pending.has(key)) { return :left_pending }
 
   file = all.value_at(0).files.get(key)
   if all.any((_, office) => office.files.get(key) != file) { return :offices_disagree }
   some(agreed) = file else return :wrong_history
-  if agreed.forms.size != taken.size or Set.of(agreed.forms) != Set.of(taken) {
+  if agreed.filings.size != taken.size or Set.of(agreed.filings) != Set.of(taken) {
     return :wrong_history
   }
 
-  if not keeps_each_offices_order(agreed.forms) { return :wrong_order }
+  if not keeps_each_offices_order(agreed.filings) { return :wrong_order }
 
-  in_order = taken.sorted_by(form => (form.filled_in, form.id.county, form.id.serial))
+  var in_order = just_forms(taken)
+  in_order.sort_by(form => (form.filled_in, form.id.county, form.id.serial))
   history = agreed.history()
-  if check_history(history, in_order) is some(violation) { return violation }
+  if check_history(history, in_order, withdrawn_moves(taken)) is some(violation) {
+    return violation
+  }
 
   latest = history.last_where(decision => decision.outcome is :completed)
   active = all.filter_map((_, office) => office.active_precinct(key))
@@ -53,23 +56,27 @@ pub fn check_voter(all: Map<County, Office>, taken: [Form]) -> Violation? {
   check_record(agreed.record, in_order)
 }
 
+fn just_forms(filings: [Filing]) -> List<read Form> {
+  var forms = List<read Form>()
+  for filing in filings {
+    if filing is :form(form) { forms.push(form) }
+  }
+
+  forms
+}
+
+fn withdrawn_moves(filings: [Filing]) -> Set<FormId> {
+  Set.of(filings.filter_map(filing => if filing is :withdrawal(each) { each.move } else { none }))
+}
+
 // A withdrawal may overtake the forms that are waiting.
-fn keeps_each_offices_order(forms: [Form]) -> Bool {
-  ids = forms.filter_map(form => if form.action is :withdraw(_) { none } else { form.id })
+fn keeps_each_offices_order(filings: [Filing]) -> Bool {
+  ids = just_forms(filings).map(form => form.id)
   ids.group_by(id => id.county).all((_, own) => own.map(id => id.serial).is_sorted())
 }
 
-fn check_history(history: [Decision], in_order: [Form]) -> Violation? {
-  var listed = List<read Form>(), withdrawn = Set<FormId>()
-  for form in in_order {
-    if form.action is :withdraw(serial) {
-      withdrawn.add(FormId { ..form.id, serial })
-    } else {
-      listed.push(form)
-    }
-  }
-
-  if history.map(decision => decision.form) != listed { return :out_of_turn }
+fn check_history(history: [Decision], in_order: [read Form], withdrawn: Set<FormId>) -> Violation? {
+  if history.map(decision => decision.form) != in_order { return :out_of_turn }
 
   var latest: Form? = none
   for decision in history {
@@ -93,7 +100,7 @@ fn due_outcome(form: Form, latest: Form?, withdrawn: Set<FormId>) -> Outcome {
   :completed
 }
 
-fn check_record(record: Record?, in_order: [Form]) -> Violation? {
+fn check_record(record: Record?, in_order: [read Form]) -> Violation? {
   first = in_order.first_where(form => form.action is :register(_))
   if record?.registered != first?.filled_in.date { return :wrong_date }
   if record?.person != first?.person { return :wrong_spelling }

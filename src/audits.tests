@@ -3,13 +3,13 @@ import ./clusters { Cluster }
 import ./forms { Action }
 import ./offices
 import ./voter_files { VoterFile, with_record }
-import ./samples { address, ann, for_ann, march, move, on, person, register }
+import ./samples { address, ann, for_ann, march, move, on, person, register, withdrawal }
 
-type Sample { cluster: Cluster = Cluster.new(2), taken: List<Form> = [] }
+type Sample { cluster: Cluster = Cluster.new(2), taken: List<Filing> = [] }
 
 fn Sample.enter(edit self, county: Int, action: Action, day: Int) {
   request = for_ann(action, day)
-  @taken.push(@cluster.offices[County(county)].next_form(request))
+  @taken.push(:form(@cluster.offices[County(county)].next_form(request)))
   _ = @cluster.enter(County(county), request)
 }
 
@@ -33,6 +33,23 @@ fn after(entries: [(Action, Int)]) -> Sample {
   }
 
   sample
+}
+
+// Has county 2 go on to withdraw its form with this number.
+fn Sample.withdrawing(self, serial: Int) -> Sample {
+  var sample = copy self
+  sample.taken.push(:withdrawal(withdrawal(2, serial)))
+  _ = sample.cluster.withdraw(withdrawal(2, serial))
+  sync_all(edit sample.cluster)
+  sample
+}
+
+fn Sample.form(self, at: Int) -> Form { just_forms(@taken)[at] }
+
+// What the audit finds in this history.
+fn Sample.violation_in(self, history: [Decision]) -> Violation? {
+  in_order = just_forms(@taken).sorted_by(form => form.filled_in)
+  check_history(history, in_order, withdrawn_moves(@taken))
 }
 
 fn registered() -> Sample {
@@ -72,7 +89,9 @@ test "a form that went missing, or under another key, is found" {
   all = registered().cluster.offices
   taken = moved().taken
   expect check_voter(all, taken) == :wrong_history
-  expect check_voter(all, [taken[0], Form { ..taken[1], person: person("Anne Lee") }]) == :unmatched
+
+  misspelled = Form { ..moved().form(1), person: person("Anne Lee") }
+  expect check_voter(all, [taken[0], :form(misspelled)]) == :unmatched
 }
 
 test "a voter who is on nobody's roll is found" {
@@ -114,9 +133,9 @@ test "any outcome but the right one is found, and so is any other reason" {
     (after([(register(1), 2), (register(2), 1)]), :completed),
     (after([(move(2), 2), (register(1), 1)]), :completed),
     (after([(register(1), 1), (move(2), 3), (:retire, 2)]), :cancelled(:retired)),
-    (after([(register(1), 1), (move(2), 2), (:withdraw(1), 3)]), :cancelled(:withdrawn)),
-    (after([(move(2), 2), (:withdraw(0), 3)]), :cancelled(:withdrawn)),
-    (after([(register(1), 1), (move(2), 2), (move(3), 3), (:withdraw(1), 4)]), :completed),
+    (after([(register(1), 1), (move(2), 2)]).withdrawing(1), :cancelled(:withdrawn)),
+    (after([(move(2), 2)]).withdrawing(0), :cancelled(:withdrawn)),
+    (after([(register(1), 1), (move(2), 2), (move(3), 3)]).withdrawing(1), :completed),
   ]
 
   for (sample, right) in cases {
@@ -132,7 +151,7 @@ test "any outcome but the right one is found, and so is any other reason" {
 
       var forged = copy history
       forged[forged.size - 1].outcome = given
-      expect check_history(forged, sample.taken.sorted_by(form => form.filled_in)) == expected
+      expect sample.violation_in(forged) == expected
     }
   }
 }
@@ -149,14 +168,14 @@ test "one office's forms that were decided out of order are found" {
 test "forms that took effect out of turn are found" {
   sample = after([(register(1), 1), (move(2), 2), (move(3), 3)])
   var history = sample.file().history()
-  expect check_history(history, sample.taken) is none
+  expect sample.violation_in(history) is none
 
   history.swap(1, 2)
-  expect check_history(history, sample.taken) == :out_of_turn
+  expect sample.violation_in(history) == :out_of_turn
 }
 
 test "a withdrawal that never reached the file is found" {
-  taken = after([(register(1), 1), (move(2), 2), (:withdraw(1), 3)]).taken
+  taken = after([(register(1), 1), (move(2), 2)]).withdrawing(1).taken
   all = after([(register(1), 1), (move(2), 2)]).cluster.offices
   expect check_voter(all, taken) == :wrong_history
 }
@@ -165,7 +184,7 @@ test "a history with a form that nobody took is found" {
   sample = moved()
   all = sample.cluster.offices
   expect check_voter(all, sample.taken[..1]) == :wrong_history
-  expect check_voter(all, [sample.taken[0], Form { ..sample.taken[1], filled_in: on(3) }])
+  expect check_voter(all, [sample.taken[0], :form(Form { ..sample.form(1), filled_in: on(3) })])
     == :wrong_history
 }
 

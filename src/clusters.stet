@@ -3,8 +3,8 @@
 // The caller plays the network. It can deliver any message at any time and as often as it likes, or
 // never, but it can't forge one.
 import maps
-import ./forms { Form, FormId, Request, withdraws }
-import ./offices { Envelope, Input, Office, WithdrawnMove, is_tracked, owes_file }
+import ./forms { Filing, Form, Request, Withdrawal, forms_among }
+import ./offices { Envelope, Input, Office, asks_about, is_tracked, new_filing, owes_file }
 import ./places { County, CountyCount }
 import ./records { VoterKey }
 import ./voter_files { VoterFile, due_outcome, is_due_record, is_due_standing, is_older, preserves }
@@ -20,8 +20,8 @@ pub type Cluster {
   newest: ProofOnly<SpecMap<VoterKey, VoterFile>> = proof_only(SpecMap()),
   // The office that made each of those versions.
   authors: ProofOnly<SpecMap<VoterKey, County>> = proof_only(SpecMap()),
-  // Every form that a clerk has entered.
-  pub readonly taken: ProofOnly<SpecMap<FormId, Form>> = proof_only(SpecMap()),
+  // Every form and withdrawal that a clerk has entered.
+  pub readonly taken: ProofOnly<SpecSet<Filing>> = proof_only(SpecSet()),
 }
   claim every county, office in @offices {
     office.county == county
@@ -50,28 +50,34 @@ pub type Cluster {
     }
   }
 
-  // Each form has an id of its own, and is pending in the office that took it or decided there.
-  claim every id: FormId {
-    if @taken.get(id) is some(form) {
-      form.id == id
-        and @offices.get(id.county) is some(office)
-        and -office.withdrawals_taken <= id.serial < office.forms_taken
-        and is_tracked(office, form)
+  // Each filing is pending in the office that took it, or decided there.
+  claim every filing: Filing {
+    if @taken.has(filing) {
+      @offices.get(filing.county()) is some(office)
+        and is_tracked(office, filing)
+        and if filing is :form(form) { form.id.serial < office.forms_taken } else { true }
     }
   }
 
-  // Any form that's pending, in the mail or decided is one that a clerk entered.
+  // Each form has an id of its own.
+  claim every a: Form {
+    every b: Form {
+      if @taken.has(:form(a)) and @taken.has(:form(b)) and a.id == b.id { a == b }
+    }
+  }
+
+  // Any filing that's pending, in the mail or decided is one that a clerk entered.
   claim every _, office in @offices {
-    every form: Form {
-      if office.is_pending(form) { @taken.get(form.id) == form }
+    every filing: Filing {
+      if office.is_pending(filing) { @taken.has(filing) }
     }
   }
   claim every _, envelope in @in_flight { is_real_ask(@taken, envelope) }
   claim every key: VoterKey {
-    every form in latest(@newest, @county_count, key).forms { @taken.get(form.id) == form }
+    every filing in latest(@newest, @county_count, key).filings { @taken.has(filing) }
   }
 
-  // No office loses a form or an address, or makes a registration date later, even when it
+  // No office loses a filing or an address, or makes a registration date later, even when it
   // replaces its copy of a file with one from the mail.
   claim every method {
     every county, before in old @offices {
@@ -91,10 +97,10 @@ pub type Cluster {
     }
   }
 
-  // A form that has been entered is never forgotten, or replaced by another with its id.
+  // A filing that has been entered is never forgotten.
   claim every method {
-    every id: FormId {
-      if (old @taken).get(id) is some(form) { @taken.get(id) == form }
+    every filing: Filing {
+      if (old @taken).has(filing) { @taken.has(filing) }
     }
   }
 
@@ -124,17 +130,17 @@ pub proof fn nobody_is_active_by_an_old_file(
 ) {
   require cluster.offices.has(a), cluster.offices.has(b)
   claim if cluster.offices[a].active_precinct(key) is not none {
-    cluster.offices[b].file(key).forms.is_prefix_of(cluster.offices[a].file(key).forms)
+    cluster.offices[b].file(key).filings.is_prefix_of(cluster.offices[a].file(key).filings)
   }
 }
 
-// No form is ever pending in two offices.
-pub proof fn nothing_is_pending_twice(cluster: Cluster, form: Form) {
-  claim maps.count(cluster.offices, office => office.is_pending(form)) <= 1
+// No filing, such as a move, is ever pending in two offices.
+pub proof fn nothing_is_pending_twice(cluster: Cluster, filing: Filing) {
+  claim maps.count(cluster.offices, office => office.is_pending(filing)) <= 1
 
   // It can only be pending in the office that took it.
   prove every county, office in cluster.offices {
-    if office.is_pending(form) { county == form.id.county }
+    if office.is_pending(filing) { county == filing.county() }
   }
 }
 
@@ -148,25 +154,31 @@ pub proof fn outcomes_differ_by_an_earlier_form_or_a_withdrawal(
 ) {
   require cluster.offices.has(a), cluster.offices.has(b)
 
-  spec first = cluster.offices[a].file(key).forms
-  spec second = cluster.offices[b].file(key).forms
+  spec first = cluster.offices[a].file(key).filings
+  spec second = cluster.offices[b].file(key).filings
   claim every form: Form {
-    due_outcome(first, form) == due_outcome(second, form) or any other: Form {
-      first.has(other) != second.has(other)
-        and if other.is_withdrawal() {
-          form.action is :move(_) and withdraws(other, form.id)
-        } else {
-          other.is_before(form)
-        }
+    due_outcome(first, form) == due_outcome(second, form) or any filing: Filing {
+      first.has(filing) != second.has(filing) and match filing {
+        :form(other) => other.is_before(form)
+        :withdrawal(withdrawal) => form.action is :move(_) and withdrawal.move == form.id
+      }
     }
+  } by {
+    voter_files.same_past_same_outcome(first, second, form)
   }
 }
 
-// Every form that a clerk has entered is pending in their office, or else in its voter's file.
-pub proof fn no_form_is_lost(cluster: Cluster, form: Form) {
-  require cluster.taken.get(form.id) == form
-  claim cluster.offices.get(form.id.county) is some(office)
-    and (office.is_pending(form) or office.file(form.person.key).forms.has(form))
+// Every filing that a clerk has entered is pending in their office, or else in its voter's file.
+pub proof fn no_filing_is_lost(cluster: Cluster, filing: Filing) {
+  require cluster.taken.has(filing)
+  claim cluster.offices.get(filing.county()) is some(office)
+    and (office.is_pending(filing) or office.file(filing.voter()).filings.has(filing))
+
+  spec file = cluster.offices[filing.county()].file(filing.voter())
+  prove every other in file.filings { cluster.taken.has(other) and other.voter() == filing.voter() }
+  prove every other in file.filings {
+    if other.id() == filing.id() { other == filing }
+  }
 }
 
 // Once no office has anything left to sync, they all have the same file.
@@ -176,20 +188,20 @@ pub proof fn reconciled_offices_agree(cluster: Cluster, key: VoterKey, a: County
   claim identical(cluster.offices[a].file(key), cluster.offices[b].file(key))
 }
 
-// Once no office has anything left to sync, a file has just the forms that were entered for its
+// Once no office has anything left to sync, a file has just the filings that were entered for its
 // voter. The record is the one that those call for, and the voter is active where the latest
-// completed one says.
+// completed form says.
 pub proof fn reconciled_rolls_are_right(cluster: Cluster, key: VoterKey, county: County) {
   require every _, office in cluster.offices { office.is_reconciled() }
   require cluster.offices.has(county)
 
   spec file = cluster.offices[county].file(key)
-  spec forms = file.forms
-  claim every form: Form {
-    forms.has(form) == (cluster.taken.get(form.id) == form and form.person.key == key)
+  claim every filing: Filing {
+    file.filings.has(filing) == (cluster.taken.has(filing) and filing.voter() == key)
   }
 
-  claim is_due_standing(forms, file.standing) and is_due_record(forms, file.record)
+  claim is_due_standing(file.filings, file.standing)
+  claim is_due_record(forms_among(file.filings), file.record)
   claim if file.standing is :resident(address) {
     cluster.offices.get(address.precinct.county) is some(office)
       and office.active_precinct(key) == address.precinct
@@ -203,10 +215,15 @@ pub proof fn reconciled_rolls_are_right(cluster: Cluster, key: VoterKey, county:
     reconciled_offices_agree(cluster, key, other, county)
   }
 
-  prove every form: Form {
-    if cluster.taken.get(form.id) == form and form.person.key == key { forms.has(form) }
+  prove every filing: Filing {
+    if cluster.taken.has(filing) and filing.voter() == key { file.filings.has(filing) }
   } by {
-    no_form_is_lost(cluster, form)
+    no_filing_is_lost(cluster, filing)
+  }
+
+  prove every filing in file.filings { cluster.taken.has(filing) }
+  prove every form in forms_among(file.filings) {
+    cluster.taken.has(:form(form)) and cluster.offices.has(form.id.county)
   }
 }
 
@@ -219,10 +236,16 @@ pub fn Cluster.new(count: CountyCount) -> Cluster {
 
 // Has a clerk enter a form. Like the other steps, this returns the messages that were sent.
 pub fn Cluster.enter(edit self, county: County, request: Request) -> List<MailId> {
-  claim (old @offices).get(county) is some(office)
-    and @taken.get(office.next_form(request).id) == office.next_form(request)
+  claim (old @offices).get(county) is some(office) and @taken.has(:form(office.next_form(request)))
 
   @step(county, :request(request))
+}
+
+// Has a clerk enter a withdrawal, at the office that took the move.
+pub fn Cluster.withdraw(edit self, withdrawal: Withdrawal) -> List<MailId> {
+  claim @taken.has(:withdrawal(withdrawal))
+
+  @step(withdrawal.move.county, :withdrawal(withdrawal))
 }
 
 pub fn Cluster.sync(edit self, county: County) -> List<MailId> { @step(county, :sync) }
@@ -238,9 +261,12 @@ pub fn Cluster.discard(edit self, id: MailId) { @in_flight.swap_remove(id) }
 // Puts the ask about a move in one envelope with the ask about its withdrawal, which keeps its id.
 // The move then can't arrive alone, and the voter's later forms wait for just one reply.
 pub fn Cluster.join_asks(edit self, withdrawal_ask: MailId, move_ask: MailId) {
-  :ask(withdrawal) = @in_flight[withdrawal_ask].message else panic("it's an ask")
-  :ask(move) = @in_flight[move_ask].message else panic("it's an ask")
-  @in_flight[withdrawal_ask].message = :ask_both(WithdrawnMove { move, withdrawal })
+  :ask(:form(move)) = @in_flight[move_ask].message else panic("it asks about a form")
+  if @in_flight[withdrawal_ask].message != :ask(:withdrawal(move.withdrawal())) {
+    panic("the other asks about that form's withdrawal")
+  }
+
+  @in_flight[withdrawal_ask].message = :ask_both(move)
   @discard(move_ask)
 }
 
@@ -249,10 +275,8 @@ fn Cluster.step(edit self, county: County, input: Input) -> List<MailId> {
     is_safe_mail(@offices, @newest, @county_count, envelope) and is_real_ask(@taken, envelope)
   }
 
-  claim if input is :request(request) {
-    (old @offices).get(county) is some(office)
-      and @taken.get(office.next_form(request).id) == office.next_form(request)
-  }
+  claim (old @offices).get(county) is some(office)
+    and if new_filing(office, input) is some(filing) { @taken.has(filing) } else { true }
 
   mail = @offices[county].step(input)
 
@@ -264,7 +288,9 @@ fn Cluster.step(edit self, county: County, input: Input) -> List<MailId> {
   )
   @authors =
     proof_only(if changed is some(key) { @authors.with_entry(key, county) } else { @authors })
-  @taken = proof_only(with_request(@taken, before, input))
+  @taken = proof_only(
+    if new_filing(before, input) is some(filing) { @taken.with_key(filing) } else { @taken }
+  )
   prove every key: VoterKey { preserves(after.file(key), before.file(key)) } by {
     voter_files.later_version_loses_nothing(before.file(key), after.file(key))
   }
@@ -307,7 +333,7 @@ spec fn is_safe(
   identical(seen, newest)
     or (is_older(seen, newest)
       and all.get(seen.keeper) is some(keeper)
-      and keeper.file(key).forms.size > seen.forms.size)
+      and keeper.file(key).filings.size > seen.filings.size)
 }
 
 spec fn is_safe_mail(
@@ -320,7 +346,7 @@ spec fn is_safe_mail(
     :ask(_) | :ask_both(_) => true
     :file(file) => is_safe(all, latest(newest, count, file.key), file.key, file.value)
     :receipt(key, version) =>
-      all.get(envelope.from) is some(sender) and version <= sender.file(key).forms.size
+      all.get(envelope.from) is some(sender) and version <= sender.file(key).filings.size
   }
 }
 
@@ -332,25 +358,11 @@ spec fn new_version(
   input: Input,
 ) -> VoterKey? {
   key = try input.voter()
-  if office.file(key).forms.size > latest(newest, count, key).forms.size { key } else { none }
+  if office.file(key).filings.size > latest(newest, count, key).filings.size { key } else { none }
 }
 
-spec fn is_real_ask(taken: SpecMap<FormId, Form>, envelope: Envelope) -> Bool {
-  match envelope.message {
-    :ask(form) => taken.get(form.id) == form
-    :ask_both(pair) =>
-      taken.get(pair.move.id) == pair.move and taken.get(pair.withdrawal.id) == pair.withdrawal
-    :file(_) | :receipt(_, _) => true
+spec fn is_real_ask(taken: SpecSet<Filing>, envelope: Envelope) -> Bool {
+  every filing: Filing {
+    if asks_about(envelope.message, filing) { taken.has(filing) }
   }
-}
-
-// The forms that have been taken, once `office` goes on to handle `input`.
-spec fn with_request(
-  taken: SpecMap<FormId, Form>,
-  office: Office,
-  input: Input,
-) -> SpecMap<FormId, Form> {
-  :request(request) = input else return taken
-  form = office.next_form(request)
-  taken.with_entry(form.id, form)
 }

@@ -1,14 +1,16 @@
 import ./audits
 import ./carriers
-import ./forms { Action }
-import ./samples { ann, for_ann, move, on, register }
+import ./forms { Action, FormId }
+import ./samples { ann, for_ann, move, on, register, withdrawal }
 
 type Three = Int where 1 <= it <= 3
-type Kind = register | move | retire | withdraw(back: Three, brings_move: Bool)
+type Kind = register | move | retire
 
-// `which` picks one of the messages in flight.
+// `which` picks one of the messages in flight. A withdrawal names one of the office's last three
+// numbers, whether or not that's a move.
 type Event =
   | enter(county: Three, kind: Kind, day: Three, minute: Three, is_capitals: Bool)
+  | withdraw(county: Three, back: Three, brings_move: Bool)
   | sync(county: Three)
   | deliver(which: u8, is_repeated: Bool)
   | deliver_newest
@@ -21,13 +23,11 @@ pub fn with_office(cluster: Cluster, office: Office) -> Cluster {
   changed
 }
 
-// A withdrawal names one of the office's last three numbers, whether or not that's a move.
-fn action_of(kind: Kind, office: Office) -> Action {
+fn action_of(kind: Kind) -> Action {
   match kind {
     :register => register(1)
     :move => move(2)
     :retire => :retire
-    :withdraw(back, _) => :withdraw(office.forms_taken - back)
   }
 }
 
@@ -37,24 +37,31 @@ fn Cluster.pick(self, which: Int) -> MailId? {
 }
 
 fn Cluster.ask_about(self, id: FormId) -> MailId? {
-  @in_flight.keys().first_where(each => @in_flight[each].message is :ask(form) and form.id == id)
+  @in_flight.keys()
+    .first_where(each => @in_flight[each].message is :ask(:form(form)) and form.id == id)
 }
 
 test "whatever the network does, a voter is active once at most, and every form is decided" (
   events: List<Event>,
 ) {
-  var cluster = Cluster.new(3), taken = List<Form>()
+  var cluster = Cluster.new(3), taken = List<Filing>()
   for event in events {
     match event {
       :enter(county, kind, day, minute, is_capitals) => {
         person = if is_capitals { samples.person("ANN LEE", "1970-01-01") } else { ann() }
-        action = action_of(kind, cluster.offices[County(county)])
-        request = Request { person, action, filled_in: on(day, minute) }
-        taken.push(cluster.offices[County(county)].next_form(request))
-        mail = cluster.enter(County(county), request)
-        if kind is :withdraw(_, true) and action is :withdraw(serial) and mail is [ask] {
-          id = FormId { county: County(county), serial }
-          if cluster.ask_about(id) is some(held) and held != ask { cluster.join_asks(ask, held) }
+        request = Request { person, action: action_of(kind), filled_in: on(day, minute) }
+        taken.push(:form(cluster.offices[County(county)].next_form(request)))
+        _ = cluster.enter(County(county), request)
+      }
+      :withdraw(county, back, brings_move) => {
+        regret = withdrawal(county, cluster.offices[County(county)].forms_taken - back)
+        taken.push_unique(:withdrawal(regret))
+        mail = cluster.withdraw(regret)
+
+        // The office doesn't ask about a withdrawal that its copy of the file has already.
+        is_asking = cluster.offices[County(county)].is_pending(:withdrawal(regret))
+        if brings_move and is_asking and cluster.ask_about(regret.move) is some(held) {
+          cluster.join_asks(mail[0], held)
         }
       }
       :sync(county) => _ = cluster.sync(County(county))
@@ -80,7 +87,7 @@ test "whatever the network does, a voter is active once at most, and every form 
   for _, office in cluster.offices {
     expect office.is_reconciled() and office.files == cluster.offices[County(1)].files
     expect office.custody(ann().key).version == taken.size
-    expect taken.all(form => office.is_decided(form))
+    expect taken.all(filing => office.is_decided(filing))
   }
 
   if not taken.is_empty() { expect audits.check_voter(cluster.offices, taken) is none }

@@ -2,10 +2,10 @@
 // them, reorders them, and loses, delays and repeats their mail.
 import sim
 import ./clusters { active_count }
-import ./forms { Request }
+import ./forms { Request, Withdrawal }
 import ./offices { Envelope, Input, Office }
 import ./places { County, Precinct }
-import ./samples { address, ann, for_ann, march, move, precinct, register }
+import ./samples { address, ann, for_ann, march, move, precinct, register, withdrawal }
 
 port Disks {
   save(office: Office) keeps
@@ -43,16 +43,20 @@ FakePost is Post {
 
 with Disks = FakeDisks {}, Post = FakePost {}
 
-// What each county's clerk has to enter.
-type Desks = List<List<Request>>
+// What each county's clerk has to enter. A withdrawal comes after its county's forms.
+data Desks { requests: List<List<Request>>, regret: Withdrawal? }
 
-fn next_request(office: Office, desks: Desks) -> Request? {
-  desk = desks[Int(office.county) - 1]
-  desk.get(office.forms_taken + office.withdrawals_taken)
+fn next_input(office: Office, desks: Desks) -> Input? {
+  desk = desks.requests[Int(office.county) - 1]
+  if desk.get(office.forms_taken) is some(request) { return :request(request) }
+  regret = try desks.regret
+  is_due =
+    regret.move.county == office.county and not office.withdrawn(regret.voter).has(regret.move)
+  if is_due { :withdrawal(regret) } else { none }
 }
 
 fn is_finished(desks: Desks) -> Bool {
-  Disks.saved.all((_, office) => office.is_reconciled() and next_request(office, desks) is none)
+  Disks.saved.all((_, office) => office.is_reconciled() and next_input(office, desks) is none)
 }
 
 fn handle(edit office: Office, input: Input) {
@@ -65,14 +69,15 @@ fn handle(edit office: Office, input: Input) {
 fn run_office(county: County, desks: Desks) {
   var office = copy Disks.saved[county]
   while not is_finished(desks) {
-    if next_request(office, desks) is some(request) { handle(edit office, :request(request)) }
+    if next_input(office, desks) is some(input) { handle(edit office, input) }
     while Post.receive(county) is some(envelope) { handle(edit office, :mail(envelope)) }
     handle(edit office, :sync)
     sim.sleep(1m)
   }
 }
 
-fn run_offices(desks: Desks) {
+fn run_offices(requests: List<List<Request>>, regret: Withdrawal? = none) {
+  desks = Desks { requests, regret }
   always(
     () => active_count(Disks.saved, ann().key) <= 1,
     () => {
@@ -83,7 +88,8 @@ fn run_offices(desks: Desks) {
   )
 
   expect Disks.saved.all((_, office) => office.files == Disks.saved[County(1)].files)
-  expect Disks.saved[County(1)].files[ann().key].forms.size == desks.sum(desk => desk.size)
+  expect Disks.saved[County(1)].files[ann().key].filings.size
+    == requests.sum(desk => desk.size) + Int(regret is not none)
 }
 
 fn active() -> List<Precinct> {
@@ -129,7 +135,10 @@ test "two moves race the voter's registration, and the later one stands" {
 }
 
 test "a withdrawal races its own move and an earlier one, which stands" {
-  withdrawn = [for_ann(move(2), 3), for_ann(:withdraw(0), 4)]
-  run_offices([[for_ann(register(1), 1)], withdrawn, [for_ann(move(3), 2)]])
+  run_offices(
+    [[for_ann(register(1), 1)], [for_ann(move(2), 3)], [for_ann(move(3), 2)]],
+    regret: withdrawal(2, 0),
+  )
+
   expect active() == [precinct(3, 3)]
 }

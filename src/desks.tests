@@ -20,7 +20,7 @@ fn Counter.add(edit self, action: Action, line: Int) {
   })
 }
 
-fn Counter.withdraw(edit self) { @desks.add_withdrawal(County(2), LineNumber(1), on(2)) }
+fn Counter.withdraw(edit self) { @desks.add_withdrawal(County(2), LineNumber(1)) }
 
 // Enters a paper, holds back its ask if that's called for, and returns whether it was.
 fn Counter.enter_and_hold(edit self) -> Bool {

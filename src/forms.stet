@@ -1,21 +1,18 @@
 // What clerks ask for, and what can come of it.
 import ./minutes { Minute }
 import ./places { Address, County, Precinct }
-import ./records { Person }
+import ./records { Person, VoterKey }
 
 // An address in the county of the office that takes the form.
 pub data LocalAddress { precinct: Int, street: Text }
 
-// A withdrawal names a move that the same office took. It reaches the voter's file as a form does,
-// but only cancels that move, and has no place of its own in the voter's history.
-pub type Action = register(LocalAddress) | move(LocalAddress) | retire | withdraw(serial: Int)
+pub type Action = register(LocalAddress) | move(LocalAddress) | retire
 
 pub fn Action.label(self) -> Str {
   match self {
     :register(_) => "registration"
     :move(_) => "move"
     :retire => "retirement"
-    :withdraw(_) => "withdrawal"
   }
 }
 
@@ -23,8 +20,7 @@ pub fn Action.label(self) -> Str {
 // office's clock, and stays with the form however long that waits to be taken.
 pub data Request { person: Person, action: Action, filled_in: Minute }
 
-// The office that took the form, and the number that it gave it. Withdrawals count down from -1, so
-// that they don't change the numbers of other forms.
+// The office that took the form, and the number that it gave it.
 pub data FormId { county: County, serial: Int }
 
 pub data Form { id: FormId, person: Person, action: Action, filled_in: Minute }
@@ -43,14 +39,14 @@ pub fn Form.is_before(self, other: Form) -> Bool {
   (@filled_in, @id.county, @id.serial) < (other.filled_in, other.id.county, other.id.serial)
 }
 
-// Where the form says that the voter lives now. A retirement or a withdrawal has no address.
+// Where the form says that the voter lives now. A retirement has no address.
 pub fn Form.address(self) -> Address? {
   claim match @action {
     :register(local) | :move(local) => result is some(address)
       and address.precinct.county == @id.county
       and address.precinct.number == local.precinct
       and address.street == local.street
-    :retire | :withdraw(_) => result is none
+    :retire => result is none
   }
 
   match @action {
@@ -58,28 +54,64 @@ pub fn Form.address(self) -> Address? {
       precinct: Precinct { county: @id.county, number: local.precinct },
       street: local.street,
     }
-    :retire | :withdraw(_) => none
+    :retire => none
   }
 }
 
-pub fn Form.is_withdrawal(self) -> Bool { @action is :withdraw(_) }
+// Takes back a move, at the office that took it. It has no number, minute or outcome of its own, so
+// two withdrawals of one move are the same.
+pub data Withdrawal { voter: VoterKey, move: FormId }
 
-// `withdrawal` names the form with this id.
-pub spec fn withdraws(withdrawal: Form, id: FormId) -> Bool {
-  withdrawal.action is :withdraw(serial)
-    and serial == id.serial
-    and withdrawal.id.county == id.county
+pub fn Form.withdrawal(self) -> Withdrawal { Withdrawal { voter: @person.key, move: @id } }
+
+// What an office takes, and asks the keeper to add to a voter's file.
+pub type Filing = form(Form) | withdrawal(Withdrawal)
+
+// This tells the filings in one file apart.
+pub type FilingId = form(FormId) | withdrawal(move: FormId)
+
+pub fn Filing.id(self) -> FilingId {
+  match self {
+    :form(form) => :form(form.id)
+    :withdrawal(withdrawal) => :withdrawal(withdrawal.move)
+  }
 }
 
-// The moves that the withdrawals among `forms` name.
-pub fn withdrawn_ids(forms: [Form]) -> Set<FormId> {
-  claim every id: FormId {
-    result.has(id) == any form in forms { withdraws(form, id) }
+pub fn Filing.voter(self) -> read VoterKey {
+  match self {
+    :form(form) => form.person.key
+    :withdrawal(withdrawal) => withdrawal.voter
   }
+}
+
+// The office that took it.
+pub fn Filing.county(self) -> County {
+  match self {
+    :form(form) => form.id.county
+    :withdrawal(withdrawal) => withdrawal.move.county
+  }
+}
+
+pub spec fn forms_among(filings: [Filing]) -> [Form] {
+  claim every form: Form { result.has(form) == filings.has(:form(form)) }
+
+  last = filings.last() else return []
+  earlier = forms_among(filings[..filings.size - 1])
+  if last is :form(form) { earlier + [form] } else { earlier }
+}
+
+// One of `filings` is a withdrawal of the form with this id.
+pub spec fn withdraws(filings: [Filing], id: FormId) -> Bool {
+  any filing in filings { filing is :withdrawal(withdrawal) and withdrawal.move == id }
+}
+
+// The moves that the withdrawals among `filings` name.
+pub fn withdrawn_ids(filings: [Filing]) -> Set<FormId> {
+  claim every id: FormId { result.has(id) == withdraws(filings, id) }
 
   var ids = Set<FormId>()
-  for form in forms {
-    if form.action is :withdraw(serial) { ids.add(FormId { county: form.id.county, serial }) }
+  for filing in filings {
+    if filing is :withdrawal(withdrawal) { ids.add(withdrawal.move) }
   }
 
   ids

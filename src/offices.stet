@@ -9,24 +9,21 @@
 // Whoever runs an office has to save all of it after each step, and only then send the messages
 // that the step returned. Any of those may be lost, delayed or repeated. They also keep the
 // office's desk, and hold back an ask as desks.stet describes.
-import ./forms { Form, FormId, Request, withdrawn_ids, withdraws }
+import ./forms { Filing, Form, FormId, Request, Withdrawal, withdrawn_ids, withdraws }
 import ./places { County, CountyCount, Precinct }
 import ./records { VoterKey }
 import ./voter_files { Custody, VoterFile, home_county, is_older }
 
-pub data WithdrawnMove { move: Form, withdrawal: Form }
-  where move.person.key == withdrawal.person.key
-
 pub type Message =
-  | ask(Form)                              // Please decide this form.
-  | ask_both(WithdrawnMove)                // Please decide the withdrawal, and then its move.
+  | ask(Filing)                            // Please add this to the file.
+  | ask_both(move: Form)                   // Please add this move's withdrawal, and then the move.
   | file(Frozen<VoterFile>)                // This is the latest version that the sender has.
   | receipt(key: VoterKey, version: Size)  // The sender has this version, or a later one.
 
 pub fn Message.voter(self) -> VoterKey {
   match self {
-    :ask(form) => form.person.key
-    :ask_both(pair) => pair.move.person.key
+    :ask(filing) => filing.voter()
+    :ask_both(move) => move.person.key
     :file(file) => file.key
     :receipt(key, _) => key
   }
@@ -34,12 +31,13 @@ pub fn Message.voter(self) -> VoterKey {
 
 pub data Envelope { from: County, to: County, message: Message }
 
-pub type Input = request(Request) | mail(Envelope) | sync
+pub type Input = request(Request) | withdrawal(Withdrawal) | mail(Envelope) | sync
 
 // The voter whom an input is about.
 pub fn Input.voter(self) -> VoterKey? {
   match self {
     :request(request) => request.person.key
+    :withdrawal(withdrawal) => withdrawal.voter
     :mail(envelope) => envelope.message.voter()
     :sync => none
   }
@@ -49,22 +47,18 @@ pub type Office {
   pub readonly county: County,
   pub readonly county_count: CountyCount,
   pub readonly files: Map<VoterKey, Frozen<VoterFile>> = Map(),
-  // The forms taken here that aren't known to be decided: any withdrawals, and then the others,
-  // oldest first.
-  pub readonly pending: Map<VoterKey, List<Form>> = Map(),
+  // What was taken here and isn't known to be decided: any withdrawals, and then the forms, oldest
+  // first.
+  pub readonly pending: Map<VoterKey, List<Filing>> = Map(),
   // For each file that changed here, the offices that haven't sent a receipt for the change.
   pub readonly unsynced: Map<VoterKey, List<County>> = Map(),
   pub readonly forms_taken: Int = 0,
-  pub readonly withdrawals_taken: Int = 0,
 }
   claim every key, file in @files { file.key == key }
 
-  // This keeps the numbers of withdrawals apart from those of other forms.
-  claim @forms_taken >= 0 and @withdrawals_taken >= 0
-
-  // A form is only ever pending in the office that took it.
+  // A filing is only ever pending in the office that took it.
   claim every key, waiting in @pending {
-    every form in waiting { form.id.county == @county and form.person.key == key }
+    every filing in waiting { filing.county() == @county and filing.voter() == key }
   }
 
 pub fn Office.new(county: County, county_count: CountyCount) -> Office {
@@ -93,12 +87,12 @@ pub fn Office.active_precinct(self, key: VoterKey) -> Precinct? {
   none
 }
 
-pub fn Office.is_pending(self, form: Form) -> Bool {
-  @pending.get(form.person.key) is some(waiting) and waiting.has(form)
+pub fn Office.is_pending(self, filing: Filing) -> Bool {
+  @pending.get(filing.voter()) is some(waiting) and waiting.has(filing)
 }
 
-pub fn Office.is_decided(self, form: Form) -> Bool {
-  @files.get(form.person.key) is some(file) and file.has(form.id)
+pub fn Office.is_decided(self, filing: Filing) -> Bool {
+  @files.get(filing.voter()) is some(file) and file.has(filing.id())
 }
 
 // The voter's moves that this office knows to be withdrawn, whether or not the keeper has heard.
@@ -107,7 +101,7 @@ pub fn Office.withdrawn(self, key: VoterKey) -> Set<FormId> {
 
   var ids = Set<FormId>()
   if @pending.get(key) is some(waiting) { ids.add_all(withdrawn_ids(waiting)) }
-  if @files.get(key) is some(file) { ids.add_all(withdrawn_ids(file.forms)) }
+  if @files.get(key) is some(file) { ids.add_all(withdrawn_ids(file.filings)) }
   ids
 }
 
@@ -120,8 +114,7 @@ pub fn Office.next_form(self, request: Request) -> Form {
     and result.action == request.action
     and result.filled_in == request.filled_in
 
-  serial = if request.action is :withdraw(_) { -1 - @withdrawals_taken } else { @forms_taken }
-  id = FormId { county: @county, serial }
+  id = FormId { county: @county, serial: @forms_taken }
   Form { id, person: request.person, action: request.action, filled_in: request.filled_in }
 }
 
@@ -136,38 +129,38 @@ pub spec fn Office.file(self, key: VoterKey) -> VoterFile {
 pub spec fn file_with(office: Office, input: Input, key: VoterKey) -> VoterFile {
   known = office.file(key)
   if input is :mail(envelope) and envelope.message is :file(file) {
-    if file.key == key and file.forms.size > known.forms.size { return file.value }
+    if file.key == key and file.filings.size > known.filings.size { return file.value }
   }
 
   known
 }
 
-// Only a file's keeper makes a new version of it, and only by adding forms to it.
+// Only a file's keeper makes a new version of it, and only by adding filings to it.
 pub spec fn may_follow(county: County, before: VoterFile, after: VoterFile) -> Bool {
   identical(after, before) or (before.keeper == county and is_older(before, after))
 }
 
-// An office only asks about its own pending forms, only sends its own copy of a file, and only
+// An office only asks about its own pending filings, only sends its own copy of a file, and only
 // gives a receipt for a version that it has reached.
 pub spec fn is_truthful(office: Office, envelope: Envelope) -> Bool {
   match envelope.message {
-    :ask(form) => office.is_pending(form)
+    :ask(filing) => office.is_pending(filing)
     :ask_both(_) => false  // Only `Cluster.join_asks` makes one, out of two asks.
     :file(file) => identical(file.value, office.file(file.key))
     :receipt(key, version) =>
-      envelope.from == office.county and version <= office.file(key).forms.size
+      envelope.from == office.county and version <= office.file(key).filings.size
   }
 }
 
-pub spec fn is_tracked(office: Office, form: Form) -> Bool {
-  office.is_pending(form) or office.is_decided(form)
+pub spec fn is_tracked(office: Office, filing: Filing) -> Bool {
+  office.is_pending(filing) or office.is_decided(filing)
 }
 
 // The office has a withdrawal of this form of the voter's, either pending or in its copy of the
 // file.
 pub spec fn has_withdrawal(office: Office, key: VoterKey, id: FormId) -> Bool {
-  (office.pending.get(key) is some(waiting) and any form in waiting { withdraws(form, id) })
-    or any form in office.file(key).forms { withdraws(form, id) }
+  (office.pending.get(key) is some(waiting) and withdraws(waiting, id))
+    or withdraws(office.file(key).filings, id)
 }
 
 spec fn is_peer(office: Office, county: County) -> Bool {
@@ -189,21 +182,31 @@ spec fn owes_everyone(office: Office, key: VoterKey) -> Bool {
 spec fn is_receipt_for(input: Input, county: County, file: VoterFile) -> Bool {
   :mail(envelope) = input else return false
   :receipt(key, version) = envelope.message else return false
-  envelope.from == county and key == file.key and version >= file.forms.size
+  envelope.from == county and key == file.key and version >= file.filings.size
 }
 
-pub spec fn asks_about(message: Message, form: Form) -> Bool {
-  message == :ask(form)
-    or (message is :ask_both(pair) and (form == pair.move or form == pair.withdrawal))
-}
-
-// The form was pending in the office, or else `input` brought it.
-pub spec fn has_heard_of(office: Office, input: Input, form: Form) -> Bool {
-  office.is_pending(form) or match input {
-    :request(request) => form == office.next_form(request)
-    :mail(envelope) => asks_about(envelope.message, form)
-    :sync => false
+pub spec fn asks_about(message: Message, filing: Filing) -> Bool {
+  match message {
+    :ask(asked) => filing == asked
+    :ask_both(move) => filing == :form(move) or filing == :withdrawal(move.withdrawal())
+    :file(_) | :receipt(_, _) => false
   }
+}
+
+// What the office takes from a clerk, if it goes on to handle `input`.
+pub spec fn new_filing(office: Office, input: Input) -> Filing? {
+  match input {
+    :request(request) => :form(office.next_form(request))
+    :withdrawal(withdrawal) => :withdrawal(withdrawal)
+    :mail(_) | :sync => none
+  }
+}
+
+// The filing was pending in the office, or else `input` brought it.
+pub spec fn has_heard_of(office: Office, input: Input, filing: Filing) -> Bool {
+  office.is_pending(filing)
+    or new_filing(office, input) == filing
+    or (input is :mail(envelope) and asks_about(envelope.message, filing))
 }
 
 // `mail` has a copy of the voter's file for `county`.
@@ -213,8 +216,8 @@ spec fn sends_file(mail: [Envelope], key: VoterKey, county: County) -> Bool {
   }
 }
 
-// `mail` asks the keeper about the first of the voter's pending forms.
-spec fn chases_form(office: Office, mail: [Envelope], key: VoterKey) -> Bool {
+// `mail` asks the keeper about the first of the voter's pending filings.
+spec fn chases_filing(office: Office, mail: [Envelope], key: VoterKey) -> Bool {
   first = office.pending.get(key)?.first() else return true
   mail.has(Envelope { from: office.county, to: office.custody(key).keeper, message: :ask(first) })
 }
@@ -228,15 +231,12 @@ spec fn spreads_file(office: Office, mail: [Envelope], key: VoterKey) -> Bool {
 
 spec fn repeats_unanswered(office: Office, mail: [Envelope]) -> Bool {
   every key: VoterKey {
-    chases_form(office, mail, key) and spreads_file(office, mail, key)
+    chases_filing(office, mail, key) and spreads_file(office, mail, key)
   }
 }
 
 spec fn is_same_office(a: Office, b: Office) -> Bool {
-  a.county == b.county
-    and a.county_count == b.county_count
-    and a.forms_taken == b.forms_taken
-    and a.withdrawals_taken == b.withdrawals_taken
+  a.county == b.county and a.county_count == b.county_count and a.forms_taken == b.forms_taken
 }
 
 spec fn changes_only(before: Office, after: Office, key: VoterKey) -> Bool {
@@ -257,6 +257,7 @@ spec fn shares_change(before: Office, after: Office, key: VoterKey) -> Bool {
 
 // Handles one input, and returns the messages to send.
 pub fn Office.step(edit self, input: Input) -> List<Envelope> {
+  require if input is :withdrawal(withdrawal) { withdrawal.move.county == @county }
   claim @county == old @county and @county_count == old @county_count
   claim every key: VoterKey {
     input.voter() == key or identical(@file(key), (old self).file(key))
@@ -268,33 +269,25 @@ pub fn Office.step(edit self, input: Input) -> List<Envelope> {
 
   claim every envelope in result { is_truthful(self, envelope) }
 
-  // A form stays pending from when it's taken until the office knows its outcome.
-  claim if input is :request(request) { is_tracked(self, (old self).next_form(request)) }
-  claim every form: Form {
-    if (old self).is_pending(form) { is_tracked(self, form) }
+  // A filing stays pending from when it's taken until the office knows that the file has it.
+  claim if new_filing(old self, input) is some(filing) { is_tracked(self, filing) }
+  claim every filing: Filing {
+    if (old self).is_pending(filing) { is_tracked(self, filing) }
   }
 
-  // No form is made up, and each that's taken uses up a number. Withdrawals have their own.
-  spec taken = if input is :request(_) { 1 } else { 0 }
-  spec withdrawals = if input is :request(request) and request.action is :withdraw(_) {
-    1
-  } else {
-    0
-  }
+  // Each form that's taken uses up a number, and a withdrawal doesn't.
+  claim @forms_taken == old @forms_taken + if input is :request(_) { 1 } else { 0 }
 
-  claim @forms_taken == old @forms_taken + taken - withdrawals
-  claim @withdrawals_taken == old @withdrawals_taken + withdrawals
-
-  // Mail and syncs make no form pending, even one whose outcome they revise.
-  claim every form: Form {
-    if @is_pending(form) and not (old self).is_pending(form) {
-      input is :request(request) and form == (old self).next_form(request)
+  // No filing is made up. Mail and syncs make no form pending, even one whose outcome they revise.
+  claim every filing: Filing {
+    if @is_pending(filing) and not (old self).is_pending(filing) {
+      new_filing(old self, input) == filing
     }
   }
 
   claim every key: VoterKey {
-    every form in @file(key).forms {
-      file_with(old self, input, key).forms.has(form) or has_heard_of(old self, input, form)
+    every filing in @file(key).filings {
+      file_with(old self, input, key).filings.has(filing) or has_heard_of(old self, input, filing)
     }
   }
 
@@ -311,15 +304,16 @@ pub fn Office.step(edit self, input: Input) -> List<Envelope> {
     }
   }
 
-  // The keeper decides a form in the step that it hears of it.
-  claim if input is :mail(envelope) and envelope.message is :ask(form) {
-    if (old self).keeps(form.person.key) { @is_decided(form) }
+  // The keeper decides a filing in the step that it hears of it.
+  claim if input is :mail(envelope) and envelope.message is :ask(filing) {
+    if (old self).keeps(filing.voter()) { @is_decided(filing) }
   }
 
   // Only if a withdrawal sends the file elsewhere can the move that came with it be left undecided.
-  claim if input is :mail(envelope) and envelope.message is :ask_both(pair) {
-    if (old self).keeps(pair.move.person.key) {
-      @is_decided(pair.withdrawal) and (@is_decided(pair.move) or not @keeps(pair.move.person.key))
+  claim if input is :mail(envelope) and envelope.message is :ask_both(move) {
+    if (old self).keeps(move.person.key) {
+      @is_decided(:withdrawal(move.withdrawal()))
+        and (@is_decided(:form(move)) or not @keeps(move.person.key))
     }
   }
 
@@ -333,11 +327,12 @@ pub fn Office.step(edit self, input: Input) -> List<Envelope> {
 
   match input {
     :request(request) => @take_form(request)
+    :withdrawal(withdrawal) => @take_withdrawal(withdrawal)
     :mail(envelope) => match envelope.message {
-      :ask(form) => @answer(envelope.from, form)
-      :ask_both(pair) => {
-        @decide_if_keeper(pair.withdrawal)
-        @answer(envelope.from, pair.move)
+      :ask(filing) => @answer(envelope.from, filing)
+      :ask_both(move) => {
+        @decide_if_keeper(:withdrawal(move.withdrawal()))
+        @answer(envelope.from, :form(move))
       }
       :file(file) => {
         receipt = Message.receipt(file.key, file.custody().version)
@@ -355,23 +350,26 @@ pub fn Office.step(edit self, input: Input) -> List<Envelope> {
 fn Office.take_form(edit self, request: Request) -> List<Envelope> {
   key = request.person.key
   form = @next_form(request)
-  if form.is_withdrawal() {
-    // If it gets to the file before its move, the keeper won't deactivate the voter for nothing.
-    @withdrawals_taken += 1
-    @pending.get_or_insert(key, []).insert(0, form)
-  } else {
-    @forms_taken += 1
-    @pending.get_or_insert(key, []).push(form)
-  }
-
+  @forms_taken += 1
+  @pending.get_or_insert(key, []).push(:form(form))
   @settle(key)
   @ask_keeper(key)
 }
 
+// It goes ahead of the voter's forms. If it gets to the file before its move, the keeper won't
+// deactivate the voter for nothing.
+fn Office.take_withdrawal(edit self, withdrawal: Withdrawal) -> List<Envelope> {
+  proved require withdrawal.move.county == @county
+
+  @pending.get_or_insert(withdrawal.voter, []).insert(0, :withdrawal(withdrawal))
+  @settle(withdrawal.voter)
+  @ask_keeper(withdrawal.voter)
+}
+
 // The reply holds the decision, or else tells the asker who has the file now.
-fn Office.answer(edit self, asker: County, form: Form) -> List<Envelope> {
-  @decide_if_keeper(form)
-  @send_file(form.person.key, [asker])
+fn Office.answer(edit self, asker: County, filing: Filing) -> List<Envelope> {
+  @decide_if_keeper(filing)
+  @send_file(filing.voter(), [asker])
 }
 
 fn Office.learn(edit self, file: Frozen<VoterFile>) -> List<Envelope> {
@@ -403,7 +401,7 @@ fn Office.sync(self) -> List<Envelope> {
 
   for key, _ in @pending {
     invariant every done: VoterKey { spreads_file(self, mail, done) }
-    invariant every done: VoterKey { _rest.has(done) or chases_form(self, mail, done) }
+    invariant every done: VoterKey { _rest.has(done) or chases_filing(self, mail, done) }
 
     mail += @ask_keeper(key)
   }
@@ -411,64 +409,64 @@ fn Office.sync(self) -> List<Envelope> {
   mail
 }
 
-fn Office.decide_if_keeper(edit self, form: Form) {
-  claim changes_only(old self, self, form.person.key)
-  claim may_follow(@county, (old self).file(form.person.key), @file(form.person.key))
-  claim shares_change(old self, self, form.person.key)
+fn Office.decide_if_keeper(edit self, filing: Filing) {
+  claim changes_only(old self, self, filing.voter())
+  claim may_follow(@county, (old self).file(filing.voter()), @file(filing.voter()))
+  claim shares_change(old self, self, filing.voter())
   claim identical(@pending, old @pending)
-  claim if (old self).keeps(form.person.key) { @is_decided(form) }
-  claim every other in @file(form.person.key).forms {
-    (old self).file(form.person.key).forms.has(other) or other == form
+  claim if (old self).keeps(filing.voter()) { @is_decided(filing) }
+  claim every other in @file(filing.voter()).filings {
+    (old self).file(filing.voter()).filings.has(other) or other == filing
   }
 
-  key = form.person.key
-  if not @keeps(key) or @is_decided(form) { return }
+  key = filing.voter()
+  if not @keeps(key) or @is_decided(filing) { return }
   edit file = @files.get_or_insert(key, Frozen.of(VoterFile.blank(key, @county_count)))
-  file.edit_value(latest => latest.decide(form))
+  file.edit_value(latest => latest.decide(filing))
   others = places.counties(@county_count).filter(county => county != @county)
   if not others.is_empty() { @unsynced[key] = others }
 }
 
-// Decides the voter's pending forms if the file is here, and drops those that have been decided.
+// Decides the voter's pending filings if the file is here, and drops those that have been decided.
 fn Office.settle(edit self, key: VoterKey) {
   claim changes_only(old self, self, key)
   claim shares_change(old self, self, key)
   claim may_follow(@county, (old self).file(key), @file(key))
-  claim every form: Form {
-    if (old self).is_pending(form) { is_tracked(self, form) }
+  claim every filing: Filing {
+    if (old self).is_pending(filing) { is_tracked(self, filing) }
   }
 
-  claim every form: Form {
-    if @is_pending(form) { (old self).is_pending(form) }
+  claim every filing: Filing {
+    if @is_pending(filing) { (old self).is_pending(filing) }
   }
 
-  claim every form in @file(key).forms {
-    (old self).file(key).forms.has(form) or (old self).is_pending(form)
+  claim every filing in @file(key).filings {
+    (old self).file(key).filings.has(filing) or (old self).is_pending(filing)
   }
 
   waiting = copy @pending.get(key) else return
-  for form in waiting {
+  for filing in waiting {
     invariant changes_only(old self, self, key) and identical(@pending, old @pending)
     invariant shares_change(old self, self, key)
     invariant may_follow(@county, (old self).file(key), @file(key))
-    invariant every other in @file(key).forms {
-      (old self).file(key).forms.has(other) or (old self).is_pending(other)
+    invariant every other in @file(key).filings {
+      (old self).file(key).filings.has(other) or (old self).is_pending(other)
     }
 
-    @decide_if_keeper(form)
+    @decide_if_keeper(filing)
   }
 
-  undecided = waiting.filter(form => not @is_decided(form))
+  undecided = waiting.filter(filing => not @is_decided(filing))
   if undecided.is_empty() { @pending.swap_remove(key) } else { @pending[key] = undecided }
 }
 
-// Asks about the voter's first form alone, so that the network can't reorder an office's forms.
+// Asks about the voter's first filing alone, so that the network can't reorder an office's forms.
 fn Office.ask_keeper(self, key: VoterKey) -> List<Envelope> {
-  claim every envelope in result { envelope.message is :ask(form) and @is_pending(form) }
-  claim chases_form(self, result, key)
+  claim every envelope in result { envelope.message is :ask(filing) and @is_pending(filing) }
+  claim chases_filing(self, result, key)
 
   waiting = @pending.get(key) else return []
-  first = waiting.first() else panic("a voter with no pending forms has no entry")
+  first = waiting.first() else panic("a voter with no pending filings has no entry")
   [Envelope { from: @county, to: @custody(key).keeper, message: :ask(first) }]
 }
 

@@ -1,7 +1,7 @@
 import ./carriers { deliver, deliver_all, sync_all }
 import ./clusters { Cluster, MailId }
 import ./forms { Action, Outcome }
-import ./samples { ann, for_ann, move, precinct, register }
+import ./samples { ann, for_ann, move, precinct, register, withdrawal }
 
 // The office with a file that it never decided or received, for testing the audit.
 pub fn with_file(office: Office, file: VoterFile) -> Office {
@@ -138,7 +138,7 @@ test "a move that's withdrawn before its request gets through never deactivates 
   var state = Cluster.new(3)
   state.complete(1, register(1), 1)
   _ = state.take_form(2, move(2), 2)
-  var mail = state.take_form(2, :withdraw(0), 3)
+  var mail = state.withdraw(withdrawal(2, 0))
   while not mail.is_empty() {
     mail = deliver(edit state, mail)
     expect state.active() == [precinct(1, 1)]
@@ -151,7 +151,7 @@ test "a move that goes with its withdrawal is decided in one round trip, and mov
   var state = Cluster.new(3)
   state.complete(1, register(1), 1)
   held = state.take_form(2, move(2), 2)
-  ask = state.take_form(2, :withdraw(0), 3)
+  ask = state.withdraw(withdrawal(2, 0))
   state.join_asks(ask[0], held[0])
   reply = deliver(edit state, ask + ask)
   expect state.active() == [precinct(1, 1)]
@@ -165,7 +165,7 @@ test "a move that's withdrawn while its confirmation is in the mail never activa
   state.complete(1, register(1), 1)
   ask = state.take_form(2, move(2), 2)
   confirmation = deliver(edit state, ask)
-  _ = state.take_form(2, :withdraw(0), 3)
+  _ = state.withdraw(withdrawal(2, 0))
   _ = deliver(edit state, confirmation)
   expect state.active() == [] and not state.has_pending()
 
@@ -179,7 +179,8 @@ test "a completed move can be withdrawn, and its old messages don't bring it bac
   ask = state.take_form(2, move(2), 2)
   confirmation = deliver(edit state, ask)
   deliver_all(edit state, confirmation)
-  state.complete(2, :withdraw(0), 3)
+  mail = state.withdraw(withdrawal(2, 0))
+  deliver_all(edit state, mail)
   expect state.active() == []
 
   sync_all(edit state)
@@ -192,7 +193,8 @@ test "a withdrawal follows a file that has moved on, and uses up no form number"
   state.complete(1, register(1), 1)
   state.complete(2, move(2), 2)
   state.complete(3, move(3), 3)
-  state.complete(2, :withdraw(0), 4)
+  mail = state.withdraw(withdrawal(2, 0))
+  deliver_all(edit state, mail)
   expect state.active() == [precinct(3, 3)] and state.first_outcome(2) == :cancelled(:withdrawn)
   expect state.at(2).next_form(for_ann(:retire, 5)).id.serial == 1
 }

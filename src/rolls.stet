@@ -1,6 +1,6 @@
 // Shows what an office has on its voters. Forms are named by their line numbers in the script.
 import ./clusters { Cluster }
-import ./forms { Decision, Form, FormId }
+import ./forms { Decision, Form, FormId, forms_among }
 import ./offices { Office, has_withdrawal }
 import ./places { Address, County }
 import ./records { Person, VoterKey }
@@ -33,16 +33,16 @@ fn open_forms(office: Office) -> List<Form> {
     }
 
     withdrawn = office.withdrawn(key)
-    open += waiting.filter(form => not form.is_withdrawal() and not withdrawn.has(form.id))
+    open += waiting.filter_map(filing => {
+      if filing is :form(form) and not withdrawn.has(form.id) { copy form } else { none }
+    })
   }
 
   open
 }
 
 spec fn is_open(office: Office, form: Form) -> Bool {
-  office.is_pending(form)
-    and not form.is_withdrawal()
-    and not has_withdrawal(office, form.person.key, form.id)
+  office.is_pending(:form(form)) and not has_withdrawal(office, form.person.key, form.id)
 }
 
 // The voters who are active in the office's precincts, by precinct, name and birth date.
@@ -150,7 +150,7 @@ fn addresses(file: VoterFile) -> List<Address> {
 
   given = file.history().filter_map(decision => decision.form.address())
   prove every address in given {
-    any form in file.forms { form.address() == address }
+    any form in forms_among(file.filings) { form.address() == address }
   }
 
   Set.of(given).keys()

@@ -5,7 +5,7 @@ import time { Date }
 import ./audits { Violation }
 import ./clusters { Cluster, MailId }
 import ./desks { Desks, Entered }
-import ./forms { Form }
+import ./forms { Filing }
 import ./minutes { Minute, minutes_per_day }
 import ./networks { Faults, Network }
 import ./places { County, CountyCount }
@@ -55,8 +55,8 @@ pub type Run {
   pub readonly plan: Plan,
   pub readonly cluster: Cluster,
   pub readonly network: Network,
-  // Each real person's forms, as the offices took them.
-  pub readonly taken: Map<Identity, List<Form>> = Map(),
+  // Each real person's filings, as the offices took them.
+  pub readonly taken: Map<Identity, List<Filing>> = Map(),
   pub readonly desks: Desks,
   pub readonly step_count: Int = 0,
   pub readonly crash_count: Int = 0,
@@ -105,9 +105,9 @@ pub fn Run.play(edit self) fails Finding {
 
   for _ in 0..@plan.days { @play_day() }
   @reconcile()
-  for _, forms in @taken {
-    if audits.check_voter(@cluster.offices, forms) is some(violation) {
-      fail Finding { key: forms[0].person.key, violation }
+  for _, filings in @taken {
+    if audits.check_voter(@cluster.offices, filings) is some(violation) {
+      fail Finding { key: filings[0].voter(), violation }
     }
   }
 
@@ -133,13 +133,13 @@ fn Run.unfinished_work(self) -> Finding? {
   }
 
   for line in @upcoming {
-    person = match line.event {
-      :form(request) => request.person
-      :withdraw(move_line) => @desks.taken_move(move_line).person
+    key = match line.event {
+      :form(request) => request.person.key
+      :withdraw(move_line) => @desks.withdrawal(move_line).voter
       :down(_) | :cut(_) | :look => continue
     }
 
-    return Finding { key: person.key, violation: :never_entered }
+    return Finding { key, violation: :never_entered }
   }
 
   for _, office in @cluster.offices {
@@ -221,7 +221,7 @@ fn Run.play_scripted_minute(edit self) {
         request,
         line: line.number,
       })
-      :withdraw(move_line) => @desks.add_withdrawal(line.county, move_line, line.time)
+      :withdraw(move_line) => @desks.add_withdrawal(line.county, move_line)
       :down(until) => @keep_down(line.county, until.since(@plan.first_day))
       :cut(until) => @cut_off(line.county, until.since(@plan.first_day))
       :look => looks.push(line)
@@ -410,9 +410,9 @@ fn Run.step(edit self, county: County, work: Work) -> List<MailId> {
   @step_count += 1
   mail = match work {
     :enter => {
-      Entered { identity, form, mail: asks } = @desks.enter_next(county, edit @cluster)
-      @log(county, traces.taking(form, @clock()))
-      @taken.get_or_insert(identity, []).push(form)
+      Entered { identity, filing, mail: asks } = @desks.enter_next(county, edit @cluster)
+      @log(county, traces.taking(filing, @clock()))
+      @taken.get_or_insert(identity, []).push(filing)
       asks
     }
     :deliver(id) => @cluster.deliver(id)

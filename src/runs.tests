@@ -1,6 +1,6 @@
 import ./carriers
 import ./clusters
-import ./forms { Action, FormId, Outcome }
+import ./forms { Action, Form, FormId, Outcome }
 import ./offices { Office }
 import ./places { Address }
 import ./records { Person }
@@ -83,7 +83,7 @@ pub fn stranded() -> Run {
   run
 }
 
-fn taken_count(run: Run) -> Int { run.taken.values().sum(forms => forms.size) }
+fn taken_count(run: Run) -> Int { run.taken.values().sum(filings => filings.size) }
 
 test "any plan passes its audit, and enters every form" (
   seed: Int,
@@ -212,7 +212,9 @@ test "a move doesn't overtake an earlier form by going with its withdrawal" {
   last_ask = run.cluster.in_flight.keys().last_items(1).map(id => id)
   carriers.deliver_all(edit run.cluster, last_ask)
   file = run.cluster.offices[County(2)].files[ann().key]
-  expect file.forms.map(form => form.id.serial) == [-1, 0, 1]
+  ids = [0, 1].map(serial => FormId { county: County(2), serial })
+  expect file.filings.map(filing => filing.id())
+    == [:withdrawal(ids[1]), :form(ids[0]), :form(ids[1])]
 }
 
 test "a run fails if the syncs never end, even though the offices agree" {
@@ -232,12 +234,14 @@ test "a run fails if the syncs never end, even though the offices agree" {
 test "the audit covers every voter of a run" {
   var run = play(Plan { ..stormy, days: 1 })
   run.plan.days = 0
-  for identity, forms in run.taken {
+  for identity, filings in run.taken {
+    :form(first) = filings[0] else panic("made-up voters withdraw nothing")
+
     // This voter's clerk took a form that no office has.
     var tampered = copy run
-    tampered.taken[identity].push(Form { ..forms[0], id: FormId { ..forms[0].id, serial: -1 } })
+    tampered.taken[identity].push(:form(Form { ..first, id: FormId { ..first.id, serial: -1 } }))
     expect finding(() => tampered.play())
-      == Finding { key: forms[0].person.key, violation: :wrong_history }
+      == Finding { key: first.person.key, violation: :wrong_history }
   }
 }
 

@@ -1,6 +1,6 @@
 // Short ways for tests to write delays, dates, people and places.
 import time { Date }
-import ./forms { Action, LocalAddress, Request }
+import ./forms { Action, FormId, LocalAddress, Request, Withdrawal }
 import ./minutes { Minute }
 import ./places { Address, County, Precinct }
 import ./records { Person }
@@ -39,4 +39,9 @@ pub fn ann() -> Person { person("Ann Lee", "1970-01-01") }
 
 pub fn for_ann(action: Action, day: Int) -> Request {
   Request { person: ann(), action, filled_in: on(day) }
+}
+
+// Takes back Ann's form with this number in this county.
+pub fn withdrawal(county: Int, serial: Int) -> Withdrawal {
+  Withdrawal { voter: ann().key, move: FormId { county: County(county), serial } }
 }

@@ -181,7 +181,6 @@ spec fn is_in_limits(line: Line, counties: Int) -> Bool {
       and match request.action {
         :register(address) | :move(address) => 1 <= address.precinct <= 9999
         :retire => true
-        :withdraw(_) => false
       }
     :down(until) | :cut(until) => line.time < until and until.date.year <= 2099
     :withdraw(_) | :look => true

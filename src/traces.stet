@@ -1,5 +1,5 @@
 // Describes what an office did in a step, by comparing it before and after.
-import ./forms { Form, FormId, Outcome }
+import ./forms { Filing, Form, FormId, Outcome, withdrawn_ids }
 import ./minutes { Minute }
 import ./offices { Office }
 import ./places { County, Precinct }
@@ -11,8 +11,8 @@ pub type View {
   key: VoterKey,
   active: Precinct?,
   file: Frozen<VoterFile>?,
-  withdrawn: Set<FormId>,
-  withdrawals_taken: Int,
+  // An office closes a move as it takes the withdrawal, which may be long before the file changes.
+  withdrawing: Set<FormId>,
 }
 
 pub fn View.of(office: Office, key: VoterKey) -> View {
@@ -20,9 +20,7 @@ pub fn View.of(office: Office, key: VoterKey) -> View {
     key,
     active: office.active_precinct(key),
     file: office.files.get(key),
-    // Only the office's own withdrawals matter here, and most offices have none to look for.
-    withdrawn: if office.withdrawals_taken > 0 { office.withdrawn(key) } else { Set() },
-    withdrawals_taken: office.withdrawals_taken,
+    withdrawing: withdrawn_ids(office.pending.get(key) else []),
   }
 }
 
@@ -33,7 +31,7 @@ fn View.outcomes(self, county: County) -> Map<Int, Outcome> {
     if decision.form.id.county == county { outcomes[decision.form.id.serial] = decision.outcome }
   }
 
-  for id in @withdrawn {
+  for id in withdrawn_ids(@file?.filings else []).union(@withdrawing) {
     if id.county == county { outcomes[id.serial] = :cancelled(:withdrawn) }
   }
 
@@ -43,16 +41,17 @@ fn View.outcomes(self, county: County) -> Map<Int, Outcome> {
 // Lists the changes to the office's roll, and then its own forms' new outcomes, by form number.
 pub fn View.changes(self, office: Office) -> List<Text> {
   var events = List<Text>()
-  active = office.active_precinct(@key)
-  if active != @active {
+  after = View.of(office, @key)
+  if after.active != @active {
     if @active is some(left) { events.push("deactivates {@key.label()} in {left.label()}") }
-    if active is some(joined) { events.push("activates {@key.label()} in {joined.label()}") }
+    if after.active is some(joined) { events.push("activates {@key.label()} in {joined.label()}") }
   }
 
-  is_same_file = office.files.get(@key)?.custody() == @file?.custody()
-  if is_same_file and office.withdrawals_taken == @withdrawals_taken { return events }
+  // Working out outcomes replays the whole file, and most steps change nothing that they depend on.
+  is_same_file = after.file?.custody() == @file?.custody()
+  if is_same_file and after.withdrawing == @withdrawing { return events }
   known = @outcomes(office.county)
-  outcomes = View.of(office, @key).outcomes(office.county)
+  outcomes = after.outcomes(office.county)
   for serial in outcomes.keys().sorted() {
     earlier = known.get(serial)
     if earlier == outcomes[serial] { continue }
@@ -63,8 +62,14 @@ pub fn View.changes(self, office: Office) -> List<Text> {
   events
 }
 
-pub fn taking(form: Form, now: Minute) -> Text {
-  if form.action is :withdraw(serial) { return "withdraws form {serial}" }
+pub fn taking(filing: Filing, now: Minute) -> Text {
+  match filing {
+    :form(form) => taking_form(form, now)
+    :withdrawal(withdrawal) => "withdraws form {withdrawal.move.serial}"
+  }
+}
+
+fn taking_form(form: Form, now: Minute) -> Text {
   place = form.address().map(address => " in {address.precinct.label()}") else ""
   voter = "\"{form.person.name}\" ({form.person.key.born})"
   delay = if form.filled_in < now { ", filled in {form.filled_in.label()}" } else { "" }

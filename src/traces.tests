@@ -1,7 +1,7 @@
 import ./forms { Action }
 import ./offices { Envelope, Input }
 import ./places { County }
-import ./samples { ann, for_ann, move, register }
+import ./samples { ann, for_ann, move, register, withdrawal }
 
 // Steps the office, and returns what a trace would say of that.
 fn traced(edit office: Office, input: Input) -> List<Text> {
@@ -12,7 +12,7 @@ fn traced(edit office: Office, input: Input) -> List<Text> {
 
 fn asked_by_county_2(action: Action, day: Int) -> Input {
   form = Office.new(County(2), 2).next_form(for_ann(action, day))
-  :mail(Envelope { from: County(2), to: County(1), message: :ask(form) })
+  :mail(Envelope { from: County(2), to: County(1), message: :ask(:form(form)) })
 }
 
 test "a new outcome and a new reason are both revisions, and a repeated message isn't" {
@@ -47,7 +47,7 @@ test "a step's changes to the roll come first, and then its forms by number" {
 test "a withdrawal closes its move at once, and a file that hasn't heard of it says no more" {
   var home = Office.new(County(1), 2), away = Office.new(County(2), 2)
   refusals = home.step(:mail(away.step(:request(for_ann(move(1), 2)))[0]))
-  expect traced(edit away, :request(for_ann(:withdraw(0), 3)))
+  expect traced(edit away, :withdrawal(withdrawal(2, 0)))
     == ["closes form 0: cancelled, as it was withdrawn"]
 
   expect traced(edit away, :mail(refusals[0])) == []

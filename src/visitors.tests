@@ -21,7 +21,7 @@ test "visitors come to every county, with every kind of form, and some come back
 
   precincts = visits.filter_map(visit => match visit.request.action {
     :register(local) | :move(local) => local.precinct
-    :retire | :withdraw(_) => none
+    :retire => none
   })
 
   expect Set.of(precincts) == Set.of([1, 2, 3])

@@ -1,12 +1,17 @@
-// A voter's file, and how a form changes it.
+// A voter's file, and how a form or a withdrawal changes it.
 //
 // Every office gets a copy of the file, but one office at a time is its keeper. Only the keeper
 // decides forms, and only there can the voter be active.
-import ./forms { Decision, Form, FormId, Outcome, Refusal, withdrawn_ids, withdraws }
+import ./forms {
+  Decision, Filing, FilingId, Form, FormId, Outcome, Refusal, Withdrawal, forms_among,
+  withdrawn_ids, withdraws,
+}
 import ./places { Address, County, CountyCount }
 import ./records { Record, VoterKey }
 
-// Who keeps a file, as of one version of it. Each form that's added makes a new version.
+part voter_file_lemmas
+
+// Who keeps a file, as of one version of it. Each filing that's added makes a new version.
 pub data Custody { version: Size, keeper: County }
 
 pub type Standing = unregistered | resident(Address) | retired
@@ -19,7 +24,7 @@ pub type VoterFile {
   // The voter's forms and withdrawals, in the order that they reached the file. They travel with
   // it, so a later keeper recognizes one that arrives again. Outcomes can change, so `history`
   // works them out.
-  pub readonly forms: List<Form> = [],
+  pub readonly filings: List<Filing> = [],
 }
   claim if @record is some(record) { record.person.key == @key }
   claim (@record is none) == (@standing is :unregistered)
@@ -30,27 +35,26 @@ pub type VoterFile {
     @record is some(record) and record.addresses.has(address)
   }
 
-  // The file has only this voter's forms, and none of them twice.
-  claim every form in @forms { form.person.key == @key }
-  claim has_distinct_ids(@forms)
+  // The file has only this voter's filings, and none of them twice.
+  claim every filing in @filings { filing.voter() == @key }
+  claim has_distinct_ids(@filings)
 
-  // The standing and the record follow from the forms, whichever of them arrived first.
-  claim is_due_standing(@forms, @standing)
-  claim is_due_record(@forms, @record)
+  // The standing and the record follow from the filings, whichever of them arrived first.
+  claim is_due_standing(@filings, @standing)
+  claim is_due_record(forms_among(@filings), @record)
 
-pub spec fn has_distinct_ids(forms: [Form]) -> Bool {
-  every later in 0..forms.size {
-    every earlier in 0..later { forms[earlier].id != forms[later].id }
+pub spec fn has_distinct_ids(filings: [Filing]) -> Bool {
+  every later in 0..filings.size {
+    every earlier in 0..later { filings[earlier].id() != filings[later].id() }
   }
 }
 
-// What comes of `form`, which is one of `forms`. Their order in the list makes no difference.
-pub spec fn due_outcome(forms: [Form], form: Form) -> Outcome {
-  if form.action is :register(_) | :withdraw(_) { return :completed }
-  if form.action is :move(_) and any other in forms { withdraws(other, form.id) } {
-    return :cancelled(:withdrawn)
-  }
+// What comes of `form`, which is among `filings`. Their order in the list makes no difference.
+pub spec fn due_outcome(filings: [Filing], form: Form) -> Outcome {
+  if form.action is :register(_) { return :completed }
+  if form.action is :move(_) and withdraws(filings, form.id) { return :cancelled(:withdrawn) }
 
+  forms = forms_among(filings)
   if not any other in forms { other.action is :register(_) and other.is_before(form) } {
     return :cancelled(:not_registered)
   }
@@ -68,17 +72,15 @@ spec fn is_retired_before(forms: [Form], form: Form) -> Bool {
   }
 }
 
-// A history has each form but the withdrawals once, in the order that they were filled in, with its
-// due outcome.
-pub spec fn is_due_history(forms: [Form], history: [Decision]) -> Bool {
-  history.size == forms.count(form => not form.is_withdrawal())
+// A history has each form once, in the order that they were filled in, with its due outcome.
+pub spec fn is_due_history(filings: [Filing], history: [Decision]) -> Bool {
+  forms = forms_among(filings)
+  history.size == forms.size
     and (every form in forms {
-      form.is_withdrawal() or any decision in history { decision.form == form }
+      any decision in history { decision.form == form }
     })
     and (every decision in history {
-      forms.has(decision.form)
-        and not decision.form.is_withdrawal()
-        and decision.outcome == due_outcome(forms, decision.form)
+      forms.has(decision.form) and decision.outcome == due_outcome(filings, decision.form)
     })
     and every later in 0..history.size {
       every earlier in 0..later { history[earlier].form.is_before(history[later].form) }
@@ -86,23 +88,19 @@ pub spec fn is_due_history(forms: [Form], history: [Decision]) -> Bool {
 }
 
 // The voter is where the latest of their completed forms says.
-pub spec fn is_due_standing(forms: [Form], standing: Standing) -> Bool {
+pub spec fn is_due_standing(filings: [Filing], standing: Standing) -> Bool {
+  forms = forms_among(filings)
   match standing {
-    :unregistered => every form in forms { not takes_effect(forms, form) }
-    :resident(address) => any form in forms { stands(forms, form) and form.address() == address }
-    :retired => any form in forms { stands(forms, form) and form.action is :retire }
+    :unregistered => every form in forms { due_outcome(filings, form) is not :completed }
+    :resident(address) => any form in forms { stands(filings, form) and form.address() == address }
+    :retired => any form in forms { stands(filings, form) and form.action is :retire }
   }
 }
 
-// `form` is a completed registration, move or retirement.
-spec fn takes_effect(forms: [Form], form: Form) -> Bool {
-  not form.is_withdrawal() and due_outcome(forms, form) is :completed
-}
-
-// `form` takes effect, and no form after it does.
-pub spec fn stands(forms: [Form], form: Form) -> Bool {
-  takes_effect(forms, form) and every other in forms {
-    if form.is_before(other) { not takes_effect(forms, other) }
+// `form` is completed, and no form after it is.
+pub spec fn stands(filings: [Filing], form: Form) -> Bool {
+  due_outcome(filings, form) is :completed and every other in forms_among(filings) {
+    if form.is_before(other) { due_outcome(filings, other) is not :completed }
   }
 }
 
@@ -138,47 +136,49 @@ pub fn VoterFile.blank(key: VoterKey, count: CountyCount) -> VoterFile {
   VoterFile { key, keeper: home_county(key, count) }
 }
 
-pub fn VoterFile.custody(self) -> Custody { Custody { version: @forms.size, keeper: @keeper } }
+pub fn VoterFile.custody(self) -> Custody { Custody { version: @filings.size, keeper: @keeper } }
 
-pub fn VoterFile.has(self, id: FormId) -> Bool { @forms.any(form => form.id == id) }
+pub fn VoterFile.has(self, id: FilingId) -> Bool { @filings.any(filing => filing.id() == id) }
 
 // The forms in the order that they were filled in, each with its outcome as things stand. A
 // withdrawal only shows in its move's outcome.
 pub fn VoterFile.history(self) -> List<Decision> {
-  claim is_due_history(@forms, result)
+  claim is_due_history(@filings, result)
 
-  replay(@forms).0
+  replay(@filings).0
 }
 
 fn refusal(standing: Standing, form: Form, withdrawn: Set<FormId>) -> Refusal? {
   match (form.action, standing) {
     (:move(_), _) if withdrawn.has(form.id) => :withdrawn
-    (:register(_) | :withdraw(_), _) | (_, :resident(_)) | (:retire, :retired) => none
+    (:register(_), _) | (_, :resident(_)) | (:retire, :retired) => none
     (_, :unregistered) => :not_registered
     (:move(_), :retired) => :retired
   }
 }
 
-fn in_order(forms: [Form]) -> List<read Form> {
-  proved require has_distinct_ids(forms)
-  claim is_in_order(forms, result)
+fn forms_in_order(filings: [Filing]) -> List<read Form> {
+  proved require has_distinct_ids(filings)
+  claim is_in_order(forms_among(filings), result)
 
   var ordered = List<read Form>()
-  for at, form in forms {
-    invariant ordered.size == forms[..at].count(done => not done.is_withdrawal())
+  for at, filing in filings {
+    invariant ordered.size == forms_among(filings[..at]).size
     invariant every i in 0..at {
-      forms[i].is_withdrawal() or any other in ordered { other == forms[i] }
+      if filings[i] is :form(form) {
+        any other in ordered { other == form }
+      }
     }
 
     invariant every other in ordered {
-      not other.is_withdrawal() and any i in 0..at { forms[i] == other }
+      any i in 0..at { filings[i] == :form(other) }
     }
 
     invariant every later in 0..ordered.size {
       every earlier in 0..later { ordered[earlier].id != ordered[later].id }
     }
 
-    if not form.is_withdrawal() { ordered.push(form) }
+    if filing is :form(form) { ordered.push(form) }
   }
 
   ordered.sort_with((a, b) => a.is_before(b))
@@ -186,11 +186,11 @@ fn in_order(forms: [Form]) -> List<read Form> {
 }
 
 spec fn is_in_order(forms: [Form], ordered: [read Form]) -> Bool {
-  ordered.size == forms.count(form => not form.is_withdrawal())
+  ordered.size == forms.size
     and (every form in forms {
-      form.is_withdrawal() or any other in ordered { other == form }
+      any other in ordered { other == form }
     })
-    and (every form in ordered { forms.has(form) and not form.is_withdrawal() })
+    and (every form in ordered { forms.has(form) })
     and every later in 0..ordered.size {
       every earlier in 0..later { ordered[earlier].is_before(ordered[later]) }
     }
@@ -198,13 +198,14 @@ spec fn is_in_order(forms: [Form], ordered: [read Form]) -> Bool {
 
 // Takes the forms one by one, in the order that they were filled in. Returns what came of each, and
 // where they leave the voter.
-fn replay(forms: [Form]) -> (List<Decision>, Standing) {
-  proved require has_distinct_ids(forms)
-  claim is_due_history(forms, result.0)
-  claim is_due_standing(forms, result.1)
+fn replay(filings: [Filing]) -> (List<Decision>, Standing) {
+  proved require has_distinct_ids(filings)
+  claim is_due_history(filings, result.0)
+  claim is_due_standing(filings, result.1)
 
-  ordered = in_order(forms)
-  withdrawn = withdrawn_ids(forms)
+  spec forms = forms_among(filings)
+  ordered = forms_in_order(filings)
+  withdrawn = withdrawn_ids(filings)
   var history = List<Decision>(), standing = Standing.unregistered
 
   // Where the latest registration and the latest completed form are.
@@ -213,7 +214,7 @@ fn replay(forms: [Form]) -> (List<Decision>, Standing) {
   for at, form in ordered {
     invariant history.size == at and -1 <= registration <= latest < at
     invariant every i in 0..at {
-      history[i].form == ordered[i] and history[i].outcome == due_outcome(forms, ordered[i])
+      history[i].form == ordered[i] and history[i].outcome == due_outcome(filings, ordered[i])
     }
 
     // Nothing since those two is a registration, or is completed.
@@ -235,7 +236,7 @@ fn replay(forms: [Form]) -> (List<Decision>, Standing) {
 
     // The forms before this one are just those that are done, so the standing speaks for them all.
     prove every other in forms {
-      other.is_withdrawal() or other.is_before(form) == any i in 0..at { ordered[i] == other }
+      other.is_before(form) == any i in 0..at { ordered[i] == other }
     }
 
     // So it also says whether the voter has been retired.
@@ -254,17 +255,17 @@ fn replay(forms: [Form]) -> (List<Decision>, Standing) {
     }
   }
 
-  prove if latest >= 0 { stands(forms, ordered[latest]) }
+  prove if latest >= 0 { stands(filings, ordered[latest]) }
   (history, standing)
 }
 
 // Adds what `form` says to the record, whatever its outcome. `history` has the form already.
 fn with_form(record: Record?, form: Form, history: [Decision]) -> Record? {
-  claim every earlier: List<Form> {
-    if is_due_record(earlier, record)
-        and is_due_history(earlier + [form], history)
-        and has_distinct_ids(earlier + [form]) {
-      is_due_record(earlier + [form], result)
+  claim every earlier: List<Filing> {
+    if is_due_record(forms_among(earlier), record)
+        and is_due_history(earlier + [:form(form)], history)
+        and has_distinct_ids(earlier + [:form(form)]) {
+      is_due_record(forms_among(earlier) + [form], result)
     }
   }
 
@@ -285,14 +286,14 @@ fn with_form(record: Record?, form: Form, history: [Decision]) -> Record? {
   records.merge(written, Record { ..written, addresses })
 }
 
-// `later` is `earlier` once more forms have arrived.
+// `later` is `earlier` once more filings have arrived.
 pub spec fn is_older(earlier: VoterFile, later: VoterFile) -> Bool {
-  earlier.forms.size < later.forms.size and earlier.forms.is_prefix_of(later.forms)
+  earlier.filings.size < later.filings.size and earlier.filings.is_prefix_of(later.filings)
 }
 
-// `later` has every form and address that `earlier` has, and no later registration date.
+// `later` has every filing and address that `earlier` has, and no later registration date.
 pub spec fn preserves(later: VoterFile, earlier: VoterFile) -> Bool {
-  earlier.forms.is_prefix_of(later.forms)
+  earlier.filings.is_prefix_of(later.filings)
     and if earlier.record is some(was) {
       later.record is some(now)
         and now.registered <= was.registered
@@ -303,17 +304,17 @@ pub spec fn preserves(later: VoterFile, earlier: VoterFile) -> Bool {
 }
 
 pub proof fn later_version_loses_nothing(earlier: VoterFile, later: VoterFile) {
-  require earlier.forms.is_prefix_of(later.forms)
+  require earlier.filings.is_prefix_of(later.filings)
   claim preserves(later, earlier)
-  claim every id: FormId {
+  claim every id: FilingId {
     if earlier.has(id) { later.has(id) }
   }
 }
 
-// The order in which forms reach a file makes no difference to the voter.
+// The order in which filings reach a file makes no difference to the voter.
 pub proof fn same_forms_same_results(a: VoterFile, b: VoterFile) {
-  require every form: Form { a.forms.has(form) == b.forms.has(form) }
-  claim every form: Form { due_outcome(a.forms, form) == due_outcome(b.forms, form) }
+  require every filing: Filing { a.filings.has(filing) == b.filings.has(filing) }
+  claim every form: Form { due_outcome(a.filings, form) == due_outcome(b.filings, form) }
   claim a.standing == b.standing
   claim (a.record is none) == (b.record is none)
   claim if a.record is some(first) and b.record is some(second) {
@@ -323,34 +324,52 @@ pub proof fn same_forms_same_results(a: VoterFile, b: VoterFile) {
         first.addresses.has(address) == second.addresses.has(address)
       }
   }
+
+  prove every form: Form {
+    forms_among(a.filings).has(form) == forms_among(b.filings).has(form)
+  }
+
+  prove every id: FormId { withdraws(a.filings, id) == withdraws(b.filings, id) }
+  prove every form: Form { due_outcome(a.filings, form) == due_outcome(b.filings, form) } by {
+    same_past_same_outcome(a.filings, b.filings, form)
+  }
+
+  same_outcomes_same_standing(a.filings, b.filings, a.standing, b.standing)
+  distinct_ids_distinct_forms(a.filings)
+  same_forms_same_record(forms_among(a.filings), forms_among(b.filings), a.record, b.record)
 }
 
 // A cancelled form leaves the voter where they were.
 pub proof fn cancelled_forms_move_nobody(before: VoterFile, form: Form, after: VoterFile) {
-  require after.forms == before.forms + [form]
-  require due_outcome(after.forms, form) is :cancelled(_)
+  require after.filings == before.filings + [:form(form)]
+  require due_outcome(after.filings, form) is :cancelled(_)
   claim after.standing == before.standing
 
-  prove every other: Form {
-    due_outcome(after.forms, other) == due_outcome(before.forms, other)
+  prove forms_among(after.filings) == forms_among(before.filings) + [form]
+  prove every id: FormId {
+    withdraws(after.filings, id) == withdraws(before.filings, id)
   }
 
-  prove every other: Form { stands(after.forms, other) == stands(before.forms, other) }
+  prove every other: Form {
+    due_outcome(after.filings, other) == due_outcome(before.filings, other)
+  }
+
+  same_outcomes_same_standing(before.filings, after.filings, before.standing, after.standing)
 }
 
 // A withdrawal cancels the move that it names, in place of any other outcome, and changes no other.
 pub proof fn withdrawal_cancels_just_its_move(
   before: VoterFile,
-  withdrawal: Form,
+  withdrawal: Withdrawal,
   after: VoterFile,
 ) {
-  require withdrawal.is_withdrawal(), after.forms == before.forms + [withdrawal]
+  require after.filings == before.filings + [:withdrawal(withdrawal)]
   claim every form: Form {
-    due_outcome(after.forms, form)
-      == if form.action is :move(_) and withdraws(withdrawal, form.id) {
+    due_outcome(after.filings, form)
+      == if form.action is :move(_) and form.id == withdrawal.move {
         :cancelled(:withdrawn)
       } else {
-        due_outcome(before.forms, form)
+        due_outcome(before.filings, form)
       }
   }
 }
@@ -358,69 +377,54 @@ pub proof fn withdrawal_cancels_just_its_move(
 // A withdrawal neither takes a voter off the rolls nor puts them on, and leaves their record alone.
 pub proof fn withdrawal_costs_the_voter_nothing(
   before: VoterFile,
-  withdrawal: Form,
+  withdrawal: Withdrawal,
   after: VoterFile,
 ) {
-  require withdrawal.is_withdrawal(), after.forms == before.forms + [withdrawal]
+  require after.filings == before.filings + [:withdrawal(withdrawal)]
   claim (after.standing is :resident(_)) == (before.standing is :resident(_))
   claim (after.standing is :retired) == (before.standing is :retired)
-  claim is_due_record(before.forms, after.record)
+  claim is_due_record(forms_among(before.filings), after.record)
 
-  withdrawal_cancels_just_its_move(before, withdrawal, after)
+  prove forms_among(after.filings) == forms_among(before.filings)
+
+  standing_follows_registrations(before.filings, before.standing)
+  standing_follows_registrations(after.filings, after.standing)
 }
 
-// Withdrawing a move again changes no outcome, and leaves the voter where they were.
-pub proof fn withdrawing_twice_is_once(
-  before: VoterFile,
-  first: Form,
-  again: Form,
-  after: VoterFile,
-) {
-  require first.is_withdrawal(), before.forms.has(first)
-  require again.action == first.action, again.id.county == first.id.county
-  require after.forms == before.forms + [again]
-  claim every form: Form {
-    due_outcome(after.forms, form) == due_outcome(before.forms, form)
-  }
-
-  claim after.standing == before.standing
-
-  withdrawal_cancels_just_its_move(before, again, after)
-}
-
-proof fn only_registering_brings_back(forms: [Form], form: Form, was: Standing, now: Standing) {
-  require has_distinct_ids(forms + [form])
-  require is_due_standing(forms, was), is_due_standing(forms + [form], now)
-  claim if now is :resident(_) { was is :resident(_) or form.action is :register(_) }
-}
-
-// Adds a form, which may revise the outcomes of those that were filled in after it, or of the move
-// that it withdraws. If the voter then lives in another county, that hands the file to that county.
-pub fn VoterFile.decide(edit self, form: Form) {
-  require form.person.key == @key
+// A form may revise the outcomes of those that were filled in after it, and a withdrawal that of
+// its move. If the voter then lives in another county, that hands the file to that county.
+pub fn VoterFile.decide(edit self, filing: Filing) {
+  require filing.voter() == @key
   claim @key == old @key
 
-  // A form is added once, however often it arrives.
-  claim if (old self).has(form.id) { self == old self } else { @forms == old @forms + [form] }
+  // A filing is added once, however often it arrives.
+  claim if (old self).has(filing.id()) {
+    self == old self
+  } else {
+    @filings == old @filings + [filing]
+  }
+
+  // Withdrawing a move again changes nothing.
+  claim if filing is :withdrawal(again) and withdraws(old @filings, again.move) { self == old self }
 
   // The file only changes hands to go where the voter lives.
   claim @standing is :resident(_) or @keeper == old @keeper
 
   // Only a registration undoes a retirement.
   claim if @standing is :resident(_) {
-    old @standing is :resident(_) or form.action is :register(_)
+    old @standing is :resident(_) or (filing is :form(form) and form.action is :register(_))
   }
 
   // No address is lost, and the registration date never gets later.
   claim preserves(self, old self)
 
-  if @has(form.id) { return }
-  @forms.push(form)
-  (history, standing) = replay(@forms)
-  proof only_registering_brings_back(old @forms, form, @standing, standing)
+  if @has(filing.id()) { return }
+  @filings.push(filing)
+  (history, standing) = replay(@filings)
+  proof only_registering_brings_back(old @filings, filing, @standing, standing)
   @standing = standing
-  @record = with_form(@record, form, history)
-  prove is_due_record(@forms, @record)
+  if filing is :form(form) { @record = with_form(@record, form, history) }
+  prove is_due_record(forms_among(@filings), @record)
   prove if @standing is :resident(address) {
     @record is some(record) and record.addresses.has(address)
   }

@@ -1,15 +1,28 @@
 import ./forms { Action }
+import ./records { Person }
 import ./samples { address, march, move, on, person, register }
 
-// Decides Ann's forms as they arrive. Each is a county, an action and a day.
-fn decided(entries: [(Int, Action, Int)]) -> VoterFile {
-  ann = person("Ann Lee")
-  var file = VoterFile.blank(ann.key, 3)
-  for serial, (county, action, day) in entries {
-    id = FormId { county: County(county), serial }
-    file.decide(Form { id, person: ann, action, filled_in: on(day) })
-  }
+// A county, an action and a day.
+type Entry = (Int, Action, Int)
 
+fn ann() -> Person { person("Ann Lee") }
+
+// Decides one of Ann's forms, whose number is its place among the file's forms.
+fn VoterFile.add(edit self, entry: Entry) {
+  (county, action, day) = entry
+  id = FormId { county: County(county), serial: @history().size }
+  @decide(:form(Form { id, person: ann(), action, filled_in: on(day) }))
+}
+
+fn VoterFile.withdraw(edit self, county: Int, serial: Int) {
+  id = FormId { county: County(county), serial }
+  @decide(:withdrawal(Withdrawal { voter: ann().key, move: id }))
+}
+
+// Decides Ann's forms as they arrive.
+fn decided(entries: [Entry]) -> VoterFile {
+  var file = VoterFile.blank(ann().key, 3)
+  for entry in entries { file.add(entry) }
   file
 }
 
@@ -47,7 +60,7 @@ test "an earlier registration that arrives late is merged, and moves nobody" {
 }
 
 test "a move from before the first registration adds its address, but isn't a registration" {
-  entries: List<(Int, Action, Int)> = [(2, register(4), 5), (1, move(1), 1)]
+  entries: List<Entry> = [(2, register(4), 5), (1, move(1), 1)]
   file = decided(each(entries, entries.reversed()))
   expect outcomes(file) == [:cancelled(:not_registered), :completed]
   expect file.record?.registered == march(5)
@@ -71,7 +84,7 @@ test "a record has the spelling of the day's first registration, whichever arriv
   }
 
   var file = VoterFile.blank(first.person.key, 3)
-  for form in each([first, second], [second, first]) { file.decide(form) }
+  for form in each([first, second], [second, first]) { file.decide(:form(form)) }
   expect file.record?.person.name == "ANN LEE"
 }
 
@@ -82,7 +95,7 @@ test "someone who isn't registered can't be moved or retired" {
 }
 
 test "a retired voter can't move, but can register again" {
-  retired: List<(Int, Action, Int)> = [(1, register(1), 1), (2, :retire, 2)]
+  retired: List<Entry> = [(1, register(1), 1), (2, :retire, 2)]
   expect decided(retired).keeper == County(1)
   expect last_outcome(decided(retired + [(2, move(1), 3)])) == :cancelled(:retired)
 
@@ -117,7 +130,7 @@ test "a late registration completes the move after it, and hands the file to tha
 }
 
 test "a late registration can change just the reason that a move was cancelled" {
-  early: List<(Int, Action, Int)> = [(1, :retire, 2), (1, move(1), 3)]
+  early: List<Entry> = [(1, :retire, 2), (1, move(1), 3)]
   expect last_outcome(decided(early)) == :cancelled(:not_registered)
   expect last_outcome(decided(early + [(2, register(1), 1)])) == :cancelled(:retired)
 }
@@ -128,12 +141,11 @@ test "a registration from between two retirements leaves the voter retired" {
 }
 
 test "a withdrawn move leaves the voter where they were, whichever of the two arrives first" {
-  file = decided(
-    each<List<(Int, Action, Int)>>(
-      [(1, register(1), 1), (2, move(4), 2), (2, :withdraw(1), 3)],
-      [(1, register(1), 1), (2, :withdraw(2), 3), (2, move(4), 2)],
-    )
-  )
+  var file = decided([(1, register(1), 1)])
+  is_move_first = each(true, false)
+  if is_move_first { file.add((2, move(4), 2)) }
+  file.withdraw(county: 2, serial: 1)
+  if not is_move_first { file.add((2, move(4), 2)) }
 
   expect outcomes(file) == [:completed, :cancelled(:withdrawn)]
   expect file.standing == :resident(address(1, 1)) and file.keeper == County(1)
@@ -141,30 +153,33 @@ test "a withdrawn move leaves the voter where they were, whichever of the two ar
 }
 
 test "a withdrawal doesn't undo a move that was filled in after the one that it names" {
-  file = decided([(1, register(1), 1), (2, move(2), 2), (3, move(3), 3), (2, :withdraw(1), 4)])
+  var file = decided([(1, register(1), 1), (2, move(2), 2), (3, move(3), 3)])
+  file.withdraw(county: 2, serial: 1)
   expect outcomes(file) == [:completed, :cancelled(:withdrawn), :completed]
   expect file.standing == :resident(address(3, 3))
 }
 
 test "being withdrawn takes the place of any other reason, and brings nobody back" {
-  unregistered = decided([(2, move(2), 1), (2, :withdraw(0), 2)])
+  var unregistered = decided([(2, move(2), 1)])
+  unregistered.withdraw(county: 2, serial: 0)
   expect outcomes(unregistered) == [:cancelled(:withdrawn)] and unregistered.record is none
 
-  retired = decided([(1, register(1), 1), (1, :retire, 2), (2, move(2), 3), (2, :withdraw(2), 4)])
+  var retired = decided([(1, register(1), 1), (1, :retire, 2), (2, move(2), 3)])
+  retired.withdraw(county: 2, serial: 2)
   expect last_outcome(retired) == :cancelled(:withdrawn) and retired.standing == :retired
 }
 
 test "a withdrawal cancels nothing but a move of its own office" {
   (county, serial) = each((1, 0), (2, 1), (1, 2))
-  file =
-    decided([(1, register(1), 1), (1, move(2), 2), (1, :retire, 3), (county, :withdraw(serial), 4)])
+  var file = decided([(1, register(1), 1), (1, move(2), 2), (1, :retire, 3)])
+  file.withdraw(county, serial)
   expect outcomes(file) == [:completed, :completed, :completed]
 }
 
 test "a form that arrives again changes nothing" {
   before = decided([(2, move(1), 1), (1, register(1), 2), (2, move(2), 3)])
   var after = copy before
-  after.decide(before.forms[each(0..3)])
+  after.decide(before.filings[each(0..3)])
   expect after == before
 }
 
