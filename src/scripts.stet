@@ -75,11 +75,11 @@ pub data BadScript { lines: List<BadLine> }
 
 // Fails with every bad line, if there are any.
 pub fn parse(contents: [u8], counties: CountyCount) -> Script fails BadScript {
-  // A script has each line once, apart from those that are skipped.
+  // A script has each line once, apart from blank ones and comments, which are skipped.
   claim if succeeds {
     every index, written in split_lines(contents) {
       result.lines.count(line => Int(line.number) == index + 1)
-        == if is_skipped(written) { 0 } else { 1 }
+        == if is_blank_or_comment(written) { 0 } else { 1 }
     }
   }
 
@@ -100,7 +100,7 @@ pub fn parse(contents: [u8], counties: CountyCount) -> Script fails BadScript {
     invariant if bad.is_empty() {
       every done in 0..index {
         lines.count(line => Int(line.number) == done + 1)
-          == if is_skipped(split_lines(contents)[done]) { 0 } else { 1 }
+          == if is_blank_or_comment(split_lines(contents)[done]) { 0 } else { 1 }
       }
     }
 
@@ -108,14 +108,13 @@ pub fn parse(contents: [u8], counties: CountyCount) -> Script fails BadScript {
       every done in 0..index { is_one_line(split_lines(contents)[done]) }
     }
 
-    if is_skipped(written) { continue }
     number = LineNumber(index + 1)
-    line = parse_line(number, written, counties) catch problem {
+    parsed = read_line(number, written, counties) catch problem {
       bad.push(BadLine { number, problem })
       continue
     }
 
-    lines.push(line)
+    if parsed is some(line) { lines.push(line) }
   }
 
   bad += bad_withdrawals(lines)
@@ -208,16 +207,25 @@ fn has_other_break(written: [u8]) -> Bool {
 
 fn is_blank_or_comment(written: [u8]) -> Bool { written.trim().first() is none | some('#') }
 
-fn is_skipped(written: [u8]) -> Bool {
-  is_blank_or_comment(written) and not has_other_break(written)
+// Returns none for a line that's skipped.
+fn read_line(number: LineNumber, written: [u8], counties: CountyCount) -> Line? fails Problem {
+  claim if succeeds { (result is none) == is_blank_or_comment(written) }
+  claim if succeeds { not has_other_break(written) }
+
+  line: Line? = if is_blank_or_comment(written) {
+    none
+  } else {
+    parse_line(number, written, counties)
+  }
+
+  // This comes last, so that a line which is bad anyway gets its other reason.
+  if has_other_break(written) { fail Problem.other_line_break }
+  line
 }
 
 fn parse_line(number: LineNumber, written: [u8], counties: CountyCount) -> Line fails Problem {
   claim if succeeds { result.number == number and is_in_limits(result, counties) }
-  claim if succeeds { not has_other_break(written) }
 
-  // It would have been skipped if it had no such break.
-  if is_blank_or_comment(written) { fail Problem.other_line_break }
   text = written.utf8() else fail Problem.not_utf8
   if text.chars.any(c => unicode.category(c) is :control) { fail Problem.control_character }
   fields = text.split('|').map(field => unicode.trim(field))
@@ -227,7 +235,6 @@ fn parse_line(number: LineNumber, written: [u8], counties: CountyCount) -> Line 
   time = parse_time(when) else fail Problem.bad_time
   county = parse_number(office, counties) else fail Problem.bad_county
   event = parse_event(kind, fields[3..], time)
-  if has_other_break(written) { fail Problem.other_line_break }
   Line { number, time, county: County(county), event }
 }
 

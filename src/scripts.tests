@@ -136,6 +136,7 @@ test problem {
   "2027-03-01 09:00|1|move|Ann|1970-01-01|1|x\u{7f}" => :control_character
   "2027-03-01 09:00|1|move|Ann|1970-01-01|1|x\u{85}" => :control_character
   "2027-03-01 09:00|1|look\u{2029}"              => :other_line_break
+  "2027-03-01 09:00|5|look\u{2029}"              => :bad_county
   "#\u{85}"                                      => :other_line_break
   "\u{c}"                                        => :other_line_break
   "#\u{0}\u{1e}"                                 => none
