@@ -8,6 +8,7 @@ import ./desks { Desks, Entered }
 import ./forms { Filing }
 import ./minutes { Minute, minutes_per_day }
 import ./networks { Faults, Network }
+import ./outages { Outages }
 import ./places { County, CountyCount }
 import ./records { VoterKey }
 import ./rolls
@@ -43,11 +44,6 @@ pub fn Plan.with_script(self, script: Script) -> Plan {
 // A rule that was broken for one voter.
 pub data Finding { key: VoterKey, violation: Violation }
 
-// A failing office crashes partway through its next step.
-type Health = running | failing | down(until: Int)
-
-type Site { health: Health = :running }
-
 // `enter` takes the paper at the front of the office's desk.
 type Work = enter | deliver(MailId) | sync
 
@@ -61,9 +57,10 @@ pub type Run {
   pub readonly step_count: Int = 0,
   pub readonly crash_count: Int = 0,
   visitors: Visitors,
-  upcoming: Deque<Line>,  // The script's lines whose time hasn't come.
-  sites: Map<County, Site>,
-  cuts: Map<County, Int> = Map(),  // When each office that's cut off will be reconnected.
+  upcoming: Deque<Line>,         // The script's lines whose time hasn't come.
+  failing: Set<County> = Set(),  // The offices that will crash partway through their next step.
+  crashes: Outages = Outages(),
+  cuts: Outages = Outages(),
   rng: Rng,
   now: Int = 0,  // Minutes since the first day began.
 }
@@ -77,7 +74,6 @@ pub fn Run.new(plan: Plan) -> Run {
     visitors: Visitors.new(random.stream(plan.seed, 1), plan.counties),
     upcoming: Deque.of(plan.script?.lines else []),
     desks: Desks.new(plan.counties, plan.script?.lines else []),
-    sites: Map.of(places.counties(plan.counties), county => (county, Site {})),
     rng: random.stream(plan.seed, 2),
   }
 }
@@ -180,8 +176,8 @@ fn Run.play_day(edit self) {
     for _ in 0..visits[minute] { @desks.add(@visitors.next(@clock())) }
 
     for _ in 0..crashes[minute] {
-      edit site = @sites[County(@rng.between(1, @plan.counties))]
-      if site.health is :running { site.health = :failing }
+      county = County(@rng.between(1, @plan.counties))
+      if not @crashes.has(county) { @failing.add(county) }
     }
 
     if @is_line_due() { @play_scripted_minute() } else { @play_minute() }
@@ -194,11 +190,10 @@ fn Run.play_day(edit self) {
 // The next minute in which an office has more to do than an empty sync, if nothing reaches it
 // first.
 fn Run.next_work(self) -> Int {
-  var next = @cuts.values().min() else Int.max_value()
-  for county, site in @sites {
-    if site.health is :down(until) {
-      next = min(next, until)
-    } else if site.health is :failing or not @cluster.offices[county].is_reconciled() {
+  var next = min(@crashes.next_end() else Int.max_value(), @cuts.next_end() else Int.max_value())
+  for county, office in @cluster.offices {
+    has_work = not office.is_reconciled() or @failing.has(county)
+    if has_work and not @crashes.has(county) {
       next = min(next, (@now + Int(county)).round_up(sync_interval) - Int(county))
     }
   }
@@ -234,7 +229,7 @@ fn Run.play_scripted_minute(edit self) {
 
 fn Run.look(self, line: Line) -> Text {
   heading = "{line.time.label()}  county {Int(line.county)}"
-  if @sites[line.county].health is :down(_) { return "{heading} is down\n" }
+  if @crashes.has(line.county) { return "{heading} is down\n" }
   "{heading} {rolls.look(@cluster.offices[line.county], @desks.line_numbers)}"
 }
 
@@ -275,7 +270,7 @@ fn Run.backlog(self) -> (Int, Int) {
 fn Run.play_minute(edit self) {
   claim if Run.step failed _ { fails }
 
-  if not @cuts.is_empty() { @end_cuts() }
+  for county in @cuts.end_all_due(@now) { @log(county, "is reconnected") }
   for number in 1..=@plan.counties { @tend_office(County(number)) }
   for arrival in @network.take_arrivals(@now) {
     county = @cluster.in_flight[arrival.id].to
@@ -289,9 +284,8 @@ fn Run.play_minute(edit self) {
 fn Run.tend_office(edit self, county: County) {
   claim if Run.step failed _ { fails }
 
-  if @sites[county].health is :down(until) {
-    if @now < until { return }
-    @sites[county].health = :running
+  if @crashes.has(county) {
+    if not @crashes.end_if_due(county, @now) { return }
     @log(county, "restarts")
   }
 
@@ -309,11 +303,11 @@ fn Run.attempt(edit self, county: County, work: Work) -> Bool {
   claim if Run.step failed _ { fails }
 
   // An office does nothing while it's down, and sends nothing while it's cut off.
-  claim if (old @sites).get(county)?.health is some(:down(_)) { Run.step never called }
+  claim if (old @crashes).has(county) { Run.step never called }
   claim if (old @cuts).has(county) { Network.send never called }
 
-  if @sites[county].health is :down(_) { return false }
-  is_failing = @sites[county].health is :failing
+  if @crashes.has(county) { return false }
+  is_failing = @failing.has(county)
   if is_failing and @rng.chance(0.5) {
     @crash(county)
     return false
@@ -339,49 +333,32 @@ fn Run.send(edit self, id: MailId) {
   }
 }
 
-fn Run.crash(edit self, county: County) { @go_down(county, @now + @rng.between(1, longest_outage)) }
+// A random crash.
+fn Run.crash(edit self, county: County) {
+  @failing.swap_remove(county)
+  @go_down(county, @now + @rng.between(1, longest_outage))
+}
 
 // A script's crash. It joins any that the office is in already, or was about to have.
 fn Run.keep_down(edit self, county: County, until: Int) {
   // Neither crash ends early.
-  claim @sites.get(county)?.health is some(:down(restart))
-    and restart >= until
-    and if (old @sites).get(county)?.health is some(:down(earlier)) {
-      restart >= earlier
-    } else {
-      true
-    }
+  claim @crashes.ends.get(county) is some(restart)
+    and restart >= max(until, (old @crashes).ends.get(county) else until)
 
-  if @sites[county].health is :failing { @crash(county) }
-  if @sites[county].health is :down(restart) {
-    @sites[county].health = :down(max(restart, until))
-  } else {
-    @go_down(county, until)
-  }
+  if @failing.has(county) { @crash(county) }
+  @go_down(county, until)
 }
 
 fn Run.go_down(edit self, county: County, until: Int) {
+  if not @crashes.begin(county, until) { return }
   @crash_count += 1
-  @sites[county].health = :down(until)
   @log(county, "crashes")
 }
 
 fn Run.cut_off(edit self, county: County, until: Int) {
-  claim @cuts.get(county) == max(until, (old @cuts).get(county) else until)
+  claim @cuts.ends.get(county) == max(until, (old @cuts).ends.get(county) else until)
 
-  if @cuts.get(county) is some(reconnection) {
-    @cuts[county] = max(reconnection, until)
-  } else {
-    @cuts[county] = until
-    @log(county, "is cut off")
-  }
-}
-
-fn Run.end_cuts(edit self) {
-  for county in @cuts.filter((_, until) => until <= @now).keys().sorted() {
-    @cuts.swap_remove(county)
-    @log(county, "is reconnected")
-  }
+  if @cuts.begin(county, until) { @log(county, "is cut off") }
 }
 
 fn Run.log(self, county: County, event: Str) {

@@ -78,7 +78,7 @@ pub fn briefly_active_twice() -> Run {
 // Ann's home office is down for good, and another has taken her registration.
 pub fn stranded() -> Run {
   var run = Run.new(quiet)
-  run.sites[County(1)].health = :down(Int.max_value())
+  run.go_down(County(1), Int.max_value())
   run.complete(2, register(1), 1)
   run
 }
@@ -151,7 +151,7 @@ test "a message that makes a voter active twice stops the run at that step" {
   var run = restored_from_backup()
 
   // County 3 has to hear that county 2 is the keeper, so that it doesn't ask county 1.
-  run.sites[County(1)].health = :down(Int.max_value())
+  run.go_down(County(1), Int.max_value())
   for _ in 0..sync_interval { run.play_minute() }
   run.desks.add(visit(3, register(1), 4))
   expect run.attempt(County(3), :enter)
@@ -170,7 +170,7 @@ test "a run that can't reconcile ends, and the audit finds the pending form" {
 
 test "a run fails if a form is still on the desk of an office that never comes back" {
   var run = Run.new(quiet)
-  run.sites[County(2)].health = :down(Int.max_value())
+  run.go_down(County(2), Int.max_value())
   run.desks.add(visit(2, register(1), 1))
   expect finding(() => run.play()) == Finding { key: ann().key, violation: :never_entered }
 }
@@ -190,7 +190,7 @@ test "a run fails if a withdrawal is left in the script or on a desk" {
   var run = Run.new(Plan { ..quiet.with_script(scripts.parse(text, 3)), days: 0 })
   run.play_day()
   if each(true, false) {
-    run.sites[County(1)].health = :down(Int.max_value())
+    run.go_down(County(1), Int.max_value())
     run.play_day()
   }
 
@@ -227,7 +227,7 @@ test "a run fails if the syncs never end, even though the offices agree" {
     run.cluster.discard(id)
   }
 
-  run.sites[County(3)].health = :down(Int.max_value())
+  run.go_down(County(3), Int.max_value())
   expect finding(() => run.play()) == Finding { key: ann().key, violation: :left_unsynced }
 }
 
@@ -261,7 +261,7 @@ test "a crash after a save loses the messages that hadn't been sent" {
   for seed in 0..50 {
     var run = Run.new(Plan { ..quiet, seed })
     run.complete(1, register(1), 1)
-    run.sites[County(1)].health = :failing
+    run.failing.add(County(1))
     is_saved = run.attempt(County(1), :sync)
     expect run.cluster.sent_count == if is_saved { 2 } else { 0 }
 
@@ -288,10 +288,10 @@ test "a crash keeps all of a step or none of it, and the form is entered once ei
   for seed in 0..20 {
     var run = Run.new(Plan { ..quiet, seed })
     run.desks.add(visit(2, register(1), 1))
-    run.sites[County(2)].health = :failing
+    run.failing.add(County(2))
     var expected = copy run.cluster.offices[County(2)]
     run.play_minute()
-    expect run.sites[County(2)].health is :down(until) and until <= 12 * 60
+    expect run.crashes.ends[County(2)] <= 12 * 60
 
     is_saved = run.desks.papers[County(2)].is_empty()
     was_saved.add(is_saved)
@@ -307,7 +307,7 @@ test "a crash keeps all of a step or none of it, and the form is entered once ei
 
 test "an office that's down loses its mail, and enters its paper forms at the restart" {
   var run = Run.new(quiet)
-  run.sites[County(1)].health = :down(2 * minutes_per_day)
+  run.go_down(County(1), 2 * minutes_per_day)
   run.desks.add(visit(1, register(1), 1))
   run.complete(2, register(1), 1)
   expect run.cluster.in_flight.is_empty()
@@ -331,7 +331,8 @@ test "an outage lasts up to 12 hours" {
   var run = Run.new(quiet), lengths = List<Int>()
   for _ in 0..10_000 {
     run.crash(County(1))
-    if run.sites[County(1)].health is :down(until) { lengths.push(until) }
+    lengths.push(run.crashes.ends[County(1)])
+    run.crashes = Outages()
   }
 
   expect lengths.min() == 1 and lengths.max() == 12 * 60
@@ -342,13 +343,13 @@ test "a script's crash ends no random one early, and they count as one" {
   var alone = Run.new(Plan { ..quiet, seed: each(0..5) })
   var crashed = copy alone, failing = copy alone
   alone.crash(County(1))
-  :down(restart) = alone.sites[County(1)].health else panic("it has crashed")
+  restart = alone.crashes.ends[County(1)]
 
   crashed.crash(County(1))
-  failing.sites[County(1)].health = :failing
+  failing.failing.add(County(1))
   var run = each(crashed, failing)
   run.keep_down(County(1), until)
-  expect run.sites[County(1)].health == :down(max(restart, until)) and run.crash_count == 1
+  expect run.crashes.ends[County(1)] == max(restart, until) and run.crash_count == 1
 }
 
 // Plays the run, and returns what it printed.
