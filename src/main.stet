@@ -5,8 +5,9 @@ import io
 import system
 import ./networks { Faults, Percent }
 import ./places { CountyCount }
+import ./plans { Plan }
 import ./reports
-import ./runs { Plan, Run }
+import ./runs { Run }
 import ./scripts { BadScript }
 
 // Plays out registration days and crashes across county election offices, and checks their rolls.

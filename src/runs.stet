@@ -1,45 +1,26 @@
 // Plays out registration days a minute at a time, with crashes and a faulty network. Then it stops
 // the faults, lets the offices reconcile, and audits them.
 import random { Rng }
-import time { Date }
 import ./audits { Violation }
+import ./clocks { RunClock }
 import ./clusters { Cluster, MailId }
 import ./desks { Desks, Entered }
 import ./forms { Filing }
-import ./minutes { Minute, minutes_per_day }
-import ./networks { Faults, Network }
+import ./minutes { minutes_per_day }
+import ./networks { Network }
 import ./outages { Outages }
-import ./places { County, CountyCount }
+import ./places { County }
+import ./plans { Plan }
 import ./records { VoterKey }
 import ./rolls
-import ./scripts { Line, Script }
+import ./scripts { Line }
 import ./traces
 import ./visitors { Identity, Visit, Visitors }
 
-const usual_first_day = Date.of(2027, 3, 1) else panic("it's a date")
 const opening_time = 9 * 60
 const closing_time = 17 * 60
 const sync_interval = 60
 const longest_outage = 12 * 60
-
-pub data Plan {
-  seed: Int,
-  counties: CountyCount,
-  days: u16,
-  forms_per_day: u16,
-  crashes_per_day: u16,
-  faults: Faults,
-  is_traced: Bool = false,
-  first_day: Date = usual_first_day,
-  script: Script? = none,
-}
-
-// Plays the script's days and forms in place of the plan's.
-pub fn Plan.with_script(self, script: Script) -> Plan {
-  (first_day, last_day) = script.span() else return Plan { ..self, days: 0, script }
-  days = u16(time.days_between(first_day, last_day) + 1)
-  Plan { ..self, first_day, days, forms_per_day: 0, script }
-}
 
 // A rule that was broken for one voter.
 pub data Finding { key: VoterKey, violation: Violation }
@@ -62,7 +43,7 @@ pub type Run {
   crashes: Outages = Outages(),
   cuts: Outages = Outages(),
   rng: Rng,
-  now: Int = 0,  // Minutes since the first day began.
+  clock: RunClock,
 }
 
 // The same plan always gives the same run.
@@ -75,6 +56,7 @@ pub fn Run.new(plan: Plan) -> Run {
     upcoming: Deque.of(plan.script?.lines else []),
     desks: Desks.new(plan.counties, plan.script?.lines else []),
     rng: random.stream(plan.seed, 2),
+    clock: RunClock(plan.first_day),
   }
 }
 
@@ -151,29 +133,22 @@ fn Run.unfinished_work(self) -> Finding? {
   none
 }
 
-// Every office's clock shows this.
-fn Run.clock(self) -> Minute {
-  date =
-    @plan.first_day.plus_days(@now / minutes_per_day) else panic("a run ends before the year 9999")
-  Minute { date, of_day: @now % minutes_per_day }
-}
-
 fn Run.play_day(edit self) {
   claim if Run.step failed _ { fails }
 
   visits = @scatter(@plan.forms_per_day, opening_time, closing_time)
   crashes = @scatter(@plan.crashes_per_day, 0, minutes_per_day)
-  var idle_until = @now
+  var idle_until = @clock.now
   for minute in 0..minutes_per_day {
-    if @now < idle_until
+    if @clock.now < idle_until
         and crashes[minute] == 0
         and not @is_line_due()
-        and not @network.has_arrivals(@now) {
-      @now += 1
+        and not @network.has_arrivals(@clock.now) {
+      @clock.tick()
       continue
     }
 
-    for _ in 0..visits[minute] { @desks.add(@visitors.next(@clock())) }
+    for _ in 0..visits[minute] { @desks.add(@visitors.next(@clock.reading())) }
 
     for _ in 0..crashes[minute] {
       county = County(@rng.between(1, @plan.counties))
@@ -194,7 +169,7 @@ fn Run.next_work(self) -> Int {
   for county, office in @cluster.offices {
     has_work = not office.is_reconciled() or @failing.has(county)
     if has_work and not @crashes.has(county) {
-      next = min(next, (@now + Int(county)).round_up(sync_interval) - Int(county))
+      next = min(next, (@clock.now + Int(county)).round_up(sync_interval) - Int(county))
     }
   }
 
@@ -202,7 +177,7 @@ fn Run.next_work(self) -> Int {
 }
 
 fn Run.is_line_due(self) -> Bool {
-  @upcoming.first() is some(line) and line.time.since(@plan.first_day) <= @now
+  @upcoming.first() is some(line) and @clock.time_of(line.time) <= @clock.now
 }
 
 // Outages cover the whole minute and looks show its end, wherever their lines are in the script.
@@ -217,8 +192,8 @@ fn Run.play_scripted_minute(edit self) {
         line: line.number,
       })
       :withdraw(move_line) => @desks.add_withdrawal(line.county, move_line)
-      :down(until) => @keep_down(line.county, until.since(@plan.first_day))
-      :cut(until) => @cut_off(line.county, until.since(@plan.first_day))
+      :down(until) => @keep_down(line.county, @clock.time_of(until))
+      :cut(until) => @cut_off(line.county, @clock.time_of(until))
       :look => looks.push(line)
     }
   }
@@ -244,7 +219,7 @@ fn Run.scatter(edit self, count: Int, start: Int, end: Int) -> List<Int> {
 fn Run.reconcile(edit self) {
   @network.stop_faults()
   last_delayed = @network.last_arrival
-  while @now <= last_delayed { @play_minute() }
+  while @clock.now <= last_delayed { @play_minute() }
 
   var backlog = @backlog()
   while backlog != (0, 0) {
@@ -270,22 +245,22 @@ fn Run.backlog(self) -> (Int, Int) {
 fn Run.play_minute(edit self) {
   claim if Run.step failed _ { fails }
 
-  for county in @cuts.end_all_due(@now) { @log(county, "is reconnected") }
+  for county in @cuts.end_all_due(@clock.now) { @log(county, "is reconnected") }
   for number in 1..=@plan.counties { @tend_office(County(number)) }
-  for arrival in @network.take_arrivals(@now) {
+  for arrival in @network.take_arrivals(@clock.now) {
     county = @cluster.in_flight[arrival.id].to
     if not @cuts.has(county) { _ = @attempt(county, :deliver(arrival.id)) }
     if arrival.is_last { @cluster.discard(arrival.id) }
   }
 
-  @now += 1
+  @clock.tick()
 }
 
 fn Run.tend_office(edit self, county: County) {
   claim if Run.step failed _ { fails }
 
   if @crashes.has(county) {
-    if not @crashes.end_if_due(county, @now) { return }
+    if not @crashes.end_if_due(county, @clock.now) { return }
     @log(county, "restarts")
   }
 
@@ -294,7 +269,7 @@ fn Run.tend_office(edit self, county: County) {
   }
 
   // The offices take turns.
-  if (@now + Int(county)) % sync_interval == 0 { _ = @attempt(county, :sync) }
+  if (@clock.now + Int(county)) % sync_interval == 0 { _ = @attempt(county, :sync) }
 }
 
 // Returns whether the office saved the step. A crash either comes before the save, and so loses the
@@ -328,7 +303,7 @@ fn Run.attempt(edit self, county: County, work: Work) -> Bool {
 fn Run.send(edit self, id: MailId) {
   if @desks.line_to_hold(@cluster.in_flight[id].message) is some(move_line) {
     @desks.hold(move_line, id, edit @cluster)
-  } else if not @network.send(id, @now) {
+  } else if not @network.send(id, @clock.now) {
     @cluster.discard(id)
   }
 }
@@ -336,7 +311,7 @@ fn Run.send(edit self, id: MailId) {
 // A random crash.
 fn Run.crash(edit self, county: County) {
   @failing.swap_remove(county)
-  @go_down(county, @now + @rng.between(1, longest_outage))
+  @go_down(county, @clock.now + @rng.between(1, longest_outage))
 }
 
 // A script's crash. It joins any that the office is in already, or was about to have.
@@ -363,7 +338,7 @@ fn Run.cut_off(edit self, county: County, until: Int) {
 
 fn Run.log(self, county: County, event: Str) {
   if not @plan.is_traced { return }
-  Console.print("{@clock().label()}  county {Int(county)} {event}")
+  Console.print("{@clock.reading().label()}  county {Int(county)} {event}")
 }
 
 fn Run.step(edit self, county: County, work: Work) -> List<MailId> {
@@ -388,7 +363,7 @@ fn Run.step(edit self, county: County, work: Work) -> List<MailId> {
   mail = match work {
     :enter => {
       Entered { identity, filing, mail: asks } = @desks.enter_next(county, edit @cluster)
-      @log(county, traces.taking(filing, @clock()))
+      @log(county, traces.taking(filing, @clock.reading()))
       @taken.get_or_insert(identity, []).push(filing)
       asks
     }

@@ -1,6 +1,8 @@
+import time { Date }
 import ./carriers
 import ./clusters
 import ./forms { Action, Form, FormId, Outcome }
+import ./networks { Faults }
 import ./offices { Office }
 import ./places { Address }
 import ./records { Person }
@@ -206,7 +208,7 @@ test "a move doesn't overtake an earlier form by going with its withdrawal" {
     """
 
   var run = Run.new(quiet.with_script(scripts.parse(text, 3)))
-  while run.now <= 12 * 60 { run.play_scripted_minute() }
+  while run.clock.now <= 12 * 60 { run.play_scripted_minute() }
 
   // Only the withdrawal's ask gets through.
   last_ask = run.cluster.in_flight.keys().last_items(1).map(id => id)
@@ -311,11 +313,11 @@ test "an office that's down loses its mail, and enters its paper forms at the re
   run.desks.add(visit(1, register(1), 1))
   run.complete(2, register(1), 1)
   expect run.cluster.in_flight.is_empty()
-  while run.now < 2 * minutes_per_day { run.play_minute() }
+  while run.clock.now < 2 * minutes_per_day { run.play_minute() }
   expect run.cluster.offices[County(1)] == Office.new(County(1), 3)
 
   run.play_minute()
-  expect run.clock().date == march(3)
+  expect run.clock.reading().date == march(3)
   expect run.cluster.offices[County(1)].files[ann().key].record?.registered == march(1)
 }
 
