@@ -1,7 +1,8 @@
 // Plays out registration days a minute at a time, with crashes and a faulty network. Then it stops
 // the faults, lets the offices reconcile, and audits them.
 import random { Rng }
-import ./audits { Violation }
+import ./audits
+import ./checks { Finding }
 import ./clocks { RunClock }
 import ./clusters { Cluster, MailId }
 import ./desks { Desks, Entered }
@@ -14,16 +15,13 @@ import ./plans { Plan }
 import ./records { VoterKey }
 import ./rolls
 import ./scripts { Line }
-import ./traces
+import ./traces { Trace }
 import ./visitors { Identity, Visit, Visitors }
 
 const opening_time = 9 * 60
 const closing_time = 17 * 60
 const sync_interval = 60
 const longest_outage = 12 * 60
-
-// A rule that was broken for one voter.
-pub data Finding { key: VoterKey, violation: Violation }
 
 // `enter` takes the paper at the front of the office's desk.
 type Work = enter | deliver(MailId) | sync
@@ -44,6 +42,7 @@ pub type Run {
   cuts: Outages = Outages(),
   rng: Rng,
   clock: RunClock,
+  trace: Trace,
 }
 
 // The same plan always gives the same run.
@@ -57,6 +56,7 @@ pub fn Run.new(plan: Plan) -> Run {
     desks: Desks.new(plan.counties, plan.script?.lines else []),
     rng: random.stream(plan.seed, 2),
     clock: RunClock(plan.first_day),
+    trace: Trace { is_on: plan.is_traced },
   }
 }
 
@@ -83,54 +83,8 @@ pub fn Run.play(edit self) fails Finding {
 
   for _ in 0..@plan.days { @play_day() }
   @reconcile()
-  for _, filings in @taken {
-    if audits.check_voter(@cluster.offices, filings) is some(violation) {
-      fail Finding { key: filings[0].voter(), violation }
-    }
-  }
-
-  if @unfinished_work() is some(finding) { fail finding }
-}
-
-fn Run.unfinished_work(self) -> Finding? {
-  claim if result is none {
-    every line in @upcoming { line.event is not :form(_) | :withdraw(_) }
-  }
-
-  claim if result is none {
-    every _, desk in @desks.papers { desk.is_empty() }
-  }
-
-  claim if result is none {
-    every _, office in @cluster.offices { office.is_reconciled() }
-  }
-
-  // The desks come first, so that a withdrawal is only reached if its move has been taken.
-  for county, _ in @desks.papers {
-    if @desks.next_voter(county) is some(key) { return Finding { key, violation: :never_entered } }
-  }
-
-  for line in @upcoming {
-    key = match line.event {
-      :form(request) => request.person.key
-      :withdraw(move_line) => @desks.withdrawal(move_line).voter
-      :down(_) | :cut(_) | :look => continue
-    }
-
-    return Finding { key, violation: :never_entered }
-  }
-
-  for _, office in @cluster.offices {
-    if not office.pending.is_empty() {
-      return Finding { key: office.pending.key_at(0), violation: :left_pending }
-    }
-
-    if not office.unsynced.is_empty() {
-      return Finding { key: office.unsynced.key_at(0), violation: :left_unsynced }
-    }
-  }
-
-  none
+  checks.audit_voters(@cluster.offices, @taken)
+  if checks.unfinished_work(@cluster.offices, @desks, @upcoming) is some(finding) { fail finding }
 }
 
 fn Run.play_day(edit self) {
@@ -336,56 +290,44 @@ fn Run.cut_off(edit self, county: County, until: Int) {
   if @cuts.begin(county, until) { @log(county, "is cut off") }
 }
 
-fn Run.log(self, county: County, event: Str) {
-  if not @plan.is_traced { return }
-  Console.print("{@clock.reading().label()}  county {Int(county)} {event}")
-}
+fn Run.log(self, county: County, event: Str) { @trace.log(@clock, county, event) }
 
+// Has the office do the work, and has that traced and checked. Returns the mail that it wrote.
 fn Run.step(edit self, county: County, work: Work) -> List<MailId> {
   claim if succeeds {
     every clusters.active_count(_, _) returned count { count <= 1 }
   }
 
-  voter: VoterKey? = match work {
+  // A sync changes no file, so there's nothing to watch.
+  voter = @voter_of(county, work) else return @perform(county, work)
+  view = @trace.watch(@cluster.offices[county], voter)
+  was_active = checks.is_active(@cluster.offices[county], voter)
+  mail = @perform(county, work)
+  @trace.log_changes(@clock, view, @cluster.offices[county])
+  checks.check_step(@cluster.offices, county, voter, was_active)
+  mail
+}
+
+fn Run.voter_of(self, county: County, work: Work) -> VoterKey? {
+  match work {
     :enter => @desks.next_voter(county)
     :deliver(id) => @cluster.in_flight[id].message.voter()
     :sync => none
   }
+}
 
-  before = if @plan.is_traced {
-    voter.map(key => traces.View.of(@cluster.offices[county], key))
-  } else {
-    none
-  }
-
-  was_active = @is_active(county, voter)
+fn Run.perform(edit self, county: County, work: Work) -> List<MailId> {
   @step_count += 1
-  mail = match work {
-    :enter => {
-      Entered { identity, filing, mail: asks } = @desks.enter_next(county, edit @cluster)
-      @log(county, traces.taking(filing, @clock.reading()))
-      @taken.get_or_insert(identity, []).push(filing)
-      asks
-    }
+  match work {
+    :enter => @enter_next(county)
     :deliver(id) => @cluster.deliver(id)
     :sync => @cluster.sync(county)
   }
-
-  if before is some(view) {
-    for event in view.changes(@cluster.offices[county]) { @log(county, event) }
-  }
-
-  // A step changes one voter's file in one office at most, so no count can have gone up unless that
-  // voter has just become active there.
-  if voter is some(key) and not was_active and @is_active(county, voter) {
-    if clusters.active_count(@cluster.offices, key) > 1 {
-      fail Finding { key, violation: :active_twice }
-    }
-  }
-
-  mail
 }
 
-fn Run.is_active(self, county: County, voter: VoterKey?) -> Bool {
-  voter is some(key) and @cluster.offices[county].active_precinct(key) is not none
+fn Run.enter_next(edit self, county: County) -> List<MailId> {
+  Entered { identity, filing, mail } = @desks.enter_next(county, edit @cluster)
+  @trace.log_taking(@clock, filing)
+  @taken.get_or_insert(identity, []).push(filing)
+  mail
 }

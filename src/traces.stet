@@ -1,10 +1,35 @@
-// Describes what an office did in a step, by comparing it before and after.
+// Prints what the offices do. What one did in a step is found by comparing it before and after.
+import ./clocks { RunClock }
 import ./forms { Filing, Form, FormId, Outcome, withdrawn_ids }
 import ./minutes { Minute }
 import ./offices { Office }
 import ./places { County, Precinct }
 import ./records { VoterKey }
 import ./voter_files { VoterFile }
+
+pub data Trace { is_on: Bool }
+
+pub fn Trace.log(self, clock: RunClock, county: County, event: Str) {
+  if @is_on {
+    Console.print("{clock.reading().label()}  county {Int(county)} {event}")
+  }
+}
+
+pub fn Trace.log_taking(self, clock: RunClock, filing: Filing) {
+  if @is_on {
+    @log(clock, filing.county(), taking(filing, clock.reading()))
+  }
+}
+
+// Call this before a step, and give the result to `log_changes` after it.
+pub fn Trace.watch(self, office: Office, key: VoterKey) -> View? {
+  if @is_on { View.of(office, key) } else { none }
+}
+
+pub fn Trace.log_changes(self, clock: RunClock, before: View?, office: Office) {
+  view = before else return
+  for event in view.changes(office) { @log(clock, office.county, event) }
+}
 
 // What one office knew of one voter.
 pub type View {
@@ -15,7 +40,7 @@ pub type View {
   withdrawing: Set<FormId>,
 }
 
-pub fn View.of(office: Office, key: VoterKey) -> View {
+fn View.of(office: Office, key: VoterKey) -> View {
   View {
     key,
     active: office.active_precinct(key),
@@ -39,7 +64,7 @@ fn View.outcomes(self, county: County) -> Map<Int, Outcome> {
 }
 
 // Lists the changes to the office's roll, and then its own forms' new outcomes, by form number.
-pub fn View.changes(self, office: Office) -> List<Text> {
+fn View.changes(self, office: Office) -> List<Text> {
   var events = List<Text>()
   after = View.of(office, @key)
   if after.active != @active {
@@ -62,7 +87,7 @@ pub fn View.changes(self, office: Office) -> List<Text> {
   events
 }
 
-pub fn taking(filing: Filing, now: Minute) -> Text {
+fn taking(filing: Filing, now: Minute) -> Text {
   match filing {
     :form(form) => taking_form(form, now)
     :withdrawal(withdrawal) => "withdraws form {withdrawal.move.serial}"
