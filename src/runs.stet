@@ -18,6 +18,8 @@ import ./scripts { Line }
 import ./traces { Trace }
 import ./visitors { Identity, Visit, Visitors }
 
+part runs/playback
+
 const opening_time = 9 * 60
 const closing_time = 17 * 60
 const sync_interval = 60
@@ -81,86 +83,30 @@ pub fn Run.play(edit self) fails Finding {
     every _, office in @cluster.offices { office.is_reconciled() }
   }
 
-  for _ in 0..@plan.days { @play_day() }
+  for _ in 0..@plan.days {
+    if @plan.script is none { @play_made_up_day() } else { @play_scripted_day() }
+  }
+
   @reconcile()
   checks.audit_voters(@cluster.offices, @taken)
   if checks.unfinished_work(@cluster.offices, @desks, @upcoming) is some(finding) { fail finding }
 }
 
-fn Run.play_day(edit self) {
+// This skips no minute, since the summary counts even an empty sync as a step.
+fn Run.play_made_up_day(edit self) {
   claim if Run.step failed _ { fails }
 
   visits = @scatter(@plan.forms_per_day, opening_time, closing_time)
-  crashes = @scatter(@plan.crashes_per_day, 0, minutes_per_day)
-  var idle_until = @clock.now
+  failures = @draw_failures()
   for minute in 0..minutes_per_day {
-    if @clock.now < idle_until
-        and crashes[minute] == 0
-        and not @is_line_due()
-        and not @network.has_arrivals(@clock.now) {
-      @clock.tick()
-      continue
-    }
-
     for _ in 0..visits[minute] { @desks.add(@visitors.next(@clock.reading())) }
-
-    for _ in 0..crashes[minute] {
-      county = County(@rng.between(1, @plan.counties))
-      if not @crashes.has(county) { @failing.add(county) }
-    }
-
-    if @is_line_due() { @play_scripted_minute() } else { @play_minute() }
-
-    // A script can span a century of idle minutes. Other runs count even an empty sync as a step.
-    if @plan.script is not none { idle_until = @next_work() }
+    @fail_offices(failures[minute])
+    @play_minute()
   }
 }
 
-// The next minute in which an office has more to do than an empty sync, if nothing reaches it
-// first.
-fn Run.next_work(self) -> Int {
-  var next = min(@crashes.next_end() else Int.max_value(), @cuts.next_end() else Int.max_value())
-  for county, office in @cluster.offices {
-    has_work = not office.is_reconciled() or @failing.has(county)
-    if has_work and not @crashes.has(county) {
-      next = min(next, (@clock.now + Int(county)).round_up(sync_interval) - Int(county))
-    }
-  }
-
-  next
-}
-
-fn Run.is_line_due(self) -> Bool {
-  @upcoming.first() is some(line) and @clock.time_of(line.time) <= @clock.now
-}
-
-// Outages cover the whole minute and looks show its end, wherever their lines are in the script.
-fn Run.play_scripted_minute(edit self) {
-  var looks = List<Line>()
-  while @is_line_due() and @upcoming.pop_front() is some(line) {
-    match line.event {
-      :form(request) => @desks.add(Visit {
-        identity: :scripted(request.person.key),
-        county: line.county,
-        request,
-        line: line.number,
-      })
-      :withdraw(move_line) => @desks.add_withdrawal(line.county, move_line)
-      :down(until) => @keep_down(line.county, @clock.time_of(until))
-      :cut(until) => @cut_off(line.county, @clock.time_of(until))
-      :look => looks.push(line)
-    }
-  }
-
-  @play_minute()
-  for line in looks { Console.print(@look(line)) }
-}
-
-fn Run.look(self, line: Line) -> Text {
-  heading = "{line.time.label()}  county {Int(line.county)}"
-  if @crashes.has(line.county) { return "{heading} is down\n" }
-  "{heading} {rolls.look(@cluster.offices[line.county], @desks.line_numbers)}"
-}
+// How many offices begin to fail in each minute of a day.
+fn Run.draw_failures(edit self) -> List<Int> { @scatter(@plan.crashes_per_day, 0, minutes_per_day) }
 
 // Spreads events over the minutes from `start` up to `end`, and counts each minute's.
 fn Run.scatter(edit self, count: Int, start: Int, end: Int) -> List<Int> {
@@ -259,6 +205,14 @@ fn Run.send(edit self, id: MailId) {
     @desks.hold(move_line, id, edit @cluster)
   } else if not @network.send(id, @clock.now) {
     @cluster.discard(id)
+  }
+}
+
+// Picks offices at random, to crash in their next step.
+fn Run.fail_offices(edit self, count: Int) {
+  for _ in 0..count {
+    county = County(@rng.between(1, @plan.counties))
+    if not @crashes.has(county) { @failing.add(county) }
   }
 }
 

@@ -190,10 +190,10 @@ test "a run fails if a withdrawal is left in the script or on a desk" {
     """
 
   var run = Run.new(Plan { ..quiet.with_script(scripts.parse(text, 3)), days: 0 })
-  run.play_day()
+  run.play_scripted_day()
   if each(true, false) {
     run.go_down(County(1), Int.max_value())
-    run.play_day()
+    run.play_scripted_day()
   }
 
   expect finding(() => run.play()) == Finding { key: ann().key, violation: :never_entered }
@@ -354,11 +354,24 @@ test "a script's crash ends no random one early, and they count as one" {
   expect run.crashes.ends[County(1)] == max(restart, until) and run.crash_count == 1
 }
 
-// Plays the run, and returns what it printed.
-fn Run.printed(edit self) -> List<Text> {
+// Returns what the work printed.
+fn printed(work: fn()) -> List<Text> {
   start = Console.print.calls.size
-  @play()
+  work()
   Console.print.calls[start..].map(call => copy call.args.t)
+}
+
+// Plays a script's run without skipping a minute.
+fn Run.play_every_minute(edit self) {
+  for _ in 0..@plan.days {
+    for failures in @draw_failures() {
+      @fail_offices(failures)
+      @play_scripted_minute()
+    }
+  }
+
+  @plan.days = 0
+  @play()
 }
 
 test "skipping a script's idle minutes changes nothing but the count of steps" (
@@ -372,11 +385,8 @@ test "skipping a script's idle minutes changes nothing but the count of steps" (
   faults = Faults { drop, repeat: 10, max_delay }
   plan = Plan { ..quiet, seed, crashes_per_day, faults, is_traced: true }
   var skipping = Run.new(plan.with_script(scripts.parse(script_model.script(entries), 3)))
-
-  // This one still has the script's lines to come, but plays every minute.
   var plain = copy skipping
-  plain.plan.script = none
-  expect skipping.printed() == plain.printed()
+  expect printed(() => skipping.play()) == printed(() => plain.play_every_minute())
   expect skipping.cluster.offices == plain.cluster.offices
   expect skipping.cluster.sent_count == plain.cluster.sent_count
 }
