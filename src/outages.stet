@@ -20,19 +20,18 @@ pub fn Outages.begin(edit self, county: County, until: Int) -> Bool {
   earlier is none
 }
 
-// Returns whether the office had an outage that ended.
-pub fn Outages.end_if_due(edit self, county: County, now: Int) -> Bool {
-  is_due = @ends.get(county) is some(until) and until <= now
-  if is_due { @ends.swap_remove(county) }
-  is_due
-}
+pub fn Outages.end(edit self, county: County) { @ends.swap_remove(county) }
 
 // Ends every outage that's due, and returns their counties in order.
 pub fn Outages.end_all_due(edit self, now: Int) -> List<County> {
   var due = @ends.filter_map((county, until) => if until <= now { county } else { none })
-  for county in due { @ends.swap_remove(county) }
+  for county in due { @end(county) }
   due.sort()
   due
 }
 
-pub fn Outages.next_end(self) -> Int? { @ends.values().min() }
+pub fn Outages.next_end(self) -> Int? {
+  var next: Int? = none
+  for _, until in @ends { next = min(until, next else until) }
+  next
+}

@@ -1,4 +1,4 @@
-// How an office comes to be down or cut off, at random or as a script says.
+// Crashes, which are random or come from a script, and a script's cuts.
 part of runs
 
 const longest_outage = 12 * 60
@@ -37,4 +37,8 @@ fn Run.cut_off(edit self, county: County, until: Int) {
   claim @cuts.ends.get(county) == max(until, (old @cuts).ends.get(county) else until)
 
   if @cuts.begin(county, until) { @log(county, "is cut off") }
+}
+
+fn Run.end_cuts(edit self) {
+  for county in @cuts.end_all_due(@clock.now) { @log(county, "is reconnected") }
 }

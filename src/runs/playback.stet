@@ -25,14 +25,18 @@ fn Run.is_idle(self, next_work: Int) -> Bool {
 // first.
 fn Run.next_work(self) -> Int {
   var next = min(@crashes.next_end() else Int.max_value(), @cuts.next_end() else Int.max_value())
+  for county in @failing { next = min(next, @next_sync(county)) }
   for county, office in @cluster.offices {
-    has_work = not office.is_reconciled() or @failing.has(county)
-    if has_work and not @crashes.has(county) {
-      next = min(next, (@clock.now + Int(county)).round_up(sync_interval) - Int(county))
+    if not office.is_reconciled() and not @crashes.has(county) {
+      next = min(next, @next_sync(county))
     }
   }
 
   next
+}
+
+fn Run.next_sync(self, county: County) -> Int {
+  (@clock.now + Int(county)).round_up(sync_interval) - Int(county)
 }
 
 fn Run.is_line_due(self) -> Bool {

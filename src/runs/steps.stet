@@ -9,7 +9,7 @@ type Work = enter | deliver(MailId) | sync
 fn Run.play_minute(edit self) {
   claim if Run.step failed _ { fails }
 
-  for county in @cuts.end_all_due(@clock.now) { @log(county, "is reconnected") }
+  if not @cuts.ends.is_empty() { @end_cuts() }
   for number in 1..=@plan.counties { @tend_office(County(number)) }
   for arrival in @network.take_arrivals(@clock.now) {
     county = @cluster.in_flight[arrival.id].to
@@ -23,8 +23,9 @@ fn Run.play_minute(edit self) {
 fn Run.tend_office(edit self, county: County) {
   claim if Run.step failed _ { fails }
 
-  if @crashes.has(county) {
-    if not @crashes.end_if_due(county, @clock.now) { return }
+  if @crashes.ends.get(county) is some(restart) {
+    if @clock.now < restart { return }
+    @crashes.end(county)
     @log(county, "restarts")
   }
 
