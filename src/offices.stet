@@ -9,7 +9,7 @@
 // Whoever runs an office has to save all of it after each step, and only then send the messages
 // that the step returned. Any of those may be lost, delayed or repeated. They also keep the
 // office's desk, and hold back an ask as desks.stet describes.
-import ./forms { Filing, Form, FormId, Request, Withdrawal, withdrawn_ids, withdraws }
+import ./forms { Filing, FilingId, Form, FormId, Request, Withdrawal, withdrawn_ids, withdraws }
 import ./places { County, CountyCount, Precinct }
 import ./records { VoterKey }
 import ./voter_files { Custody, VoterFile, home_county, is_older }
@@ -456,8 +456,31 @@ fn Office.settle(edit self, key: VoterKey) {
     @decide_if_keeper(filing)
   }
 
-  undecided = waiting.filter(filing => not @is_decided(filing))
+  undecided = @undecided(key, waiting)
   if undecided.is_empty() { @pending.swap_remove(key) } else { @pending[key] = undecided }
+}
+
+// Those of `waiting` that the voter's file doesn't have yet.
+fn Office.undecided(self, key: VoterKey, waiting: [Filing]) -> List<Filing> {
+  proved require every filing in waiting { filing.county() == @county and filing.voter() == key }
+  claim every filing: Filing {
+    result.has(filing) == (waiting.has(filing) and not @is_decided(filing))
+  }
+
+  if waiting.size == 1 { return waiting.filter(filing => not @is_decided(filing)) }
+
+  // To search a long file many times, it's quicker to cut it down to this office's ids first.
+  var decided = List<FilingId>()
+  filed = @files.get(key)?.filings else []
+  for at, filing in filed {
+    invariant every id: FilingId {
+      decided.has(id) == any i in 0..at { filed[i].id() == id and filed[i].county() == @county }
+    }
+
+    if filing.county() == @county { decided.push(filing.id()) }
+  }
+
+  waiting.filter(filing => not decided.has(filing.id()))
 }
 
 // Asks about the voter's first filing alone, so that the network can't reorder an office's forms.
