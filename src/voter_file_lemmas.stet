@@ -16,19 +16,6 @@ proof fn same_outcomes_same_standing(a: [Filing], b: [Filing], first: Standing, 
   claim first == second
 
   distinct_ids_distinct_forms(a)
-  prove every form in forms_among(a) {
-    if stands(a, form) { forms_among(b).has(form) and stands(b, form) }
-  }
-
-  prove every form in forms_among(b) {
-    if stands(b, form) { forms_among(a).has(form) and stands(a, form) }
-  }
-
-  prove every x in forms_among(a) {
-    every y in forms_among(a) {
-      if stands(a, x) and stands(a, y) { x == y }
-    }
-  }
 }
 
 spec fn is_completed(filings: [Filing], form: Form) -> Bool {
@@ -81,8 +68,7 @@ proof fn only_registering_brings_back(
     was is :resident(_) or (filing is :form(form) and form.action is :register(_))
   }
 
-  prove has_distinct_ids(filings)
-
+  // Both standings follow from the registrations and retirements alone.
   standing_follows_registrations(filings, was)
   standing_follows_registrations(filings + [filing], now)
 }

@@ -164,11 +164,6 @@ fn forms_in_order(filings: [Filing]) -> List<read Form> {
   var ordered = List<read Form>()
   for at, filing in filings {
     invariant ordered.size == forms_among(filings[..at]).size
-    invariant every i in 0..at {
-      if filings[i] is :form(form) {
-        any other in ordered { other == form }
-      }
-    }
 
     invariant every other in ordered {
       any i in 0..at { filings[i] == :form(other) }
@@ -325,17 +320,12 @@ pub proof fn same_forms_same_results(a: VoterFile, b: VoterFile) {
       }
   }
 
-  prove every form: Form {
-    forms_among(a.filings).has(form) == forms_among(b.filings).has(form)
-  }
-
   prove every id: FormId { withdraws(a.filings, id) == withdraws(b.filings, id) }
   prove every form: Form { due_outcome(a.filings, form) == due_outcome(b.filings, form) } by {
     same_past_same_outcome(a.filings, b.filings, form)
   }
 
   same_outcomes_same_standing(a.filings, b.filings, a.standing, b.standing)
-  distinct_ids_distinct_forms(a.filings)
   same_forms_same_record(forms_among(a.filings), forms_among(b.filings), a.record, b.record)
 }
 
@@ -346,9 +336,6 @@ pub proof fn cancelled_forms_move_nobody(before: VoterFile, form: Form, after: V
   claim after.standing == before.standing
 
   prove forms_among(after.filings) == forms_among(before.filings) + [form]
-  prove every id: FormId {
-    withdraws(after.filings, id) == withdraws(before.filings, id)
-  }
 
   prove every other: Form {
     due_outcome(after.filings, other) == due_outcome(before.filings, other)
@@ -384,8 +371,6 @@ pub proof fn withdrawal_costs_the_voter_nothing(
   claim (after.standing is :resident(_)) == (before.standing is :resident(_))
   claim (after.standing is :retired) == (before.standing is :retired)
   claim is_due_record(forms_among(before.filings), after.record)
-
-  prove forms_among(after.filings) == forms_among(before.filings)
 
   standing_follows_registrations(before.filings, before.standing)
   standing_follows_registrations(after.filings, after.standing)
