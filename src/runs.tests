@@ -219,6 +219,27 @@ test "a move doesn't overtake an earlier form by going with its withdrawal" {
     == [:withdrawal(ids[1]), :form(ids[0]), :form(ids[1])]
 }
 
+test "a move's ask only goes with its withdrawal if it would have left the office" {
+  text = """
+    2027-03-01 08:00|2|down|2027-03-01 12:00
+    2027-03-01 10:00|2|move|Ann Lee|1970-01-01|2|2 Elm St
+    2027-03-01 11:00|2|withdraw|2
+    """
+
+  var run = Run.new(quiet.with_script(scripts.parse(text, 3)))
+  while run.clock.now < 12 * 60 { run.play_scripted_minute() }
+  run.crashes.end(County(2))
+
+  is_lost = each(true, false)
+  if is_lost { run.cut_off(County(2), 12 * 60) }
+  expect run.attempt(County(2), :enter)
+
+  run.cuts.end(County(2))
+  expect run.attempt(County(2), :enter)
+  expect run.cluster.in_flight.map((_, envelope) => envelope.message is :ask_both(_))
+    == [not is_lost]
+}
+
 test "a run fails if the syncs never end, even though the offices agree" {
   var run = Run.new(quiet)
   run.complete(1, register(1), 1)
