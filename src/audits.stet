@@ -1,5 +1,5 @@
 // Checks the offices at the end of a run, against the forms that clerks really took. It works from
-// the rules in NOTES.md, and doesn't ask the code that decides forms what should have happened.
+// the rules in README.md, and doesn't ask the code that decides forms what should have happened.
 import ./clusters
 import ./forms { Decision, Filing, Form, FormId, Outcome }
 import ./offices { Office }
